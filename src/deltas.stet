@@ -50,3 +50,66 @@ pub fn encode(ticks: [Tick]) -> List<u8> {
 
   out
 }
+
+// A delta that's cut short, or that leads past the largest tick. Cues are numbered from 1.
+pub data BadDelta { cue: Int }
+
+// Returns the delta that the bytes start with and its size, or none if it's cut short or too large.
+fn read_delta(bytes: [u8]) -> (Tick, Size)? {
+  claim if result is some(read) { 1 <= read.1 <= bytes.size }
+
+  first = try bytes.first()
+  if first != escape { return (first, 1) }
+  var end = 1
+  wide = try leb128.read(bytes, edit end)
+  (try Tick.of(wide), end)
+}
+
+pub fn decode(bytes: [u8]) -> List<Tick> fails BadDelta {
+  // It undoes the encoding of any table.
+  claim every ticks: List<Tick> {
+    if ticks.is_sorted() and bytes == encoding(ticks, 0) { succeeds and result == ticks }
+  } by {
+    decoding_undoes_encoding(ticks, 0)
+  }
+
+  var ticks = List<Tick>(), previous: Tick = 0, at: Size = 0
+  while at < bytes.size {
+    invariant decoding(bytes, 0)
+      == if decoding(bytes[at..], previous) is some(rest) { some(ticks + rest) } else { none }
+
+    cue = ticks.size + 1
+    (delta, size) = read_delta(bytes[at..]) else fail BadDelta { cue }
+    previous = previous.checked_add(delta) else fail BadDelta { cue }
+    ticks.push(previous)
+    at += size
+  }
+
+  ticks
+}
+
+// The ticks that the bytes hold after the tick `previous`, or none if they're damaged.
+spec fn decoding(bytes: [u8], previous: Int) -> List<Tick>? {
+  decreases bytes.size
+
+  first = bytes.first() else return []
+  size = if first == 255 { 1 + leb128.end(bytes[1..], 0) } else { 1 }
+  if first == 255 and size == 1 { return none }
+  tick = previous + if first == 255 { Int(leb128.first(bytes[1..])) } else { Int(first) }
+  if not 0 <= tick <= Int.max_value() { return none }
+  [tick] + try decoding(bytes[size..], tick)
+}
+
+proof fn decoding_undoes_encoding(ticks: [Tick], previous: Tick) {
+  require every i in 1..ticks.size { ticks[i - 1] <= ticks[i] }
+  require ticks.size == 0 or previous <= ticks[0]
+  claim decoding(encoding(ticks, previous), previous) == ticks
+
+  if ticks.first() is some(first) {
+    if first - previous > 254 {
+      leb128.reads_back(encoding(ticks, previous)[1..], u64(first - previous))
+    }
+
+    decoding_undoes_encoding(ticks[1..], first)
+  }
+}

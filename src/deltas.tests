@@ -13,3 +13,24 @@ test "254 is the largest delta that takes one byte" {
 test "the largest delta" {
   expect encode([Int.max_value()]) == [255, 0xff, 0xff, 0xff, 0xff, 0xff, 0xff, 0xff, 0xff, 0x7f]
 }
+
+test "decoding undoes encoding" (unsorted: List<Tick>) {
+  ticks = unsorted.sorted()
+  expect decode(encode(ticks)) == ticks
+}
+
+test "a wide delta that's cut short is refused" {
+  expect decode([7, 255]) fails BadDelta { cue: 2 }
+  expect decode([7, 255, 0xac]) fails BadDelta { cue: 2 }
+}
+
+test "a tick that would overflow is refused" {
+  expect decode(encode([Int.max_value()]) + [1]) fails BadDelta { cue: 2 }
+  expect decode([255, 0x80, 0x80, 0x80, 0x80, 0x80, 0x80, 0x80, 0x80, 0x80, 0x01]) fails BadDelta {
+    cue: 1,
+  }
+}
+
+test "a delta that's written wider than it needs is still read" {
+  expect decode([255, 7, 255, 0x81, 0x00]) == [7, 8]
+}
