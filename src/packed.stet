@@ -1,0 +1,87 @@
+// A packed cue table:
+//
+//   4 bytes    "CUE" and the format's version, which is 1
+//   a varint   the rate, in ticks per second
+//   a varint   the number of cues
+//   the rest   one delta for each cue, as deltas.stet describes
+must not panic
+
+import leb128
+import ./bulk
+import ./deltas
+import ./ticks { Micros, Rate, Tick, is_within_half_a_tick, nearest_ticks }
+
+const magic: [u8; 4] = ['C', 'U', 'E', 1]
+
+pub data Table { rate: Rate, ticks: List<Tick> }
+
+pub type Damage =
+  | not_a_table
+  | bad_header
+  | bad_delta(cue: Int)
+  | wrong_count(stated: u64, found: Size)
+
+Damage is Shown {
+  fn text(self) -> LogLine {
+    match self {
+      :not_a_table => "this isn't a packed cue table of version 1"
+      :bad_header => "the header is cut short, or its rate or count is impossible"
+      :bad_delta(cue) => "the delta of cue {cue} is cut short or too large"
+      :wrong_count(stated, found) =>
+        "the header's count of cues is {stated}, but the table has {found}"
+    }
+  }
+}
+
+spec fn encoding(rate: Rate, ticks: [Tick]) -> [u8] {
+  magic[..] + leb128.encoding(rate) + leb128.encoding(ticks.size) + deltas.encoding(ticks, 0)
+}
+
+pub fn pack(times: [Micros], rate: Rate) -> List<u8> {
+  proved require times.is_sorted()
+
+  // The plain encoder always returns, unless its output would be too large for a list.
+  claim if deltas.encode(nearest_ticks(times, rate)) returns _ {
+    result == encoding(rate, nearest_ticks(times, rate))
+  }
+
+  var out = List<u8>()
+  out.extend(magic)
+  leb128.put(edit out, u64(rate))
+  leb128.put(edit out, u64(times.size))
+  out.append(bulk.encode(nearest_ticks(times, rate)))
+  out
+}
+
+pub fn unpack(bytes: [u8]) -> Table fails Damage {
+  claim every rate: Rate, ticks: List<Tick> {
+    if ticks.is_sorted() and bytes == encoding(rate, ticks) {
+      succeeds and result.rate == rate and result.ticks == ticks
+    }
+  }
+
+  if not bytes.starts_with(magic) { fail :not_a_table }
+  var at = magic.size
+  stated_rate = leb128.read(bytes, edit at) else fail :bad_header
+  rate = Rate.of(stated_rate) else fail :bad_header
+  count = leb128.read(bytes, edit at) else fail :bad_header
+
+  ticks = deltas.decode(bytes[at..]) catch e { fail :bad_delta(e.cue) }
+  if ticks.size != count { fail :wrong_count(count, ticks.size) }
+  Table { rate, ticks }
+}
+
+// From end to end, no cue is lost, added, reordered or moved by more than half a tick. Nothing
+// calls this: it's here to be proved.
+pub fn every_cue_comes_back_on_time(times: [Micros], rate: Rate) -> ProofOnly<Bool> {
+  proved require times.is_sorted()
+  claim if deltas.encode(nearest_ticks(times, rate)) returns _ { succeeds and result }
+
+  unpacked = unpack(pack(times, rate))
+  proof_only(
+    unpacked.rate == rate
+      and unpacked.ticks == nearest_ticks(times, rate)
+      and unpacked.ticks.size == times.size
+      and every i, tick in unpacked.ticks { is_within_half_a_tick(tick, times[i], rate) },
+  )
+}

@@ -1,0 +1,29 @@
+test "the format, worked by hand" {
+  expect pack([], 25) == ['C', 'U', 'E', 1, 25, 0]
+  expect pack([0, 1_500, 301_600], 1000) == ['C', 'U', 'E', 1, 0xe8, 0x07, 3, 0, 2, 255, 0xac, 0x02]
+}
+
+test "each unpacked tick is within half a tick of its time" (unsorted: List<Micros>, rate: Rate) {
+  times = unsorted.sorted()
+  unpacked = unpack(pack(times, rate))
+  expect unpacked.rate == rate and unpacked.ticks.size == times.size
+  for i, tick in unpacked.ticks {
+    expect -500_000 < i128(tick) * 1_000_000 - i128(times[i]) * rate <= 500_000
+  }
+}
+
+test "a table that's cut short anywhere is refused" (unsorted: List<Micros>, rate: Rate) {
+  bytes = pack(unsorted.sorted(), rate)
+  for size in 0..bytes.size { expect unpack(bytes[..size]) fails _ }
+}
+
+test "a failure says what's wrong" {
+  expect unpack("0\n1500\n") fails :not_a_table
+  expect unpack(['C', 'U', 'E', 2, 25, 0]) fails :not_a_table
+  expect unpack(['C', 'U', 'E', 1, 25]) fails :bad_header
+  expect unpack(['C', 'U', 'E', 1, 0, 0]) fails :bad_header
+  expect unpack(['C', 'U', 'E', 1, 0xc1, 0x84, 0x3d, 0]) fails :bad_header  // 1,000,001
+  expect unpack(['C', 'U', 'E', 1, 25, 2, 9, 255]) fails :bad_delta(2)
+  expect unpack(['C', 'U', 'E', 1, 25, 2, 9]) fails :wrong_count(2, 1)
+  expect unpack(['C', 'U', 'E', 1, 25, 1, 9, 9]) fails :wrong_count(1, 2)
+}
