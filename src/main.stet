@@ -4,11 +4,12 @@ import cli
 import io
 import ./cue_list { CueList, Mistake }
 import ./packed
-import ./ticks { Rate }
+import ./ticks { Rate, micros_at }
 
 // Packs cue tables for playback controllers.
 type Command =
   | pack(cues: cli.File, PackOptions)  // pack a list of start times in microseconds
+  | unpack(file: cli.File)             // print a packed table's ticks, and when each plays
 
 data PackOptions {
   rate: Rate,     // the controller's ticks per second
@@ -36,9 +37,23 @@ fn pack(input: Path, rate: Rate, output: Path) -> u8 {
   0
 }
 
+fn unpack(input: Path) -> u8 {
+  bytes = io.read(input)
+  unpacked = packed.unpack(bytes) catch damage { return io.report(1, "cuepack: {damage}") }
+
+  io.with_stdout(add => {
+    add("# {unpacked.ticks.size.with_noun("cue", "cues")} at {unpacked.rate} Hz\n")
+    add("# tick\tmicroseconds\n")
+    for tick in unpacked.ticks { add("{tick}\t{micros_at(tick, unpacked.rate)}\n") }
+  })
+
+  0
+}
+
 fn run(command: Command) -> u8 {
   match command {
     :pack(cues, options) => pack(cues.path(), options.rate, options.out.path())
+    :unpack(file) => unpack(file.path())
   }
 }
 

@@ -1,6 +1,7 @@
 // These tests run the real main on a simulated machine.
 import server/scenarios {
-  CommandResult, check_all_or_nothing, read_file, read_file_bytes, run_command, write_file,
+  CommandResult, check_all_or_nothing, check_concurrent, read_file, read_file_bytes, run_command,
+  write_file,
 }
 
 const show = "# Act 1\r\n0\r\n1504000  # house to half\r\n9000000"
@@ -50,4 +51,38 @@ test "a missing file, or a rate that's missing or out of range, exits with 2" wi
 
 test "whatever fails, the output is the old table or the new one" with scenarios {
   with_tool(() => check_all_or_nothing("pack show.txt -r 100 -o old.cue"))
+}
+
+test "unpack prints each tick and its time" with scenarios {
+  with_tool(() => {
+    write_file("show.cue", packed_show)
+    expect run_command("unpack show.cue") == CommandResult {
+      stdout: "# 3 cues at 100 Hz\n# tick\tmicroseconds\n0\t0\n150\t1500000\n900\t9000000\n",
+    }
+  })
+}
+
+test "unpack prints no cues from a damaged table" with scenarios {
+  with_tool(() => {
+    write_file("short.cue", packed_show[..8])
+    expect run_command("unpack short.cue") == CommandResult {
+      exit_code: 1,
+      stderr: "cuepack: the header's count of cues is 3, but the table has 2\n",
+    }
+
+    expect run_command("unpack show.txt") == CommandResult {
+      exit_code: 1,
+      stderr: "cuepack: this isn't a packed cue table of version 1\n",
+    }
+  })
+}
+
+test "a table that's being replaced is read whole, as the old one or the new" with scenarios {
+  with_tool(() => {
+    write_file("show.cue", packed_show)
+    check_concurrent(
+      "pack show.txt -r 25 -o show.cue",
+      each("unpack show.cue", "pack show.txt -r 30 -o show.cue"),
+    )
+  })
 }

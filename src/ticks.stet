@@ -37,3 +37,8 @@ pub fn nearest_ticks(times: [Micros], rate: Rate) -> List<Tick> {
 
   times.map(time => nearest_tick(time, rate))
 }
+
+// When a tick plays, to the nearest microsecond. A tick that was rounded up can be past any Micros.
+pub fn micros_at(tick: Tick, rate: Rate) -> i128 {
+  (i128(tick) * micros_per_second + rate / 2) / rate
+}

@@ -14,3 +14,8 @@ test "errors don't add up over a long show" {
   times: List<Micros> = List.filled_by(1001, i => i * 14_000)
   expect nearest_ticks(times, 100).last() == 1400
 }
+
+test "a tick's time is rounded to the nearest microsecond" {
+  expect micros_at(1, 30) == 33_333 and micros_at(2, 30) == 66_667
+  expect "{micros_at(nearest_tick(Int.max_value(), 1), 1)}" == "9223372036855000000"
+}
