@@ -2,6 +2,7 @@
 // file can't be read or written.
 import cli
 import io
+import ./bench
 import ./cue_list { CueList, Mistake }
 import ./packed
 import ./ticks { Rate, micros_at }
@@ -10,14 +11,20 @@ import ./ticks { Rate, micros_at }
 type Command =
   | pack(cues: cli.File, PackOptions)  // pack a list of start times in microseconds
   | unpack(file: cli.File)             // print a packed table's ticks, and when each plays
+  | bench(BenchOptions)                // time the plain encoder against the bulk one
 
 data PackOptions {
   rate: Rate,     // the controller's ticks per second
   out: cli.File,  // where to write the packed table
 }
 
+data BenchOptions {
+  long_gaps: bench.Percent = 5,  // the share of gaps that need the escape
+}
+
 Command is cli.Cli
 PackOptions is cli.Cli { rate as "-r --rate N", out as "-o --out FILE" }
+BenchOptions is cli.Cli { long_gaps as "--long-gaps PERCENT" }
 
 fn pack(input: Path, rate: Rate, output: Path) -> u8 {
   if io.is_same_file(input, output) {
@@ -50,10 +57,17 @@ fn unpack(input: Path) -> u8 {
   0
 }
 
+fn run_bench(long_gaps: bench.Percent) -> u8 {
+  Console.print(bench.heading())
+  for size in bench.table_sizes { Console.print(bench.measure(size, long_gaps).row()) }
+  0
+}
+
 fn run(command: Command) -> u8 {
   match command {
     :pack(cues, options) => pack(cues.path(), options.rate, options.out.path())
     :unpack(file) => unpack(file.path())
+    :bench(options) => run_bench(options.long_gaps)
   }
 }
 
