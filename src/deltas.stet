@@ -42,6 +42,8 @@ pub fn encode(ticks: [Tick]) -> List<u8> {
   out.reserve(ticks.size)
   for i, tick in ticks {
     invariant previous == if i == 0 { 0 } else { ticks[i - 1] }
+
+    // What's been written and what's still to come make up the whole encoding.
     invariant out + encoding(ticks[i..], previous) == encoding(ticks, 0)
 
     put_delta(edit out, u64(tick - previous))
@@ -105,11 +107,5 @@ proof fn decoding_undoes_encoding(ticks: [Tick], previous: Tick) {
   require ticks.size == 0 or previous <= ticks[0]
   claim decoding(encoding(ticks, previous), previous) == ticks
 
-  if ticks.first() is some(first) {
-    if first - previous > 254 {
-      leb128.reads_back(encoding(ticks, previous)[1..], u64(first - previous))
-    }
-
-    decoding_undoes_encoding(ticks[1..], first)
-  }
+  if ticks.first() is some(first) { decoding_undoes_encoding(ticks[1..], first) }
 }
