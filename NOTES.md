@@ -19,3 +19,7 @@
 - A time that's exactly halfway between two ticks goes to the later one.
 - Cues may share a time, or round to the same tick. Each is kept, with a delta of 0.
 - A list with no cues is valid, and packs to just a header.
+- `pack` refuses an `--out` that is the cue list itself, and replaces any other file without asking.
+- A cue list's lines end with LF or CR LF. A CR anywhere else is refused, even in a comment.
+- `unpack` prints no cues from a damaged table. It accepts a number that's written wider than it
+  needs to be, though `pack` never writes one.
