@@ -4,8 +4,10 @@ import cli
 import io
 import ./bench
 import ./cue_list { CueList, Mistake }
+import ./listing
 import ./packed
-import ./ticks { Rate, micros_at }
+import ./table_file { TableFile }
+import ./ticks { Rate }
 
 // Packs cue tables for playback controllers.
 type Command =
@@ -26,6 +28,13 @@ Command is cli.Cli
 PackOptions is cli.Cli { rate as "-r --rate N", out as "-o --out FILE" }
 BenchOptions is cli.Cli { long_gaps as "--long-gaps PERCENT" }
 
+// How many bytes are handled at a time. These change no answer, and the tests make them tiny.
+data Sizes {
+  held_table: Size = 1 << 20,     // a table up to this size is read just once
+  table_piece: Size = 1 << 17,    // what one core checks
+  listing_block: Size = 1 << 18,  // what one write prints
+}
+
 fn pack(input: Path, rate: Rate, output: Path) -> u8 {
   if io.is_same_file(input, output) {
     return cli.report(cli.invalid("cuepack", "--out would overwrite the cue list"))
@@ -44,16 +53,13 @@ fn pack(input: Path, rate: Rate, output: Path) -> u8 {
   0
 }
 
-fn unpack(input: Path) -> u8 {
-  bytes = io.read(input)
-  unpacked = packed.unpack(bytes) catch damage { return io.report(1, "cuepack: {damage}") }
+fn unpack(input: Path, sizes: Sizes) -> u8 {
+  table = TableFile.open(input, sizes.held_table)
+  header = table.check(sizes.table_piece) catch packed.Damage(damage) {
+    return io.report(1, "cuepack: {damage}")
+  }
 
-  io.with_stdout(add => {
-    add("# {unpacked.ticks.size.with_noun("cue", "cues")} at {unpacked.rate} Hz\n")
-    add("# tick\tmicroseconds\n")
-    for tick in unpacked.ticks { add("{tick}\t{micros_at(tick, unpacked.rate)}\n") }
-  })
-
+  listing.print(table, header, sizes.listing_block)
   0
 }
 
@@ -63,15 +69,17 @@ fn run_bench(long_gaps: bench.Percent) -> u8 {
   0
 }
 
-fn run(command: Command) -> u8 {
+fn run(command: Command, sizes: Sizes) -> u8 {
   match command {
     :pack(cues, options) => pack(cues.path(), options.rate, options.out.path())
-    :unpack(file) => unpack(file.path())
+    :unpack(file) => unpack(file.path(), sizes)
     :bench(options) => run_bench(options.long_gaps)
   }
 }
 
-fn main() -> u8 {
+fn main() -> u8 { main_with(Sizes {}) }
+
+fn main_with(sizes: Sizes) -> u8 {
   command = cli.read<Command>("cuepack") catch e { return cli.report(e) }
-  run(command) catch e { io.report(2, "cuepack: {e}") }
+  run(command, sizes) catch e { io.report(2, "cuepack: {e}") }
 }

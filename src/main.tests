@@ -1,8 +1,12 @@
 // These tests run the real main on a simulated machine.
+import sim
 import server/scenarios {
   CommandResult, check_all_or_nothing, check_concurrent, read_file, read_file_bytes, run_command,
   write_file,
 }
+
+import ./deltas
+import ./ticks { Micros, micros_at }
 
 const show = "# Act 1\r\n0\r\n1504000  # house to half\r\n9000000"
 const packed_show: [u8; 11] = ['C', 'U', 'E', 1, 100, 3, 0, 150, 255, 0xee, 0x05]
@@ -84,5 +88,63 @@ test "a table that's being replaced is read whole, as the old one or the new" wi
       "pack show.txt -r 25 -o show.cue",
       each("unpack show.cue", "pack show.txt -r 30 -o show.cue"),
     )
+  })
+}
+
+// The tests below use tiny pieces, so that a short file takes the paths that a long one does.
+fn with_sizes(sizes: Sizes, scene: fn()) {
+  scenarios.run(() => main_with(sizes), autostart: false, scene)
+}
+
+fn any_sizes() -> Sizes {
+  Sizes {
+    held_table: sim.one_of([0, 1000]),
+    table_piece: 1 + Sim.below(40),
+    listing_block: 10 + Sim.below(300),
+  }
+}
+
+fn any_times(count: Size) -> List<Micros> {
+  var time = Sim.below(10.pow(Sim.below(19)))
+  List.filled_by(count, _ => {
+    time += Sim.below(sim.one_of([250_000, 250_000, 60_000_000, 1 << 40]))
+    Micros(time)
+  })
+}
+
+fn plain_unpack(bytes: [u8]) -> CommandResult {
+  unpacked = packed.unpack(bytes) catch damage {
+    return CommandResult { exit_code: 1, stderr: "cuepack: {damage}\n" }
+  }
+
+  var stdout = "# {unpacked.ticks.size.with_noun("cue", "cues")} at {unpacked.rate} Hz\n"
+  stdout.add("# tick\tmicroseconds\n")
+  for tick in unpacked.ticks { stdout.add("{tick}\t{micros_at(tick, unpacked.rate)}\n") }
+  CommandResult { stdout }
+}
+
+test "unpack agrees with the plain version, on whole and damaged tables" (count: u8)
+    with scenarios {
+  var bytes = packed.pack(any_times(count % 64), sim.one_of([1, 30, 1000, 999_999]))
+  at = Sim.below(bytes.size)
+  match Sim.below(6) {
+    0 => bytes.truncate(at)
+    1 => bytes[at] = sim.one_of<u8>([0, 128, 255])
+    2 => bytes.replace_range(at, at, List.filled(Sim.below(24), u8(255)))
+    3 => bytes.replace_range(at, at, deltas.encode([Int.max_value()]))
+    else => {}
+  }
+
+  with_sizes(any_sizes(), () => {
+    write_file("show.cue", bytes)
+    expect run_command("unpack show.cue") == plain_unpack(bytes)
+  })
+}
+
+test "a long table that's being replaced is read as the old one or the new" with scenarios {
+  with_sizes(Sizes { held_table: 0, table_piece: 3, listing_block: 32 }, () => {
+    write_file("show.txt", show)
+    write_file("show.cue", packed_show)
+    check_concurrent("pack show.txt -r 25 -o show.cue", "unpack show.cue")
   })
 }

@@ -13,6 +13,10 @@ import ./ticks { Micros, Rate, Tick, is_within_half_a_tick, nearest_ticks }
 
 const magic: [u8; 4] = ['C', 'U', 'E', 1]
 
+pub const max_header_size = magic.size + 2 * leb128.max_size
+
+pub data Header { rate: Rate, count: u64, size: Size }
+
 pub data Table { rate: Rate, ticks: List<Tick> }
 
 pub type Damage =
@@ -60,15 +64,19 @@ pub fn unpack(bytes: [u8]) -> Table fails Damage {
     }
   }
 
+  header = read_header(bytes)
+  ticks = deltas.decode(bytes[header.size..]) catch e { fail :bad_delta(e.cue) }
+  if ticks.size != header.count { fail :wrong_count(header.count, ticks.size) }
+  Table { rate: header.rate, ticks }
+}
+
+pub fn read_header(bytes: [u8]) -> Header fails Damage {
   if not bytes.starts_with(magic) { fail :not_a_table }
   var at = magic.size
   stated_rate = leb128.read(bytes, edit at) else fail :bad_header
   rate = Rate.of(stated_rate) else fail :bad_header
   count = leb128.read(bytes, edit at) else fail :bad_header
-
-  ticks = deltas.decode(bytes[at..]) catch e { fail :bad_delta(e.cue) }
-  if ticks.size != count { fail :wrong_count(count, ticks.size) }
-  Table { rate, ticks }
+  Header { rate, count, size: at }
 }
 
 // From end to end, no cue is lost, added, reordered or moved by more than half a tick. Nothing
