@@ -11,8 +11,8 @@ import ./scan
 import ./table_file { TableFile }
 import ./ticks { Rate, Tick }
 
-// Only one core can write at a time, and two more are enough to keep the writes coming.
-const max_cores = 3
+// Only one core can write at a time, and three more are enough to keep the writes coming.
+const max_cores = 4
 
 // Below this many cues, starting threads costs more than it saves.
 const min_cues_for_cores = 50_000
