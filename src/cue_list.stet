@@ -2,9 +2,13 @@
 // and a # starts a comment.
 must not panic
 
+part fast_lines
+
+import masks
 import ./ticks { Micros }
 
-pub type CueList { pub readonly times: List<Micros> }
+// `lines` counts the lines that add_lines has accepted.
+pub type CueList { pub readonly times: List<Micros>, pub readonly lines: Size = 0 }
   claim @times.is_sorted()
 
 pub table Mistake | message: LogLine {
@@ -25,3 +29,23 @@ pub fn CueList.add_line(edit self, line: [u8]) fails Mistake {
   if @times.last() is some(previous) and time < previous { fail :out_of_order }
   @times.push(time)
 }
+
+// Adds whole lines, of which the last needn't have an ending.
+pub fn CueList.plain_add_lines(edit self, text: [u8]) fails Mistake {
+  var at = 0
+  while at < text.size { at += @add_first_line(text[at..]) }
+}
+
+// Returns the line's size, with its ending.
+pub fn CueList.add_first_line(edit self, text: [u8]) -> Size fails Mistake {
+  claim if succeeds { min(text.size, 1) <= result <= text.size }
+
+  end = text.find_or_end('\n')
+  line = text[..end]
+  @add_line(if end < text.size { line.strip_suffix("\r") else line } else { line })
+  @lines += 1
+  min(end + 1, text.size)
+}
+
+// The last time is all that's needed to go on.
+pub fn CueList.keep_only_last(edit self) { @times.remove_range(0, max(@times.size - 1, 0)) }

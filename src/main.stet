@@ -3,9 +3,10 @@
 import cli
 import io
 import ./bench
-import ./cue_list { CueList, Mistake }
 import ./listing
 import ./packed
+import ./packing
+import ./section { BadLine }
 import ./table_file { TableFile }
 import ./ticks { Rate }
 
@@ -40,16 +41,10 @@ fn pack(input: Path, rate: Rate, output: Path) -> u8 {
     return cli.report(cli.invalid("cuepack", "--out would overwrite the cue list"))
   }
 
-  var cues = CueList.new(), line_number = 0
-  io.reader(input).each_line(line => {
-    line_number += 1
-    cues.add_line(line)
-  }) catch Mistake(mistake) {
-    return io.report(1, "cuepack: line {line_number}: {mistake.message}")
+  packing.pack(input, rate, output) catch BadLine(bad) {
+    return io.report(1, "cuepack: line {bad.number}: {bad.mistake.message}")
   }
 
-  bytes = packed.pack(cues.times, rate)
-  io.save_or_print(output, add => add(bytes))
   0
 }
 

@@ -49,11 +49,16 @@ pub fn pack(times: [Micros], rate: Rate) -> List<u8> {
     result == encoding(rate, nearest_ticks(times, rate))
   }
 
+  var out = header_bytes(rate, times.size)
+  out.append(bulk.encode(nearest_ticks(times, rate)))
+  out
+}
+
+pub fn header_bytes(rate: Rate, count: Size) -> List<u8> {
   var out = List<u8>()
   out.extend(magic)
   leb128.put(edit out, u64(rate))
-  leb128.put(edit out, u64(times.size))
-  out.append(bulk.encode(nearest_ticks(times, rate)))
+  leb128.put(edit out, u64(count))
   out
 }
 

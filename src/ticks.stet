@@ -38,6 +38,46 @@ pub fn nearest_ticks(times: [Micros], rate: Rate) -> List<Tick> {
   times.map(time => nearest_tick(time, rate))
 }
 
+// Vectors can't divide integers, so the fast version rounds with floats. They hold a time times the
+// rate exactly up to this, and dividing that can't move it past a whole number.
+const float_limit = 1 << 50
+const max_float_ticks = float_limit / micros_per_second + 1
+const row_size = 16
+
+pub simd fn fast_nearest_ticks(times: [Micros], rate: Rate) -> List<Tick> {
+  proved require times.is_sorted()
+  tested claim same as nearest_ticks
+
+  // Counting from the first time's whole second keeps the products small.
+  seconds = (times.first() else return []) / micros_per_second
+  (base_time, base_tick) = (seconds * micros_per_second, seconds * rate)
+  if times[times.size - 1] - base_time > float_limit / rate or base_tick > 1 << 62 {
+    return nearest_ticks(times, rate)
+  }
+
+  var ticks = List<Tick>()
+  ticks.reserve(times.size)
+  for at in 0..times.size - row_size + 1 by row_size {
+    var row = [Tick(0); row_size]
+    for k in 0..row_size {
+      row[k] = base_tick + float_nearest_tick(times[at + k] - base_time, rate)
+    }
+
+    ticks.extend(row)
+  }
+
+  for time in times[ticks.size..] { ticks.push(nearest_tick(time, rate)) }
+  ticks
+}
+
+// The extra 0.5 keeps a tie from falling just short of its tick.
+inline fn float_nearest_tick(time: Int, rate: Rate) -> Tick {
+  proved require 0 <= time * rate <= float_limit
+  tested claim result == (time * rate + 500_000) / 1_000_000
+
+  ((F64(time) * F64(rate) + 500_000.5) * 1.0e-6).to_int_clamped(0, max_float_ticks)
+}
+
 // When a tick plays, to the nearest microsecond. A tick that was rounded up can be past any Micros.
 pub fn micros_at(tick: Tick, rate: Rate) -> i128 {
   (i128(tick) * micros_per_second + rate / 2) / rate

@@ -1,0 +1,163 @@
+// The fast reader of a cue list's lines. Nearly every time has as many digits as the one above it.
+// So this gathers the digits of a batch of such lines, and turns them into times in vectors. Any
+// other line, and any mistake, is left to the plain reader.
+part of cue_list
+
+// Longer times are read plainly. These reach 316 years.
+const max_width = 16
+type Width = Int where 1 <= it <= max_width
+
+// Text is tested a block at a time, and a batch ends with the block that fills it.
+const block_size = 64
+const batch_size = 256
+const max_count = batch_size + block_size
+
+// Times are converted in rows, so there's room to fill up the last one.
+const row_size = 8
+const gathered_size = (max_count + row_size) * max_width
+
+// For each line, the 16 bytes that end with its last digit.
+type Gathered = [u8; gathered_size]
+
+pub simd fn CueList.add_lines(edit self, text: [u8]) fails Mistake {
+  tested claim same as CueList.plain_add_lines
+
+  var gathered: Gathered = [0; gathered_size], at: Size = 0
+  while at < text.size {
+    line = text[at..at + @add_first_line(text[at..])]
+    at += line.size
+    width = Width.of(line.find_where(byte => not byte.is_digit()) else line.size) else continue
+    loop {
+      (count, end) = gather(text, at, width, edit gathered)
+      if count == 0 { break }
+      if not @add_gathered(edit gathered, count, width) { @plain_add_lines(text[at..end]) }
+      at = end
+      if count < batch_size { break }
+    }
+  }
+}
+
+// Gathers the lines from `start` on that are right if their first `width` bytes are digits. Returns
+// how many there were, and where the next line starts. Masks have a bit for each byte of a block,
+// so a comment costs no branch.
+inline fn gather(text: [u8], start: Size, width: Width, edit gathered: Gathered) -> (Size, Size) {
+  if start < max_width { return (0, start) }
+
+  // The first block begins with the line feed before `start`, and each line feed starts a line.
+  var started = 0, end: Size = start, at = start - 1
+  var feeds_before: u64 = 0, returns_before: u64 = 0, carry: u64 = 0
+  while started <= batch_size and at + block_size + max_width < text.size {
+    block = text[at..at + block_size]
+    feeds = masks.bitmask_x64(k => block[k] == '\n')
+    returns = masks.bitmask_x64(k => block[k] == '\r')
+    spaces = masks.bitmask_x64(k => (block[k] == ' ') | (block[k] == '\t'))
+    stops = feeds | returns | masks.bitmask_x64(k => block[k] == '#')
+
+    // Adding a bit at the start of a run of spaces carries it past them, even to the next block.
+    past_spaces = (shifted(feeds, feeds_before, width + 1) | carry) +% spaces
+    carry = u64(past_spaces < spaces)
+
+    more_after_time = past_spaces & ~spaces & ~stops
+    no_time_at_start = shifted(feeds, feeds_before, 1) & (stops | spaces)
+    lone_returns = shifted(returns, returns_before, 1) & ~feeds
+    doubts = more_after_time | no_time_at_start | lone_returns
+    (feeds_before, returns_before) = (feeds, returns)
+
+    sure_feeds = feeds & ~doubts & (doubts -% 1)  // those before the first doubt
+    end = if sure_feeds != 0 { at + sure_feeds.bit_width() } else { end }
+    copy_digits(
+      text[at + 1 + width - max_width..],
+      sure_feeds,
+      edit gathered[started * max_width..],
+    )
+    started += sure_feeds.count_ones()
+    if doubts != 0 { break }
+    at += block_size
+  }
+
+  // The last line that was started hasn't ended.
+  (max(started - 1, 0), end)
+}
+
+// Moves a block's mask to later bytes, and fills it in from the block before.
+inline fn shifted(mask: u64, before: u64, by: Int) -> u64 {
+  require 1 <= by < 64
+
+  (mask <<% by) | (before >> (64 - by))
+}
+
+// Copies 16 bytes from the position of each bit. A block's count of lines is hard to predict, so
+// this always makes five copies, which is usually enough, and any extra are overwritten later.
+inline fn copy_digits(text: [u8], positions: u64, edit out: [u8]) {
+  require text.size >= block_size + max_width, out.size >= block_size * max_width
+
+  var left = positions
+  for i in 0..5 { copy_next(text, edit left, edit out.chunk(i, max_width)) }
+  for i in 5..positions.count_ones() { copy_next(text, edit left, edit out.chunk(i, max_width)) }
+}
+
+inline fn copy_next(text: [u8], edit positions: u64, edit out: [u8]) {
+  require text.size >= block_size + max_width, out.size == max_width
+
+  from = masks.first_set_bit(positions)
+  out.copy_from(text[from..from + max_width])
+  positions = masks.clear_first_set_bit(positions)
+}
+
+// Adds the times that were gathered. If one has a byte that isn't a digit, or they're out of order,
+// it adds none and returns false.
+inline fn CueList.add_gathered(
+  edit self,
+  edit gathered: Gathered,
+  count: Size,
+  width: Width,
+) -> Bool {
+  require 1 <= count <= max_count
+
+  // The bytes before a time's digits belong to the line above.
+  var keep = [u8(0); 64], largest = [u8(0); 64]
+  for k in 0..64 {
+    keep[k] = if u8(k % max_width) >= u8(max_width - width) { 0xff } else { 0 }
+  }
+
+  gathered[count * max_width..(count + row_size) * max_width].fill('0')
+
+  start = @times.size
+  @times.grow_by(count.round_up(row_size), 0)
+  edit added = @times[start..]
+  for at in 0..count by row_size {
+    var digits = [u8(0); 128], twos = [i16(0); 64], fours = [i32(0); 32], eights = [u64(0); 16]
+    for k in 0..128 {
+      digits[k] = (gathered[max_width * at + k] ^ '0') & keep[k % 64]
+    }
+
+    for k in 0..64 { largest[k] = max(largest[k], max(digits[k], digits[k + 64])) }
+    for k in 0..64 { twos[k] = i16(digits[2 * k]) * 10 + i16(digits[2 * k + 1]) }
+    for k in 0..32 { fours[k] = i32(twos[2 * k]) * 100 + i32(twos[2 * k + 1]) }
+    for k in 0..16 {
+      eights[k] = u64(u32(fours[2 * k])) * 10_000 + u64(u32(fours[2 * k + 1]))
+    }
+
+    for k in 0..8 {
+      added[at + k] = Int(u32(eights[2 * k])) * 100_000_000 + Int(eights[2 * k + 1])
+    }
+  }
+
+  @times.truncate(start + count)
+  if masks.bitmask_x64(k => largest[k] > 9) != 0 or not is_in_order(@times[max(start - 1, 0)..]) {
+    @times.truncate(start)
+    return false
+  }
+
+  @lines += count
+  true
+}
+
+// Unlike is_sorted, this doesn't stop early, so it runs in vectors.
+inline fn is_in_order(times: [Micros]) -> Bool {
+  claim result == times.is_sorted()
+
+  var smallest_gap = 0
+  for i in 1..times.size { smallest_gap = min(smallest_gap, times[i] - times[i - 1]) }
+  smallest_gap == 0
+}

@@ -1,0 +1,50 @@
+import sim
+import ./packed
+
+// Packs the lines in sections, and adds them to each in pieces, all of random sizes.
+fn pack_in_sections(lines: [Text], rate: Rate) -> List<u8> {
+  var progress = Progress.new(), body = List<u8>()
+  for section_lines in lines.chunks(1 + Sim.below(lines.size + 1)) {
+    var section = Section.new(rate)
+    for piece in section_lines.chunks(1 + Sim.below(section_lines.size)) {
+      if section.mistake is none { section.add(piece.join("")) }
+    }
+
+    body.append(progress.join(section))
+    body.extend(section.deltas)
+  }
+
+  packed.header_bytes(rate, progress.count) + body
+}
+
+fn pack_plainly(lines: [Text], rate: Rate) -> List<u8> {
+  var cues = CueList.new()
+  for i, line in lines {
+    cues.add_line(line.trim_suffix("\n")) catch mistake { fail BadLine { number: i + 1, mistake } }
+  }
+
+  packed.pack(cues.times, rate)
+}
+
+test "sections give the plain version's table, or its first mistake" (size: u8, rate: Rate) {
+  var time = Sim.below(10.pow(Sim.below(19)))
+  var lines = List.filled_by(size, _ => {
+    time += Sim.below(sim.one_of([250_000, 250_000, 60_000_000]))
+    sim.one_of(["{time}\n", "{time}\n", "{time}  # hold\n", "# a new night\n"])
+  })
+
+  for _ in 0..Sim.below(3) {
+    lines.insert(Sim.below(lines.size + 1), sim.one_of(["7\n", "go\n"]))
+  }
+
+  bytes = pack_plainly(lines, rate) catch bad_line {
+    _ = pack_in_sections(lines, rate) catch found {
+      expect found == bad_line
+      return
+    }
+
+    panic("a mistake was missed")
+  }
+
+  expect pack_in_sections(lines, rate) == bytes
+}
