@@ -31,17 +31,18 @@ BenchOptions is cli.Cli { long_gaps as "--long-gaps PERCENT" }
 
 // How many bytes are handled at a time. These change no answer, and the tests make them tiny.
 data Sizes {
+  list_section: Size = 1 << 21,   // what one core packs
   held_table: Size = 1 << 20,     // a table up to this size is read just once
   table_piece: Size = 1 << 17,    // what one core checks
   listing_block: Size = 1 << 18,  // what one write prints
 }
 
-fn pack(input: Path, rate: Rate, output: Path) -> u8 {
+fn pack(input: Path, rate: Rate, output: Path, sizes: Sizes) -> u8 {
   if io.is_same_file(input, output) {
     return cli.report(cli.invalid("cuepack", "--out would overwrite the cue list"))
   }
 
-  packing.pack(input, rate, output) catch BadLine(bad) {
+  packing.pack(input, rate, output, sizes.list_section) catch BadLine(bad) {
     return io.report(1, "cuepack: line {bad.number}: {bad.mistake.message}")
   }
 
@@ -66,7 +67,7 @@ fn run_bench(long_gaps: bench.Percent) -> u8 {
 
 fn run(command: Command, sizes: Sizes) -> u8 {
   match command {
-    :pack(cues, options) => pack(cues.path(), options.rate, options.out.path())
+    :pack(cues, options) => pack(cues.path(), options.rate, options.out.path(), sizes)
     :unpack(file) => unpack(file.path(), sizes)
     :bench(options) => run_bench(options.long_gaps)
   }

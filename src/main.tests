@@ -5,6 +5,8 @@ import server/scenarios {
   write_file,
 }
 
+import io
+import ./cue_list { CueList, Mistake }
 import ./deltas
 import ./ticks { Micros, micros_at }
 
@@ -98,6 +100,7 @@ fn with_sizes(sizes: Sizes, scene: fn()) {
 
 fn any_sizes() -> Sizes {
   Sizes {
+    list_section: 1 + Sim.below(sim.one_of([20, 400, 4000])),
     held_table: sim.one_of([0, 1000]),
     table_piece: 1 + Sim.below(40),
     listing_block: 10 + Sim.below(300),
@@ -147,4 +150,59 @@ test "a long table that's being replaced is read as the old one or the new" with
     write_file("show.cue", packed_show)
     check_concurrent("pack show.txt -r 25 -o show.cue", "unpack show.cue")
   })
+}
+
+// Packs show.txt line by line, as the first version of the command did.
+fn plain_pack(rate: Rate) -> u8 {
+  var cues = CueList.new(), line_number = 0
+  io.reader("show.txt").each_line(line => {
+    line_number += 1
+    cues.add_line(line)
+  }) catch Mistake(mistake) {
+    return io.report(1, "cuepack: line {line_number}: {mistake.message}")
+  }
+
+  io.save("show.cue", packed.pack(cues.times, rate))
+  0
+}
+
+fn any_cue_list(count: Size) -> List<u8> {
+  var text = List<u8>()
+  if Sim.below(4) == 0 { text.extend([0xef, 0xbb, 0xbf]) }
+  for time in any_times(count) {
+    text.extend(
+      "{time}{sim.one_of(["\n", "\n", "\r\n", "  # wait for the band\n", "\n\n# Act 2\n"])}"
+    )
+  }
+
+  at = Sim.below(text.size + 1)
+  match Sim.below(8) {
+    0 => text.truncate(at)
+    1 => text.insert(at, sim.one_of<u8>(['\r', '\n', '0', 'x']))
+    2 => text.replace_range(at, at, [0xef, 0xbb, 0xbf])
+    3 => text.pop()
+    else => {}
+  }
+
+  text
+}
+
+// The command's result, and the table that it leaves.
+fn outcome_of(
+  program: concurrent fn() -> u8,
+  text: [u8],
+  rate: Rate,
+) -> (CommandResult, List<u8>?) {
+  var outcome: (CommandResult, List<u8>?) = (CommandResult {}, none)
+  scenarios.run(program, autostart: false, files: [("show.txt", text), ("show.cue", "old")], () => {
+    outcome = (run_command("pack show.txt -r {rate} -o show.cue"), read_file_bytes("show.cue"))
+  })
+
+  outcome
+}
+
+test "pack agrees with the plain version, on right and wrong lists" (count: u8) with scenarios {
+  (text, rate, sizes) = (any_cue_list(count), sim.one_of([1, 30, 1000, 999_999]), any_sizes())
+  expect outcome_of(() => main_with(sizes), text, rate)
+    == outcome_of(() => plain_pack(rate) catch _ { 2 }, text, rate)
 }

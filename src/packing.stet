@@ -1,4 +1,5 @@
-// Reads a cue list, and saves its packed table.
+// Reads a cue list, and saves its packed table. A long file's sections are packed on all cores.
+import cores
 import io
 import ./packed
 import ./section { Progress, Section }
@@ -6,32 +7,87 @@ import ./ticks { Rate }
 
 const byte_order_mark: [u8; 3] = [0xef, 0xbb, 0xbf]
 
-pub fn pack(input: Path, rate: Rate, output: Path) {
-  section = read_section(io.reader(input), rate)
-  var progress = Progress.new()
-  first_delta = progress.join(section)
+pub fn pack(input: Path, rate: Rate, output: Path, section_size: Size) {
+  require section_size > 0
+
+  if io.stat(input) is some(stat) and stat.kind is :file and stat.size > section_size {
+    file = io.open(input)
+    list = LongList { size: file.size(), file, rate, section_size }
+    (count, deltas) = list.pack(List<u8>(), (edit deltas, bytes) => deltas.extend(bytes))
+    save(output, rate, count, [], deltas)
+  } else {
+    section = read_section(io.reader(input), rate, Size.largest())
+    var progress = Progress.new()
+    first_delta = progress.join(section)
+    save(output, rate, progress.count, first_delta, section.deltas)
+  }
+}
+
+fn save(output: Path, rate: Rate, count: Size, first_deltas: [u8], other_deltas: [u8]) {
   io.save_or_print(output, add => {
-    add(packed.header_bytes(rate, progress.count))
-    add(first_delta)
-    add(section.deltas)
+    add(packed.header_bytes(rate, count))
+    add(first_deltas)
+    add(other_deltas)
   })
 }
 
-// Packs each piece of the input as it arrives, while it's still in the cache.
-fn read_section(take reader: io.Reader, rate: Rate) -> Section {
+// A cue list in a regular file. If that grows past `size` meanwhile, the rest is ignored.
+type LongList { file: io.File, size: Size, rate: Rate, section_size: Size } where section_size > 0
+
+// Adds the deltas to `out`, in order. Returns the number of cues, and `out`.
+fn LongList.pack<T: Owned>(
+  self,
+  take out: T,
+  add: concurrent fn(edit T, [u8]) fails io.Error,
+) -> (Size, T) {
+  starts = List.filled_by(@size.ceil_div(@section_size), i => i * @section_size)
+  (progress, filled) = cores.fold(
+    starts,
+    :in_order,
+    (Progress.new(), out),
+    start => @section(start),
+    (edit state, section) => {
+      add(edit state.1, state.0.join(section))
+      add(edit state.1, section.deltas)
+    },
+  )
+
+  (progress.count, filled)
+}
+
+// Packs the lines that start in the `section_size` bytes from `start` on.
+fn LongList.section(self, start: Size) -> Section {
+  (from, end) = (max(start - 1, 0), start + @section_size)
+  var reader = @file.reader(from, @size - from)
+  if reader.size() is some(size) and size < @size { fail @file.error(:busy) }
+  if start > 0 { skip_line(edit reader, end) }
+  read_section(reader, @rate, end)
+}
+
+// Moves past the next line feed, but gives up once it's past `end`.
+fn skip_line(edit reader: io.Reader, end: Size) {
+  while reader.position() < end and reader.fill(1) > 0 {
+    feed = reader.buffered().find('\n')
+    reader.skip(feed.map(at => at + 1) else reader.buffered().size)
+    if feed is not none { return }
+  }
+}
+
+// Packs the lines that start before `end`, a piece at a time, while each is still in the cache.
+fn read_section(take reader: io.Reader, rate: Rate, end: Size) -> Section {
   var section = Section.new(rate), searched = 0
-  while section.mistake is none {
+  while reader.position() < end and section.mistake is none {
     is_at_end = reader.fill(searched + 1) <= searched
     text = reader.buffered()
     size = if is_at_end {
       text.size
     } else {
-      text[searched..].find_last('\n').map(at => searched + at + 1) else 0
+      size_of_lines(text, searched, end - reader.position())
     }
 
     lines = text[..size]
     section.add(
-      if reader.position() == 0 { lines.strip_prefix(byte_order_mark) else lines } else { lines }
+      if reader.position() > 0 { lines } else { lines.strip_prefix(byte_order_mark) else lines }
     )
     if is_at_end { break }
     searched = text.size - size
@@ -39,4 +95,14 @@ fn read_section(take reader: io.Reader, rate: Rate) -> Section {
   }
 
   section
+}
+
+// Returns the size of the whole lines that start before `end`. The first `searched` bytes have no
+// line feed, and skipping them keeps a very long line from being searched again and again.
+fn size_of_lines(text: [u8], searched: Size, end: Size) -> Size {
+  require searched <= text.size
+
+  from = (end - 1).clamp(searched, text.size)
+  if text[from..].find('\n') is some(at) { return from + at + 1 }
+  text[searched..from].find_last('\n').map(at => searched + at + 1) else 0
 }
