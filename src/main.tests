@@ -206,3 +206,46 @@ test "pack agrees with the plain version, on right and wrong lists" (count: u8) 
   expect outcome_of(() => main_with(sizes), text, rate)
     == outcome_of(() => plain_pack(rate) catch _ { 2 }, text, rate)
 }
+
+fn with_tiny_sections(scene: fn()) {
+  with_sizes(Sizes { list_section: 8 }, () => {
+    write_file("show.txt", show)
+    write_file("old.cue", "old")
+    scene()
+  })
+}
+
+test "whatever fails while a long list is packed, the output is old or new" with scenarios {
+  with_tiny_sections(() => check_all_or_nothing("pack show.txt -r 100 -o old.cue"))
+}
+
+test "two runs that pack long lists to one file leave one whole table" with scenarios {
+  with_tiny_sections(() => {
+    check_concurrent("pack show.txt -r 25 -o old.cue", "pack show.txt -r 30 -o old.cue")
+  })
+}
+
+test "the header has the right size, however bad the guess at the count" with scenarios {
+  with_sizes(Sizes { list_section: 64 }, () => {
+    comments = "# no cues here\n".repeat(40)
+    (text, count) =
+      each(("{"5\n".repeat(128)}{comments}", 128), ("{comments}{"5\n".repeat(127)}{comments}", 127))
+
+    write_file("show.txt", text)
+    expect run_command("pack show.txt -r 100 -o show.cue") == CommandResult {}
+    expect read_file_bytes("show.cue") == packed.pack(List<Micros>.filled(count, 5), 100)
+  })
+}
+
+test "a long list's mistake is reported, and nothing written, whatever the output" with scenarios {
+  with_tiny_sections(() => {
+    write_file("show.txt", "{show}\n10\n")
+    output = each("old.cue", "no/such.cue", "/dev/stdout")
+    expect run_command("pack show.txt -r 100 -o {output}") == CommandResult {
+      exit_code: 1,
+      stderr: "cuepack: line 5: this cue starts before the one above it\n",
+    }
+
+    expect read_file("old.cue") == "old"
+  })
+}

@@ -1,8 +1,9 @@
 // Reads a cue list, and saves its packed table. A long file's sections are packed on all cores.
 import cores
+import file_changes
 import io
 import ./packed
-import ./section { Progress, Section }
+import ./section { BadLine, Progress, Section }
 import ./ticks { Rate }
 
 const byte_order_mark: [u8; 3] = [0xef, 0xbb, 0xbf]
@@ -13,6 +14,7 @@ pub fn pack(input: Path, rate: Rate, output: Path, section_size: Size) {
   if io.stat(input) is some(stat) and stat.kind is :file and stat.size > section_size {
     file = io.open(input)
     list = LongList { size: file.size(), file, rate, section_size }
+    if can_be_drafted(output) { return list.save_while_packing(output) }
     (count, deltas) = list.pack(List<u8>(), (edit deltas, bytes) => deltas.extend(bytes))
     save(output, rate, count, [], deltas)
   } else {
@@ -34,6 +36,55 @@ fn save(output: Path, rate: Rate, count: Size, first_deltas: [u8], other_deltas:
 // A cue list in a regular file. If that grows past `size` meanwhile, the rest is ignored.
 type LongList { file: io.File, size: Size, rate: Rate, section_size: Size } where section_size > 0
 
+// A plain file is saved by way of a draft, which is dropped if there's a mistake. A pipe can't be,
+// and a link may lead to one, so their table is held until it's whole.
+fn can_be_drafted(output: Path) -> Bool {
+  stat = io.stat_no_follow(output) catch _ { return false }
+  if stat is some(found) { found.kind is :file } else { true }
+}
+
+// The header comes first, but its size depends on the number of cues. So that's guessed, and the
+// list is packed again if the guess leaves the wrong amount of room.
+fn LongList.save_while_packing(self, output: Path) {
+  var guess = @estimate_count()
+  loop {
+    return @save_with_guess(output, guess) catch e {
+      match e {
+        WrongGuess(wrong) => {
+          guess = wrong.count
+          continue
+        }
+        BadLine(bad_line) => fail bad_line
+        io.Error(error) => {
+          // A mistake in the list is reported ahead of any trouble with the output.
+          _ = @pack((), (edit _, _) => {})
+          fail error
+        }
+      }
+    }
+  }
+}
+
+data WrongGuess { count: Size }
+
+fn LongList.save_with_guess(self, output: Path, guess: Size) {
+  file_changes.save_by_writer(output, (edit writer) => {
+    writer.add(packed.header_bytes(@rate, guess))
+    room = writer.position()
+    (count, filled) = @pack(writer.take(), (edit out, bytes) => out.add(bytes))
+    writer = filled
+    header = packed.header_bytes(@rate, count)
+    if header.size != room { fail WrongGuess { count } }
+    writer.rewrite(0, header)
+  })
+}
+
+// Takes the whole list to be as dense as its middle.
+fn LongList.estimate_count(self) -> Size {
+  sample_size = min(@section_size, 1 << 16)
+  @section(@size / 2, sample_size).count * (@size / sample_size)
+}
+
 // Adds the deltas to `out`, in order. Returns the number of cues, and `out`.
 fn LongList.pack<T: Owned>(
   self,
@@ -45,7 +96,7 @@ fn LongList.pack<T: Owned>(
     starts,
     :in_order,
     (Progress.new(), out),
-    start => @section(start),
+    start => @section(start, @section_size),
     (edit state, section) => {
       add(edit state.1, state.0.join(section))
       add(edit state.1, section.deltas)
@@ -55,11 +106,11 @@ fn LongList.pack<T: Owned>(
   (progress.count, filled)
 }
 
-// Packs the lines that start in the `section_size` bytes from `start` on.
-fn LongList.section(self, start: Size) -> Section {
-  (from, end) = (max(start - 1, 0), start + @section_size)
+// Packs the lines that start in the `size` bytes from `start` on.
+fn LongList.section(self, start: Size, size: Size) -> Section {
+  (from, end) = (max(start - 1, 0), start + size)
   var reader = @file.reader(from, @size - from)
-  if reader.size() is some(size) and size < @size { fail @file.error(:busy) }
+  if reader.size() is some(size_now) and size_now < @size { fail @file.error(:busy) }
   if start > 0 { skip_line(edit reader, end) }
   read_section(reader, @rate, end)
 }

@@ -16,7 +16,7 @@ data FirstCue { line: Size, time: Micros }
 pub type Section {
   rate: Rate,
   cues: CueList,
-  count: Size = 0,
+  pub readonly count: Size = 0,
   first: FirstCue? = none,
   pub readonly deltas: List<u8> = [],
   pub readonly mistake: Mistake? = none,
