@@ -31,7 +31,7 @@ BenchOptions is cli.Cli { long_gaps as "--long-gaps PERCENT" }
 
 // How many bytes are handled at a time. These change no answer, and the tests make them tiny.
 data Sizes {
-  list_section: Size = 1 << 21,   // what one core packs
+  list_section: Size = 1 << 22,   // what one core packs
   held_table: Size = 1 << 20,     // a table up to this size is read just once
   table_piece: Size = 1 << 17,    // what one core checks
   listing_block: Size = 1 << 18,  // what one write prints

@@ -71,12 +71,21 @@ fn LongList.save_with_guess(self, output: Path, guess: Size) {
   file_changes.save_by_writer(output, (edit writer) => {
     writer.add(packed.header_bytes(@rate, guess))
     room = writer.position()
-    (count, filled) = @pack(writer.take(), (edit out, bytes) => out.add(bytes))
+    (count, filled) = @pack(writer.take(), add_and_sync)
     writer = filled
     header = packed.header_bytes(@rate, count)
     if header.size != room { fail WrongGuess { count } }
     writer.rewrite(0, header)
   })
+}
+
+const bytes_per_sync = 1 << 22
+
+// The save ends with a sync. Syncing on the way too lets the disk work while the other cores pack.
+fn add_and_sync(edit writer: file_changes.Writer, bytes: [u8]) {
+  before = writer.position()
+  writer.add(bytes)
+  if writer.position() / bytes_per_sync > before / bytes_per_sync { writer.sync() }
 }
 
 // Takes the whole list to be as dense as its middle.
