@@ -11,6 +11,7 @@ const block_size = 64
 pub simd fn encode(ticks: [Tick]) -> List<u8> {
   proved require ticks.is_sorted()
   claim same as deltas.encode
+  claim if ticks.size > 0 { result.size >= deltas.delta_encoding(ticks[0]).size }
 
   // What one pass of the plain loop adds.
   prove every i in 1..ticks.size {

@@ -1,6 +1,6 @@
 // Reads a cue list, which has one start time in microseconds on each line. Blank lines are skipped,
 // and a # starts a comment.
-must not panic
+must only panic explicitly
 
 part fast_lines
 
@@ -20,6 +20,8 @@ pub table Mistake | message: LogLine {
 pub fn CueList.new() -> CueList { CueList { times: [] } }
 
 pub fn CueList.add_line(edit self, line: [u8]) fails Mistake {
+  claim never panics
+
   // In a file with such line endings, the first comment would hide every cue after it.
   if line.has('\r') { fail :carriage_return }
 
@@ -43,9 +45,14 @@ pub fn CueList.add_first_line(edit self, text: [u8]) -> Size fails Mistake {
   end = text.find_or_end('\n')
   line = text[..end]
   @add_line(if end < text.size { line.strip_suffix("\r") else line } else { line })
-  @lines += 1
+  @lines = add_counts(@lines, 1)
   min(end + 1, text.size)
 }
 
 // The last time is all that's needed to go on.
 pub fn CueList.keep_only_last(edit self) { @times.remove_range(0, max(@times.size - 1, 0)) }
+
+// Adds up lines or cues. A pipe puts no limit on those, but this many would take years to read.
+pub fn add_counts(a: Size, b: Size) -> Size {
+  Size.of(a + b) else panic("a list has over 2^56 lines")
+}

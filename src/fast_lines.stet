@@ -149,7 +149,7 @@ inline fn CueList.add_gathered(
     return false
   }
 
-  @lines += count
+  @lines = add_counts(@lines, count)
   true
 }
 
@@ -158,6 +158,12 @@ inline fn is_in_order(times: [Micros]) -> Bool {
   claim result == times.is_sorted()
 
   var smallest_gap = 0
-  for i in 1..times.size { smallest_gap = min(smallest_gap, times[i] - times[i - 1]) }
+  for i in 1..times.size {
+    invariant smallest_gap <= 0
+    invariant (smallest_gap == 0) == every j in 1..i { times[j - 1] <= times[j] }
+
+    smallest_gap = min(smallest_gap, times[i] - times[i - 1])
+  }
+
   smallest_gap == 0
 }

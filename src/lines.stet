@@ -76,6 +76,8 @@ inline fn Stretch.starting_at(first: Tick, rate: Rate) -> Stretch? {
 
 // Writes lines until a tick is outside the stretch or `out` is full. Returns how many it wrote.
 inline fn Stretch.put_lines(self, edit out: [u8], ticks: [Tick], reciprocal: Reciprocal) -> Size {
+  proved require @ticks_in + @span <= seconds_per_high * reciprocal.rate
+
   var end = 0
   for i, tick in ticks {
     offset = tick - @first
@@ -123,14 +125,36 @@ inline fn last_digits(n: Low, count: Int) -> u64 {
 
 // Divides by the rate with a multiplication. The factor is 2^(62 + shift) / rate, rounded up,
 // which gives the exact quotient of any number below 2^62.
-type Reciprocal { factor: u64, shift: Int, half_rate: Int }
-  where 1 <= shift <= 20, 0 <= half_rate <= 500_000
+type Reciprocal { rate: Rate, factor: u64, shift: Int } where 1 <= shift <= 20
+  claim @rate < 1 << @shift and 0 < @factor * @rate - (1 << (62 + @shift)) <= @rate
 
 fn Reciprocal.new(rate: Rate) -> Reciprocal {
   shift = u64(rate).bit_width()
-  Reciprocal { factor: u64((i128(1) << (62 + shift)) / rate + 1), shift, half_rate: rate / 2 }
+  Reciprocal { rate, factor: u64((i128(1) << (62 + shift)) / rate + 1), shift }
+}
+
+inline fn Reciprocal.divide(self, n: Int) -> Int {
+  require 0 <= n < 1 << 62
+  claim result == n / @rate
+
+  quotient = Int(u64(4 * u64(n)).mul_high(@factor) >> @shift)
+  prove quotient == n * @factor / (1 << (62 + @shift)) by { cases @shift }
+  proof reciprocal_is_exact(n, @rate, @factor, 1 << (62 + @shift))
+  quotient
+}
+
+// The factor's excess is too small to carry the product past a whole number.
+proof fn reciprocal_is_exact(n: Int, rate: Int, factor: Int, scale: Int) {
+  require n >= 0, rate > 0, 0 < factor * rate - scale <= rate, n * rate < scale
+  claim n * factor / scale == n / rate
+
+  prove n * scale <= n * factor * rate < (n + 1) * scale
+  prove n / rate * scale <= n * factor
+  prove n * factor < (n / rate + 1) * scale
 }
 
 inline fn Reciprocal.micros_at(self, tick: Low) -> Low {
-  Int(u64(4 * (tick * micros_per_second + @half_rate)).mul_high(@factor) >> @shift)
+  proved require tick < seconds_per_high * @rate
+
+  @divide(tick * micros_per_second + @rate / 2)
 }

@@ -27,8 +27,11 @@ fn plain_tally(bytes: [u8]) -> Tally? {
 pub simd fn tally(bytes: [u8]) -> Tally? {
   tested claim same as plain_tally
 
-  var cues = bytes.size, small_sum = 0, wide_sum: Tick = 0, wide_end = 0
+  var cues = bytes.size, small_sum = byte_sum(bytes), wide_sum: Tick = 0, wide_end = 0
   for start in 0..bytes.size by block_size {
+    invariant 0 <= wide_end <= bytes.size and bytes.size - wide_end <= cues <= bytes.size
+    invariant bytes[wide_end..].sum() <= small_sum
+
     var block = [u8(0); block_size]
     if start + block_size <= bytes.size {
       block.copy_from(bytes[start..start + block_size])
@@ -36,25 +39,34 @@ pub simd fn tally(bytes: [u8]) -> Tally? {
       block[..bytes.size - start].copy_from(bytes[start..])
     }
 
-    var block_sum: u32 = 0
-    for lane in 0..block_size { block_sum += block[lane] }
-    small_sum += block_sum
-
     var escapes = masks.bitmask_x64(lane => block[lane] == escape)
     while escapes != 0 {
+      invariant 0 <= wide_end <= bytes.size and bytes.size - wide_end <= cues <= bytes.size
+      invariant bytes[wide_end..].sum() <= small_sum
+
       at = start + masks.first_set_bit(escapes)
       escapes = masks.clear_first_set_bit(escapes)
       if at < wide_end { continue }  // It's part of the varint before it.
 
       varint = try read_varint(bytes, at + 1)
+
+      prove bytes[wide_end..].sum() == bytes[wide_end..at].sum() + bytes[at..].sum()
       wide_end = at + 1 + varint.size
+      prove bytes[at..].sum() == bytes[at] + varint.byte_sum + bytes[wide_end..].sum()
+
       wide_sum = try wide_sum.checked_add(varint.value)
-      small_sum -= escape + varint.byte_sum
+      small_sum -= bytes[at] + varint.byte_sum
       cues -= varint.size
     }
   }
 
   Tally { cues, last_tick: try wide_sum.checked_add(small_sum) }
+}
+
+inline fn byte_sum(bytes: [u8]) -> Int {
+  claim result == bytes.sum()
+
+  bytes.sum(byte => Int(byte))
 }
 
 // Appends the ticks that follow `previous`, up to the first delta that's cut short or leads past
@@ -93,13 +105,53 @@ data Varint { value: Tick, size: Int, byte_sum: Int } where 1 <= size <= leb128.
 
 // Reads the delta that follows an escape. Returns none if it's cut short or too large.
 inline fn read_varint(bytes: [u8], at: Size) -> Varint? {
-  tested claim same as plain_read_varint
+  claim same as plain_read_varint
+  claim if result is some(varint) {
+    at + varint.size <= bytes.size and varint.byte_sum == bytes[at..at + varint.size].sum()
+  }
 
-  // A varint's size is hard to predict, so one of up to four bytes is read with no branch on it.
   word = bytes.le32(at) else return plain_read_varint(bytes, at)
-  ends = ~word & 0x8080_8080
-  if ends == 0 { return plain_read_varint(bytes, at) }
+  if (word & 0x8080_8080) == 0x8080_8080 { return plain_read_varint(bytes, at) }
+  varint = short_varint(word)
+  prove bytes[at] == byte_of(word, 0) and bytes[at + 1] == byte_of(word, 1)
+  prove bytes[at + 2] == byte_of(word, 2) and bytes[at + 3] == byte_of(word, 3)
+  prove varint.byte_sum == bytes[at..at + varint.size].sum() by { cases varint.size }
+  prove varint.size == leb128.end(bytes[at..], 0) by { unfold leb128.end(bytes[at..], 0) 4 }
+  prove varint.value == leb128.value(bytes[at..], varint.size) by {
+    cases varint.size
+    unfold leb128.value(bytes[at..], varint.size) 5
+  }
 
+  varint
+}
+
+// Reads a varint of up to four bytes. Its size is hard to predict, so there's no branch on that.
+inline fn short_varint(word: u32) -> Varint {
+  proved require (word & 0x8080_8080) != 0x8080_8080
+  claim result.size
+    == if byte_of(word, 0) < 128 {
+      1
+    } else if byte_of(word, 1) < 128 {
+      2
+    } else if byte_of(word, 2) < 128 {
+      3
+    } else {
+      4
+    } by bits
+
+  claim result.size < 4 or byte_of(word, 3) < 128 by bits
+  claim result.byte_sum
+    == kept(word, 0, result.size)
+      + kept(word, 1, result.size)
+      + kept(word, 2, result.size)
+      + kept(word, 3, result.size) by bits
+  claim result.value
+    == (kept(word, 0, result.size) % 128)
+      + (kept(word, 1, result.size) % 128) * 128
+      + (kept(word, 2, result.size) % 128) * 16384
+      + (kept(word, 3, result.size) % 128) * 2097152 by bits
+
+  ends = ~word & 0x8080_8080
   own = Int(word & (ends ^ (ends - 1)))
   pairs = (own & 0x007f_007f) | ((own >> 1) & 0x3f80_3f80)
   pair_sums = (own & 0x00ff_00ff) + ((own >> 8) & 0x00ff_00ff)
@@ -110,9 +162,15 @@ inline fn read_varint(bytes: [u8], at: Size) -> Varint? {
   }
 }
 
+spec fn byte_of(word: u32, i: Int) -> Int { (Int(word) >> (8 * i)) & 0xff }
+
+spec fn kept(word: u32, i: Int, size: Int) -> Int {
+  if i < size { byte_of(word, i) } else { 0 }
+}
+
 fn plain_read_varint(bytes: [u8], at: Size) -> Varint? {
   hint.no_inline()
   var end: Int = at
   value = try Tick.of(try leb128.read(bytes, edit end))
-  Varint { value, size: end - at, byte_sum: bytes[at..end].sum(byte => Int(byte)) }
+  Varint { value, size: end - at, byte_sum: byte_sum(bytes[at..end]) }
 }

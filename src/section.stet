@@ -1,11 +1,11 @@
 // Packs a cue list in sections, each of which can be packed without knowing what comes before it.
 // Every tick is rounded from its own time, so only a section's first delta has to wait.
-must not panic
+must only panic explicitly
 
 import ./bulk
-import ./cue_list { CueList, Mistake }
+import ./cue_list { CueList, Mistake, add_counts }
 import ./deltas
-import ./ticks { Micros, Rate, fast_nearest_ticks, nearest_tick }
+import ./ticks { Micros, Rate, fast_nearest_ticks, nearest_tick, rounding_keeps_order }
 
 // Lines are numbered from 1.
 pub data BadLine { number: Size, mistake: Mistake }
@@ -47,7 +47,7 @@ fn Section.add_lines(edit self, text: [u8]) fails Mistake {
   packed_tick = ticks.first() else return
   bytes = bulk.encode(ticks)
   @deltas.extend(bytes[deltas.encode([packed_tick]).size..])
-  @count += ticks.size - 1
+  @count = add_counts(@count, ticks.size - 1)
   @cues.keep_only_last()
 }
 
@@ -61,16 +61,17 @@ pub fn Progress.join(edit self, section: Section) -> List<u8> fails BadLine {
   var bytes = List<u8>()
   if section.first is some(first) {
     if first.time < @last_time {
-      fail BadLine { number: @lines + first.line, mistake: :out_of_order }
+      fail BadLine { number: add_counts(@lines, first.line), mistake: :out_of_order }
     }
 
+    proof rounding_keeps_order(@last_time, first.time, section.rate)
     delta = nearest_tick(first.time, section.rate) - nearest_tick(@last_time, section.rate)
     deltas.put_delta(edit bytes, u64(delta))
   }
 
-  @lines += section.cues.lines
-  if section.mistake is some(mistake) { fail BadLine { number: @lines + 1, mistake } }
-  @count += section.count
+  @lines = add_counts(@lines, section.cues.lines)
+  if section.mistake is some(mistake) { fail BadLine { number: add_counts(@lines, 1), mistake } }
+  @count = add_counts(@count, section.count)
   @last_time = section.cues.times.last() else @last_time
   bytes
 }

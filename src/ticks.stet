@@ -46,7 +46,8 @@ const row_size = 16
 
 pub simd fn fast_nearest_ticks(times: [Micros], rate: Rate) -> List<Tick> {
   proved require times.is_sorted()
-  tested claim same as nearest_ticks
+  claim same as nearest_ticks
+  claim result.is_sorted()
 
   // Counting from the first time's whole second keeps the products small.
   seconds = (times.first() else return []) / micros_per_second
@@ -60,7 +61,7 @@ pub simd fn fast_nearest_ticks(times: [Micros], rate: Rate) -> List<Tick> {
   for at in 0..times.size - row_size + 1 by row_size {
     var row = [Tick(0); row_size]
     for k in 0..row_size {
-      row[k] = base_tick + float_nearest_tick(times[at + k] - base_time, rate)
+      row[k] = base_tick + round_millionths((times[at + k] - base_time) * rate)
     }
 
     ticks.extend(row)
@@ -71,14 +72,19 @@ pub simd fn fast_nearest_ticks(times: [Micros], rate: Rate) -> List<Tick> {
 }
 
 // The extra 0.5 keeps a tie from falling just short of its tick.
-inline fn float_nearest_tick(time: Int, rate: Rate) -> Tick {
-  proved require 0 <= time * rate <= float_limit
-  tested claim result == (time * rate + 500_000) / 1_000_000
+inline fn round_millionths(n: Int) -> Tick {
+  proved require 0 <= n <= float_limit
+  claim result == (n + 500_000) / 1_000_000
 
-  ((F64(time) * F64(rate) + 500_000.5) * 1.0e-6).to_int_clamped(0, max_float_ticks)
+  ((F64(n) + 500_000.5) * 1.0e-6).to_int_clamped(0, max_float_ticks)
 }
 
 // When a tick plays, to the nearest microsecond. A tick that was rounded up can be past any Micros.
 pub fn micros_at(tick: Tick, rate: Rate) -> i128 {
   (i128(tick) * micros_per_second + rate / 2) / rate
+}
+
+pub proof fn rounding_keeps_order(earlier: Micros, later: Micros, rate: Rate) {
+  require earlier <= later
+  claim nearest_tick(earlier, rate) <= nearest_tick(later, rate)
 }
