@@ -1,10 +1,9 @@
 // Prints a table's listing. Nearly all of the time goes to the system's writes, so other cores
 // prepare the next blocks while one writes. A file takes them fastest if they all have the same
-// round size, and if each is written by the core whose cache holds it.
+// round size, so a line may be split between two.
 import cores
 import io
 import leb128
-import tasks
 import ./lines
 import ./packed { Header }
 import ./scan
@@ -22,24 +21,18 @@ pub fn print(table: TableFile, header: Header, block_size: Size) {
   require block_size > 0
 
   cores.at_most(if header.count < min_cues_for_cores { 1 } else { max_cores })
-  print_blocks(table, header, block_size)
-}
-
-fn print_blocks(table: TableFile, header: Header, block_size: Size) {
-  with Turns = Turn {} {
-    _ = cores.fold_stream(
-      Cutter.new(header, block_size),
-      (edit cutter) => cutter.next_block(table),
-      :any_order,
-      (),
-      block => print_in_turn(block.number, block.text(header.rate, block_size)),
-      (edit _, _) => {},
-    )
-  }
+  _ = cores.fold_stream(
+    Cutter.new(header, block_size),
+    (edit cutter) => cutter.next_block(table),
+    :in_order,
+    (),
+    block => block.text(header.rate, block_size),
+    (edit _, text) => io.with_stdout(add => add(text)),
+  )
 }
 
 // A block has some text that's left over from the one before, and then a line for each tick.
-type Block { number: Size, lead: List<u8> = [], ticks: List<Tick> = [] }
+type Block { lead: List<u8> = [], ticks: List<Tick> = [] }
 
 fn Block.text(self, rate: Rate, block_size: Size) -> List<u8> {
   var text = List<u8>()
@@ -55,12 +48,12 @@ type Cutter { rate: Rate, block_size: Size, next: Block, at: Size, last_tick: Ti
 
 fn Cutter.new(header: Header, block_size: Size) -> Cutter {
   heading = lines.heading(Size(header.count), header.rate)
-  next = Block { number: 0, lead: heading.into_bytes() }
+  next = Block { lead: heading.into_bytes() }
   Cutter { rate: header.rate, block_size, next, at: header.size }
 }
 
 fn Cutter.next_block(edit self, table: TableFile) -> Block? {
-  var block = replace(edit @next, Block { number: @next.number + 1 })
+  var block = replace(edit @next, Block {})
   var room = @block_size - block.lead.size, count = 0
   while room > 0 {
     line_size = @line_size(block.ticks.get(count) else @last_tick)
@@ -107,35 +100,4 @@ fn Cutter.decode_more(edit self, edit ticks: List<Tick>, table: TableFile, wante
   if used == 0 { fail table.changed() }
   @at += used
   @last_tick = ticks[ticks.size - 1]
-}
-
-// Waking a core takes about as long as a write, so it first polls for the length of a few writes.
-const polls_before_sleep = 10_000
-
-const turn_ended = tasks.Notify.new()
-
-// The number of the block that's to be printed next.
-type Turn { number: Size = 0 }
-
-locked port Turns = Turn { has_come, end }
-
-fn Turn.has_come(self, number: Size) -> Bool { @number == number }
-
-fn Turn.end(edit self) {
-  @number += 1
-  turn_ended.wake_all()
-}
-
-fn print_in_turn(number: Size, text: [u8]) {
-  for _ in 0..polls_before_sleep {
-    if Turns.has_come(number) { break }
-  }
-
-  // The wait is canceled if another block couldn't be printed.
-  if not turn_ended.wait_until(() => Turns.has_come(number)) {
-    fail io.error("standard output", :canceled)
-  }
-
-  io.with_stdout(add => add(text))
-  Turns.end()
 }

@@ -34,7 +34,7 @@ data Sizes {
   list_section: Size = 1 << 22,   // what one core packs
   held_table: Size = 1 << 20,     // a table up to this size is read just once
   table_piece: Size = 1 << 17,    // what one core checks
-  listing_block: Size = 1 << 18,  // what one write prints
+  listing_block: Size = 1 << 19,  // what one write prints
 }
 
 fn pack(input: Path, rate: Rate, output: Path, sizes: Sizes) -> u8 {
