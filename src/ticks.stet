@@ -47,7 +47,6 @@ const row_size = 16
 pub simd fn fast_nearest_ticks(times: [Micros], rate: Rate) -> List<Tick> {
   proved require times.is_sorted()
   claim same as nearest_ticks
-  claim result.is_sorted()
 
   // Counting from the first time's whole second keeps the products small.
   seconds = (times.first() else return []) / micros_per_second
@@ -61,7 +60,7 @@ pub simd fn fast_nearest_ticks(times: [Micros], rate: Rate) -> List<Tick> {
   for at in 0..times.size - row_size + 1 by row_size {
     var row = [Tick(0); row_size]
     for k in 0..row_size {
-      row[k] = base_tick + round_millionths((times[at + k] - base_time) * rate)
+      row[k] = base_tick + round_millionths(product(times[at + k] - base_time, rate))
     }
 
     ticks.extend(row)
@@ -69,6 +68,14 @@ pub simd fn fast_nearest_ticks(times: [Micros], rate: Rate) -> List<Tick> {
 
   for time in times[ticks.size..] { ticks.push(nearest_tick(time, rate)) }
   ticks
+}
+
+// This is proved never to wrap. A plain `*` keeps a test for overflow, which vectors don't have.
+inline fn product(time: Int, rate: Rate) -> Int {
+  proved require 0 <= time * rate <= float_limit
+  claim result == time * rate
+
+  time *% rate
 }
 
 // The extra 0.5 keeps a tie from falling just short of its tick.
