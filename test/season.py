@@ -2,9 +2,11 @@
 """Packs and unpacks a season of a million cues, and compares both with a model of the format."""
 import os
 import random
+import signal
 import subprocess
 from fractions import Fraction
 from itertools import accumulate
+from subprocess import PIPE
 
 PROGRAM = os.environ["PROGRAM"]
 
@@ -19,6 +21,16 @@ def model_table(ticks, rate):
     return b"CUE\x01" + varint(rate) + varint(len(ticks)) + body
 
 
+def model_listing(ticks, rate):
+    lines = (f"{tick}\t{(tick * 1_000_000 + rate // 2) // rate}\n" for tick in ticks)
+    return f"# {len(ticks):,} cues at {rate} Hz\n# tick\tmicroseconds\n" + "".join(lines)
+
+
+def run(*args, **options):
+    result = subprocess.run([PROGRAM, *args], **{"stdout": PIPE, "stderr": PIPE, **options})
+    return result.returncode, result.stdout, result.stderr
+
+
 # Each of the 250 nights has 4,000 cues: mostly chases, with a pause now and then.
 random.seed(1)
 times = []
@@ -26,8 +38,11 @@ for night in range(250):
     gaps = (random.randrange(30_000_000 if random.random() < 0.05 else 250_000) for _ in range(4000))
     times += [night * 86_400_000_000 + time for time in accumulate(gaps)]
 
-with open("season.txt", "w") as file:
-    file.writelines(f"{time}\n" for time in times)
+headings = (f"# Night {i // 4000 + 1}\n" if i % 4000 == 0 else "" for i in range(len(times)))
+endings = random.choices(["\n", "\r\n", "  # hold\n"], [90, 5, 5], k=len(times))
+text = "".join(f"{heading}{time}{end}" for heading, time, end in zip(headings, times, endings)).encode()
+with open("season.txt", "wb") as file:
+    file.write(text)
 
 for rate in [30, 1000, 999_999]:
     subprocess.run([PROGRAM, "pack", "season.txt", "-r", str(rate), "-o", "season.cue"], check=True)
@@ -38,4 +53,30 @@ for rate in [30, 1000, 999_999]:
     worst = max(abs(tick * 1_000_000 - time * rate) for tick, time in zip(ticks, times))
     assert Fraction(worst, 1_000_000) <= Fraction(1, 2), f"a cue is over half a tick out at {rate} Hz"
     with open("season.cue", "rb") as file:
-        assert file.read() == model_table(ticks, rate), f"the bytes differ at {rate} Hz"
+        table = file.read()
+    assert table == model_table(ticks, rate), f"the bytes differ at {rate} Hz"
+    assert listing == model_listing(ticks, rate), f"the listing differs at {rate} Hz"
+
+# A pipe can't be read twice or rewritten, so each takes another path.
+options = ["-r", str(rate), "-o", "/dev/stdout"]
+assert run("pack", "season.txt", *options) == (0, table, b"")
+assert run("pack", "/dev/stdin", *options, input=text) == (0, table, b"")
+assert run("unpack", "/dev/stdin", input=table) == (0, listing.encode(), b"")
+
+# Trouble at the very end still leaves the old table, and prints no cues.
+with open("season.txt", "ab") as file:
+    file.write(b"5\n")
+mistake = b"cuepack: line 1000251: this cue starts before the one above it\n"
+assert run("pack", "season.txt", "-r", "30", "-o", "season.cue") == (1, b"", mistake)
+with open("season.cue", "rb") as file:
+    assert file.read() == table
+with open("damaged.cue", "wb") as file:
+    file.write(table + b"\xff")
+damage = b"cuepack: the delta of cue 1000001 is cut short or too large\n"
+assert run("unpack", "damaged.cue") == (1, b"", damage)
+
+# All the cores stop once the listing's reader has gone.
+with subprocess.Popen([PROGRAM, "unpack", "season.cue"], stdout=PIPE, stderr=PIPE) as child:
+    child.stdout.readline()
+    child.stdout.close()
+    assert child.wait(timeout=60) == -signal.SIGPIPE and child.stderr.read() == b""
