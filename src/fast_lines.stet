@@ -159,7 +159,6 @@ inline fn is_in_order(times: [Micros]) -> Bool {
 
   var smallest_gap = 0
   for i in 1..times.size {
-    invariant smallest_gap <= 0
     invariant (smallest_gap == 0) == every j in 1..i { times[j - 1] <= times[j] }
 
     smallest_gap = min(smallest_gap, times[i] - times[i - 1])

@@ -148,8 +148,6 @@ proof fn reciprocal_is_exact(n: Int, rate: Int, factor: Int, scale: Int) {
   require n >= 0, rate > 0, 0 < factor * rate - scale <= rate, n * rate < scale
   claim n * factor / scale == n / rate
 
-  prove n * scale <= n * factor * rate < (n + 1) * scale
-  prove n / rate * scale <= n * factor
   prove n * factor < (n / rate + 1) * scale
 }
 

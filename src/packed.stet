@@ -4,6 +4,9 @@
 //   a varint   the rate, in ticks per second
 //   a varint   the number of cues
 //   the rest   one delta for each cue, as deltas.stet describes
+//
+// `pack` and `unpack` here are the plain versions, which hold a whole table. The commands work in
+// pieces, and the tests compare them with these.
 must not panic
 
 import leb128

@@ -1,7 +1,6 @@
 // The fast readers of deltas. They take a table a piece at a time, and keep no tick for long.
 must not panic
 
-import hint
 import leb128
 import masks
 import ./deltas { escape }
@@ -164,12 +163,12 @@ inline fn short_varint(word: u32) -> Varint {
 
 spec fn byte_of(word: u32, i: Int) -> Int { (Int(word) >> (8 * i)) & 0xff }
 
+// The word's byte `i` if it's among the first `size`, and otherwise 0.
 spec fn kept(word: u32, i: Int, size: Int) -> Int {
   if i < size { byte_of(word, i) } else { 0 }
 }
 
 fn plain_read_varint(bytes: [u8], at: Size) -> Varint? {
-  hint.no_inline()
   var end: Int = at
   value = try Tick.of(try leb128.read(bytes, edit end))
   Varint { value, size: end - at, byte_sum: byte_sum(bytes[at..end]) }

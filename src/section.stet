@@ -5,7 +5,7 @@ must only panic explicitly
 import ./bulk
 import ./cue_list { CueList, Mistake, add_counts }
 import ./deltas
-import ./ticks { Micros, Rate, fast_nearest_ticks, nearest_tick, rounding_keeps_order }
+import ./ticks { Micros, Rate, fast_nearest_ticks, nearest_tick }
 
 // Lines are numbered from 1.
 pub data BadLine { number: Size, mistake: Mistake }
@@ -64,7 +64,6 @@ pub fn Progress.join(edit self, section: Section) -> List<u8> fails BadLine {
       fail BadLine { number: add_counts(@lines, first.line), mistake: :out_of_order }
     }
 
-    proof rounding_keeps_order(@last_time, first.time, section.rate)
     delta = nearest_tick(first.time, section.rate) - nearest_tick(@last_time, section.rate)
     deltas.put_delta(edit bytes, u64(delta))
   }

@@ -90,8 +90,3 @@ inline fn round_millionths(n: Int) -> Tick {
 pub fn micros_at(tick: Tick, rate: Rate) -> i128 {
   (i128(tick) * micros_per_second + rate / 2) / rate
 }
-
-pub proof fn rounding_keeps_order(earlier: Micros, later: Micros, rate: Rate) {
-  require earlier <= later
-  claim nearest_tick(earlier, rate) <= nearest_tick(later, rate)
-}
