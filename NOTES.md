@@ -23,3 +23,6 @@
 - A cue list's lines end with LF or CR LF. A CR anywhere else is refused, even in a comment.
 - `unpack` prints no cues from a damaged table. It accepts a number that's written wider than it
   needs to be, though `pack` never writes one.
+- `unpack` reads a table of over 1 MiB twice, to check it and then to print it. If another program
+  writes into that file meanwhile, it stops with exit code 2, having printed only the start of the
+  table that it checked. Replacing the file, as `pack` does, doesn't disturb it.
