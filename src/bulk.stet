@@ -11,13 +11,7 @@ const block_size = 64
 pub simd fn encode(ticks: [Tick]) -> List<u8> {
   proved require ticks.is_sorted()
   claim same as deltas.encode
-  claim if ticks.size > 0 { result.size >= deltas.delta_encoding(ticks[0]).size }
-
-  // What one pass of the plain loop adds.
-  prove every i in 1..ticks.size {
-    deltas.encode.after(i + 1).out
-      == deltas.encode.after(i).out + deltas.delta_encoding(ticks[i] - ticks[i - 1])
-  }
+  claim result == deltas.encoding(ticks, 0)
 
   var out = List<u8>()
   first = ticks.first() else return out
@@ -27,7 +21,7 @@ pub simd fn encode(ticks: [Tick]) -> List<u8> {
   // The second half is padding, so that put_run can read a whole block from any lane.
   var lead_bytes = [u8(0); 2 * block_size], at: Size = 1
   while at + block_size <= ticks.size {
-    invariant 1 <= at <= ticks.size and out == deltas.encode.after(at).out
+    invariant 1 <= at <= ticks.size and out == encoded(ticks, at)
 
     // A delta's first byte is either the delta itself or the escape.
     window = ticks[at - 1..at + block_size]
@@ -37,7 +31,7 @@ pub simd fn encode(ticks: [Tick]) -> List<u8> {
 
     var escapes = masks.bitmask_x64(lane => lead_bytes[lane] == escape), from = 0
     loop {
-      invariant 0 <= from <= block_size and out == deltas.encode.after(at + from).out
+      invariant 0 <= from <= block_size and out == encoded(ticks, at + from)
       invariant every lane in 0..block_size {
         has_bit(escapes, lane) == (lane >= from and lead_bytes[lane] == escape)
       }
@@ -45,20 +39,15 @@ pub simd fn encode(ticks: [Tick]) -> List<u8> {
       to = masks.first_set_bit(escapes)
       put_run(edit out, lead_bytes, from, to)
 
-      // Over the run, each pass of the plain loop adds just the delta's lead byte.
+      // Over the run, each cue adds just its delta's lead byte.
       prove every i in at + from..at + to {
         lead_bytes[i - at] == ticks[i] - ticks[i - 1] and lead_bytes[i - at] < escape
       }
 
-      prove every i in at + from..at + to {
-        deltas.encode.after(i + 1).out == deltas.encode.after(i).out + [lead_bytes[i - at]]
-      }
-
-      prove every i in at + from..at + to + 1 {
-        deltas.encode.after(i).out == deltas.encode.after(at + from).out + lead_bytes[from..i - at]
-      }
+      proof run_is_copied(ticks, at + from, lead_bytes[from..to])
 
       if to == block_size { break }
+      proof one_more_cue(ticks, at + to)
       put_delta(edit out, u64(window[to + 1] - window[to]))
       escapes = masks.clear_first_set_bit(escapes)
       from = to + 1
@@ -68,8 +57,9 @@ pub simd fn encode(ticks: [Tick]) -> List<u8> {
   }
 
   for i in at..ticks.size {
-    invariant out == deltas.encode.after(i).out
+    invariant out == encoded(ticks, i)
 
+    proof one_more_cue(ticks, i)
     put_delta(edit out, u64(ticks[i] - ticks[i - 1]))
   }
 
@@ -85,4 +75,35 @@ inline fn put_run(edit out: List<u8>, bytes: [u8; 2 * block_size], from: Int, to
   end = out.size + to - from
   out.extend(bytes[from..from + block_size])
   out.truncate(end)
+}
+
+// The bytes of the first `count` ticks.
+spec fn encoded(ticks: [Tick], count: Int) -> [u8] {
+  require 0 <= count <= ticks.size
+
+  deltas.encoding(ticks[..count], 0)
+}
+
+proof fn one_more_cue(ticks: [Tick], at: Int) {
+  require 1 <= at < ticks.size
+  claim encoded(ticks, at + 1)
+    == encoded(ticks, at) + deltas.delta_encoding(ticks[at] - ticks[at - 1])
+
+  deltas.encodings_join(ticks[..at], [ticks[at]], 0)
+  prove ticks[..at] + [ticks[at]] == ticks[..at + 1]
+}
+
+proof fn run_is_copied(ticks: [Tick], at: Int, run: [u8]) {
+  require 1 <= at, at + run.size <= ticks.size
+  require every i in at..at + run.size {
+    run[i - at] == ticks[i] - ticks[i - 1] and run[i - at] < escape
+  }
+
+  decreases run.size
+  claim encoded(ticks, at + run.size) == encoded(ticks, at) + run
+
+  if run.size > 0 {
+    run_is_copied(ticks, at, run[..run.size - 1])
+    one_more_cue(ticks, at + run.size - 1)
+  }
 }

@@ -22,6 +22,13 @@ pub spec fn encoding(ticks: [Tick], previous: Int) -> [u8] {
   delta_encoding(first - previous) + encoding(ticks[1..], first)
 }
 
+// Ticks can be encoded in two parts, if the second counts from the first's last tick.
+pub proof fn encodings_join(a: [Tick], b: [Tick], previous: Int) {
+  claim encoding(a + b, previous) == encoding(a, previous) + encoding(b, a.last() else previous)
+
+  if a.first() is some(first) { encodings_join(a[1..], b, first) }
+}
+
 pub inline fn put_delta(edit out: List<u8>, delta: u64) {
   claim out == old out + delta_encoding(Int(delta))
 

@@ -46,11 +46,7 @@ spec fn encoding(rate: Rate, ticks: [Tick]) -> [u8] {
 
 pub fn pack(times: [Micros], rate: Rate) -> List<u8> {
   proved require times.is_sorted()
-
-  // The plain encoder always returns, unless its output would be too large for a list.
-  claim if deltas.encode(nearest_ticks(times, rate)) returns _ {
-    result == encoding(rate, nearest_ticks(times, rate))
-  }
+  claim result == encoding(rate, nearest_ticks(times, rate))
 
   var out = header_bytes(rate, times.size)
   out.append(bulk.encode(nearest_ticks(times, rate)))
@@ -91,7 +87,7 @@ pub fn read_header(bytes: [u8]) -> Header fails Damage {
 // calls this: it's here to be proved.
 pub fn every_cue_comes_back_on_time(times: [Micros], rate: Rate) -> ProofOnly<Bool> {
   proved require times.is_sorted()
-  claim if deltas.encode(nearest_ticks(times, rate)) returns _ { succeeds and result }
+  claim succeeds and result
 
   unpacked = unpack(pack(times, rate))
   proof_only(
