@@ -75,6 +75,9 @@ fn read_delta(bytes: [u8]) -> (Tick, Size)? {
 }
 
 pub fn decode(bytes: [u8]) -> List<Tick> fails BadDelta {
+  claim succeeds == (decoding(bytes, 0) is not none)
+  claim if succeeds { decoding(bytes, 0) == some(result) }
+
   // It undoes the encoding of any table.
   claim every ticks: List<Tick> {
     if ticks.is_sorted() and bytes == encoding(ticks, 0) { succeeds and result == ticks }
@@ -97,19 +100,82 @@ pub fn decode(bytes: [u8]) -> List<Tick> fails BadDelta {
   ticks
 }
 
-// The ticks that the bytes hold after the tick `previous`, or none if they're damaged.
-spec fn decoding(bytes: [u8], previous: Int) -> List<Tick>? {
-  decreases bytes.size
+// The size of the delta that the bytes start with, or 0 if it's cut short or has over 64 bits.
+pub spec fn first_size(bytes: [u8]) -> Int {
+  claim 0 <= result <= bytes.size
 
-  first = bytes.first() else return []
-  size = if first == 255 { 1 + leb128.end(bytes[1..], 0) } else { 1 }
-  if first == 255 and size == 1 { return none }
-  tick = previous + if first == 255 { Int(leb128.first(bytes[1..])) } else { Int(first) }
-  if not 0 <= tick <= Int.max_value() { return none }
-  [tick] + try decoding(bytes[size..], tick)
+  first = bytes.first() else return 0
+  if first != 255 { return 1 }
+  if leb128.end(bytes[1..], 0) > 0 { 1 + leb128.end(bytes[1..], 0) } else { 0 }
 }
 
-proof fn decoding_undoes_encoding(ticks: [Tick], previous: Tick) {
+// The delta that the bytes start with.
+pub spec fn first_delta(bytes: [u8]) -> Int {
+  claim result >= 0
+
+  first = bytes.first() else return 0
+  if first == 255 { Int(leb128.first(bytes[1..])) } else { Int(first) }
+}
+
+// The ticks that the bytes hold after the tick `previous`, or none if they're damaged.
+pub spec fn decoding(bytes: [u8], previous: Int) -> List<Tick>? {
+  decreases bytes.size
+  claim if result is some(ticks) {
+    ticks.size <= bytes.size and (ticks.size == 0) == (bytes.size == 0)
+  }
+
+  if bytes.size == 0 { return [] }
+  tick = previous + first_delta(bytes)
+  if first_size(bytes) == 0 or not 0 <= tick <= Int.max_value() { return none }
+  [tick] + try decoding(bytes[first_size(bytes)..], tick)
+}
+
+// Bytes can be decoded in two parts, if the first ends with a whole delta.
+pub proof fn decodings_join(a: [u8], b: [u8], previous: Int) {
+  decreases a.size
+  claim if decoding(a, previous) is some(ticks) {
+    decoding(a + b, previous)
+      == if decoding(b, ticks.last() else previous) is some(rest) {
+        some(ticks + rest)
+      } else {
+        none
+      }
+  }
+
+  if first_size(a) > 0 {
+    first_delta_stays(a, b)
+    prove (a + b)[first_size(a)..] == a[first_size(a)..] + b
+    decodings_join(a[first_size(a)..], b, previous + first_delta(a))
+  }
+}
+
+// What follows a whole delta makes no difference to it.
+pub proof fn first_delta_stays(a: [u8], b: [u8]) {
+  require first_size(a) > 0
+  claim first_size(a + b) == first_size(a) and first_delta(a + b) == first_delta(a)
+
+  prove (a + b)[1..] == a[1..] + b
+
+  if a[0] == 255 { varint_stays(a[1..], b) }
+}
+
+pub proof fn varint_stays(a: [u8], b: [u8]) {
+  require leb128.end(a, 0) > 0
+  claim leb128.end(a + b, 0) == leb128.end(a, 0) and leb128.first(a + b) == leb128.first(a)
+
+  varint_end_stays(a, b, 0)
+  prove every size in 0..a.size + 1 { leb128.value(a + b, size) == leb128.value(a, size) }
+}
+
+proof fn varint_end_stays(a: [u8], b: [u8], from: Int) {
+  require leb128.end(a, from) > 0
+  decreases max(10 - from, 0)
+  claim leb128.end(a + b, from) == leb128.end(a, from)
+
+  if a[from] >= 128 { varint_end_stays(a, b, from + 1) }
+}
+
+pub proof fn decoding_undoes_encoding(ticks: [Tick], previous: Tick) {
   require every i in 1..ticks.size { ticks[i - 1] <= ticks[i] }
   require ticks.size == 0 or previous <= ticks[0]
   claim decoding(encoding(ticks, previous), previous) == ticks

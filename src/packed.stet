@@ -40,8 +40,34 @@ Damage is Shown {
   }
 }
 
-spec fn encoding(rate: Rate, ticks: [Tick]) -> [u8] {
-  magic[..] + leb128.encoding(rate) + leb128.encoding(ticks.size) + deltas.encoding(ticks, 0)
+pub spec fn header_encoding(rate: Rate, count: Int) -> [u8] {
+  require count >= 0
+
+  "CUE" + [1] + leb128.encoding(rate) + leb128.encoding(count)
+}
+
+// The bytes of a table.
+pub spec fn encoding(rate: Rate, ticks: [Tick]) -> [u8] {
+  header_encoding(rate, ticks.size) + deltas.encoding(ticks, 0)
+}
+
+// The header that the bytes start with, or none if it's damaged.
+pub spec fn header_of(bytes: [u8]) -> Header? {
+  claim if result is some(header) { header.size <= min(bytes.size, max_header_size) }
+
+  if not bytes.starts_with("CUE" + [1]) { return none }
+  (rate, rate_size) = (leb128.first(bytes[4..]), leb128.end(bytes[4..], 0))
+  rest = bytes[4 + rate_size..]
+  (count, count_size) = (leb128.first(rest), leb128.end(rest, 0))
+  if rate_size == 0 or count_size == 0 or not 1 <= rate <= 1_000_000 { return none }
+  Header { rate: Int(rate), count, size: 4 + rate_size + count_size }
+}
+
+// The ticks that a table holds, or none if it's damaged.
+pub spec fn ticks_of(bytes: [u8]) -> List<Tick>? {
+  header = try header_of(bytes)
+  ticks = try deltas.decoding(bytes[header.size..], 0)
+  if ticks.size == header.count { ticks } else { none }
 }
 
 pub fn pack(times: [Micros], rate: Rate) -> List<u8> {
@@ -54,6 +80,8 @@ pub fn pack(times: [Micros], rate: Rate) -> List<u8> {
 }
 
 pub fn header_bytes(rate: Rate, count: Size) -> List<u8> {
+  claim result == header_encoding(rate, count)
+
   var out = List<u8>()
   out.extend(magic)
   leb128.put(edit out, u64(rate))
@@ -62,10 +90,17 @@ pub fn header_bytes(rate: Rate, count: Size) -> List<u8> {
 }
 
 pub fn unpack(bytes: [u8]) -> Table fails Damage {
+  claim succeeds == (ticks_of(bytes) is not none)
+  claim if succeeds {
+    ticks_of(bytes) == some(result.ticks) and header_of(bytes)?.rate == some(result.rate)
+  }
+
   claim every rate: Rate, ticks: List<Tick> {
     if ticks.is_sorted() and bytes == encoding(rate, ticks) {
       succeeds and result.rate == rate and result.ticks == ticks
     }
+  } by {
+    table_reads_back(rate, ticks)
   }
 
   header = read_header(bytes)
@@ -75,6 +110,9 @@ pub fn unpack(bytes: [u8]) -> Table fails Damage {
 }
 
 pub fn read_header(bytes: [u8]) -> Header fails Damage {
+  claim succeeds == (header_of(bytes) is not none)
+  claim if succeeds { header_of(bytes) == some(result) }
+
   if not bytes.starts_with(magic) { fail :not_a_table }
   var at = magic.size
   stated_rate = leb128.read(bytes, edit at) else fail :bad_header
@@ -96,4 +134,40 @@ pub fn every_cue_comes_back_on_time(times: [Micros], rate: Rate) -> ProofOnly<Bo
       and unpacked.ticks.size == times.size
       and every i, tick in unpacked.ticks { is_within_half_a_tick(tick, times[i], rate) },
   )
+}
+
+// A table holds the rate and the ticks that were packed.
+pub proof fn table_reads_back(rate: Rate, ticks: [Tick]) {
+  require ticks.size <= Size.largest(), every i in 1..ticks.size { ticks[i - 1] <= ticks[i] }
+  claim ticks_of(encoding(rate, ticks)) == some(ticks)
+  claim header_of(encoding(rate, ticks))?.rate == some(rate)
+
+  bytes = encoding(rate, ticks)
+  leb128.reads_back(bytes[4..], u64(rate))
+  leb128.reads_back(bytes[4 + leb128.encoding(rate).size..], u64(ticks.size))
+  deltas.decoding_undoes_encoding(ticks, 0)
+}
+
+// A table that's cut short never passes for a shorter show, whoever wrote it. Read the other way,
+// this says that a table with anything added to it is refused too.
+pub proof fn cut_table_is_refused(kept: [u8], lost: [u8]) {
+  require ticks_of(kept + lost) is not none, lost.size > 0
+  claim ticks_of(kept) is none
+
+  if header_of(kept) is some(header) {
+    header_stays(kept, lost)
+    prove (kept + lost)[header.size..] == kept[header.size..] + lost
+    deltas.decodings_join(kept[header.size..], lost, 0)
+  }
+}
+
+// What follows a whole header makes no difference to it.
+pub proof fn header_stays(a: [u8], b: [u8]) {
+  require header_of(a) is not none
+  claim header_of(a + b) == header_of(a)
+
+  at = 4 + leb128.end(a[4..], 0)
+  prove (a + b)[4..] == a[4..] + b and (a + b)[at..] == a[at..] + b
+  deltas.varint_stays(a[4..], b)
+  deltas.varint_stays(a[at..], b)
 }
