@@ -1,9 +1,11 @@
 // The fast readers of deltas. They take a table a piece at a time, and keep no tick for long.
 must not panic
 
+part proofs/scan
+
 import leb128
 import masks
-import ./deltas { escape }
+import ./deltas { decoding, escape, first_delta, first_size }
 import ./ticks { Tick }
 
 const block_size = 64
@@ -16,20 +18,33 @@ pub fn Tally.after(self, before: Tally) -> Tally? {
   Tally { cues, last_tick: try before.last_tick.checked_add(@last_tick) }
 }
 
+// Whether this is the tally of the ticks that the bytes hold, or none if they're damaged.
+pub spec fn is_tally_of(tally: Tally?, bytes: [u8]) -> Bool {
+  ticks = decoding(bytes, 0) else return tally is none
+  tally is some(found) and found.cues == ticks.size and found.last_tick == (ticks.last() else 0)
+}
+
 // Returns none if a delta is cut short, or leads past the largest tick.
 fn plain_tally(bytes: [u8]) -> Tally? {
+  claim is_tally_of(result, bytes)
+
   ticks = deltas.decode(bytes) catch _ { return none }
   Tally { cues: ticks.size, last_tick: ticks.last() else 0 }
 }
 
 // Takes every byte for a small delta, and then corrects that at each escape.
 pub simd fn tally(bytes: [u8]) -> Tally? {
-  tested claim same as plain_tally
+  claim same as plain_tally
+  claim is_tally_of(result, bytes)
+
+  proof totals_match(bytes, 0)
 
   var cues = bytes.size, small_sum = byte_sum(bytes), wide_sum: Tick = 0, wide_end = 0
   for start in 0..bytes.size by block_size {
     invariant 0 <= wide_end <= bytes.size and bytes.size - wide_end <= cues <= bytes.size
     invariant bytes[wide_end..].sum() <= small_sum
+    invariant is_corrected(bytes, wide_end, cues, small_sum + wide_sum)
+    invariant every k in wide_end..min(start, bytes.size) { bytes[k] != escape }
 
     var block = [u8(0); block_size]
     if start + block_size <= bytes.size {
@@ -39,14 +54,29 @@ pub simd fn tally(bytes: [u8]) -> Tally? {
     }
 
     var escapes = masks.bitmask_x64(lane => block[lane] == escape)
+    spec var from = 0
     while escapes != 0 {
       invariant 0 <= wide_end <= bytes.size and bytes.size - wide_end <= cues <= bytes.size
       invariant bytes[wide_end..].sum() <= small_sum
+      invariant is_corrected(bytes, wide_end, cues, small_sum + wide_sum)
+      invariant 0 <= from <= block_size
+      invariant every k in wide_end..min(start + from, bytes.size) { bytes[k] != escape }
+      invariant every lane in 0..block_size {
+        has_bit(escapes, lane)
+          == (lane >= from and start + lane < bytes.size and bytes[start + lane] == escape)
+      }
+
+      decreases escapes
 
       at = start + masks.first_set_bit(escapes)
+      prove every k in start + from..at { not has_bit(escapes, k - start) }
+      prove every k in wide_end..at { bytes[k] != escape }
+      spec from = at - start + 1
       escapes = masks.clear_first_set_bit(escapes)
       if at < wide_end { continue }  // It's part of the varint before it.
 
+      proof small_deltas_add_up(bytes, wide_end, at)
+      proof wide_delta_adds_up(bytes, at)
       varint = try read_varint(bytes, at + 1)
 
       prove bytes[wide_end..].sum() == bytes[wide_end..at].sum() + bytes[at..].sum()
@@ -57,8 +87,13 @@ pub simd fn tally(bytes: [u8]) -> Tally? {
       small_sum -= bytes[at] + varint.byte_sum
       cues -= varint.size
     }
+
+    prove every k in start + from..min(start + block_size, bytes.size) {
+      not has_bit(escapes, k - start) and bytes[k] != escape
+    }
   }
 
+  proof small_deltas_add_up(bytes, wide_end, bytes.size)
   Tally { cues, last_tick: try wide_sum.checked_add(small_sum) }
 }
 
@@ -102,9 +137,16 @@ pub fn delta_start_near_end(bytes: [u8]) -> Size {
 
 data Varint { value: Tick, size: Int, byte_sum: Int } where 1 <= size <= leb128.max_size
 
+spec fn is_varint_at(found: Varint?, bytes: [u8], at: Size) -> Bool {
+  rest = bytes[min(at, bytes.size)..]
+  varint = found else return leb128.end(rest, 0) == 0 or leb128.first(rest) > Int.max_value()
+  varint.size == leb128.end(rest, 0) and varint.value == leb128.first(rest)
+}
+
 // Reads the delta that follows an escape. Returns none if it's cut short or too large.
 inline fn read_varint(bytes: [u8], at: Size) -> Varint? {
   claim same as plain_read_varint
+  claim is_varint_at(result, bytes, at)
   claim if result is some(varint) {
     at + varint.size <= bytes.size and varint.byte_sum == bytes[at..at + varint.size].sum()
   }
@@ -169,6 +211,8 @@ spec fn kept(word: u32, i: Int, size: Int) -> Int {
 }
 
 fn plain_read_varint(bytes: [u8], at: Size) -> Varint? {
+  claim is_varint_at(result, bytes, at)
+
   var end: Int = at
   value = try Tick.of(try leb128.read(bytes, edit end))
   Varint { value, size: end - at, byte_sum: byte_sum(bytes[at..end]) }

@@ -1,0 +1,62 @@
+// Why the fast readers of deltas are right.
+part of scan
+
+spec data Totals { cues: Int, sum: Int }
+
+// The count and the sum of the deltas, however large, or none if one is cut short.
+spec fn totals(bytes: [u8]) -> Totals? {
+  decreases bytes.size
+  claim if result is some(found) { found.cues >= 0 and found.sum >= 0 }
+
+  if bytes.size == 0 { return Totals { cues: 0, sum: 0 } }
+  if first_size(bytes) == 0 { return none }
+  plus(totals(bytes[first_size(bytes)..]), 1, first_delta(bytes))
+}
+
+spec fn plus(others: Totals?, cues: Int, sum: Int) -> Totals? {
+  found = try others
+  Totals { cues: found.cues + cues, sum: found.sum + sum }
+}
+
+proof fn totals_match(bytes: [u8], previous: Int) {
+  require 0 <= previous <= Int.max_value()
+  decreases bytes.size
+  claim if decoding(bytes, previous) is some(ticks) {
+    totals(bytes) == some(Totals { cues: ticks.size, sum: (ticks.last() else previous) - previous })
+  } else {
+    totals(bytes) is none
+      or (totals(bytes) is some(found) and previous + found.sum > Int.max_value())
+  }
+
+  tick = previous + first_delta(bytes)
+  if first_size(bytes) > 0 and tick <= Int.max_value() {
+    totals_match(bytes[first_size(bytes)..], tick)
+  }
+}
+
+// Whether the count and the sum are right, but for taking each byte from `at` on for a small delta.
+spec fn is_corrected(bytes: [u8], at: Int, cues: Int, sum: Int) -> Bool {
+  require 0 <= at <= bytes.size
+
+  totals(bytes) == plus(totals(bytes[at..]), cues - (bytes.size - at), sum - bytes[at..].sum())
+}
+
+proof fn small_deltas_add_up(bytes: [u8], from: Int, to: Int) {
+  require 0 <= from <= to <= bytes.size, every k in from..to { bytes[k] != escape }
+  decreases to - from
+  claim totals(bytes[from..]) == plus(totals(bytes[to..]), to - from, bytes[from..to].sum())
+
+  if from < to { small_deltas_add_up(bytes, from + 1, to) }
+}
+
+proof fn wide_delta_adds_up(bytes: [u8], at: Int) {
+  require 0 <= at < bytes.size, bytes[at] == escape
+
+  spec size = leb128.end(bytes[at + 1..], 0)
+  claim totals(bytes[at..])
+    == if size == 0 {
+      none
+    } else {
+      plus(totals(bytes[at + 1 + size..]), 1, Int(leb128.first(bytes[at + 1..])))
+    }
+}
