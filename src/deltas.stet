@@ -159,6 +159,33 @@ pub proof fn first_delta_stays(a: [u8], b: [u8]) {
   if a[0] == 255 { varint_stays(a[1..], b) }
 }
 
+// Nor does cutting off what follows it.
+pub proof fn first_delta_survives(bytes: [u8], size: Int) {
+  require 0 < first_size(bytes) <= size <= bytes.size
+  claim first_size(bytes[..size]) == first_size(bytes)
+  claim first_delta(bytes[..size]) == first_delta(bytes)
+
+  if bytes[0] == 255 { varint_survives(bytes[1..], size - 1) }
+}
+
+pub proof fn varint_survives(bytes: [u8], size: Int) {
+  require 0 < leb128.end(bytes, 0) <= size <= bytes.size
+  claim leb128.end(bytes[..size], 0) == leb128.end(bytes, 0)
+  claim leb128.first(bytes[..size]) == leb128.first(bytes)
+
+  varint_end_survives(bytes, size, 0)
+  prove bytes[..size] + bytes[size..] == bytes
+  varint_stays(bytes[..size], bytes[size..])
+}
+
+proof fn varint_end_survives(bytes: [u8], size: Int, from: Int) {
+  require 0 < leb128.end(bytes, from) <= size <= bytes.size
+  decreases max(10 - from, 0)
+  claim from < size and leb128.end(bytes[..size], from) == leb128.end(bytes, from)
+
+  if bytes[from] >= 128 { varint_end_survives(bytes, size, from + 1) }
+}
+
 pub proof fn varint_stays(a: [u8], b: [u8]) {
   require leb128.end(a, 0) > 0
   claim leb128.end(a + b, 0) == leb128.end(a, 0) and leb128.first(a + b) == leb128.first(a)

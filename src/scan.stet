@@ -106,11 +106,23 @@ inline fn byte_sum(bytes: [u8]) -> Int {
 // Appends the ticks that follow `previous`, up to the first delta that's cut short or leads past
 // the largest tick. Returns the number of bytes before that one.
 pub fn decode_some(edit ticks: List<Tick>, bytes: [u8], previous: Tick) -> Size {
+  claim result <= bytes.size
+  claim decoding(bytes[..result], previous) is some(added) and ticks == old ticks + added
+  claim if decoding(bytes[..result], previous) is some(added) and result < bytes.size {
+    first_size(bytes[result..]) == 0
+      or (added.last() else previous) + first_delta(bytes[result..]) > Int.max_value()
+  }
+
   start = ticks.size
   ticks.grow_by(bytes.size, 0)
   edit out = ticks[start..]
   var at = 0, count = 0, tick = previous
   while at < bytes.size {
+    invariant 0 <= count <= at <= bytes.size
+    invariant decoding(bytes[..at], previous) == some(out[..count])
+    invariant tick == (out[..count].last() else previous)
+
+    proof one_more_delta(bytes, at, previous)
     if bytes[at] != escape {
       tick = tick.checked_add(bytes[at]) else break
       at += 1

@@ -60,3 +60,21 @@ proof fn wide_delta_adds_up(bytes: [u8], at: Int) {
       plus(totals(bytes[at + 1 + size..]), 1, Int(leb128.first(bytes[at + 1..])))
     }
 }
+
+proof fn one_more_delta(bytes: [u8], at: Int, previous: Int) {
+  require 0 <= at < bytes.size, previous >= 0
+
+  spec size = first_size(bytes[at..])
+  claim if decoding(bytes[..at], previous) is some(ticks) and size > 0 {
+    tick = (ticks.last() else previous) + first_delta(bytes[at..])
+    if tick <= Int.max_value() {
+      decoding(bytes[..at + size], previous) == some(ticks + [tick])
+    }
+  }
+
+  if size > 0 {
+    deltas.first_delta_survives(bytes[at..], size)
+    prove bytes[..at] + bytes[at..][..size] == bytes[..at + size]
+    deltas.decodings_join(bytes[..at], bytes[at..][..size], previous)
+  }
+}
