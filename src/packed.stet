@@ -110,6 +110,8 @@ pub fn unpack(bytes: [u8]) -> Table fails Damage {
 }
 
 pub fn read_header(bytes: [u8]) -> Header fails Damage {
+  claim if succeeds { result.size <= bytes.size }
+
   claim succeeds == (header_of(bytes) is not none)
   claim if succeeds { header_of(bytes) == some(result) }
 
@@ -158,6 +160,22 @@ pub proof fn cut_table_is_refused(kept: [u8], lost: [u8]) {
     header_stays(kept, lost)
     prove (kept + lost)[header.size..] == kept[header.size..] + lost
     deltas.decodings_join(kept[header.size..], lost, 0)
+  }
+}
+
+// The header can be read from the table's first bytes alone.
+pub proof fn header_is_at_start(bytes: [u8]) {
+  spec start = bytes[..min(max_header_size, bytes.size)]
+  claim header_of(start) == header_of(bytes)
+
+  prove start + bytes[start.size..] == bytes
+  if header_of(start) is not none { header_stays(start, bytes[start.size..]) }
+  if header_of(bytes) is not none {
+    at = 4 + leb128.end(bytes[4..], 0)
+    prove start[4..] == bytes[4..][..start.size - 4]
+      and start[at..] == bytes[at..][..start.size - at]
+    deltas.varint_survives(bytes[4..], start.size - 4)
+    deltas.varint_survives(bytes[at..], start.size - at)
   }
 }
 

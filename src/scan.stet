@@ -14,6 +14,14 @@ pub data Tally { cues: Size = 0, last_tick: Tick = 0 }
 
 // Returns none if the two together lead past the largest tick.
 pub fn Tally.after(self, before: Tally) -> Tally? {
+  claim every a: List<u8>, b: List<u8> {
+    if is_tally_of(before, a) and is_tally_of(self, b) { is_tally_of(result, a + b) }
+  } by {
+    deltas.decodings_join(a, b, 0)
+    totals_match(b, 0)
+    totals_match(b, before.last_tick)
+  }
+
   cues = try Size.of(before.cues + @cues)
   Tally { cues, last_tick: try before.last_tick.checked_add(@last_tick) }
 }
@@ -143,8 +151,27 @@ pub fn decode_some(edit ticks: List<Tick>, bytes: [u8], previous: Tick) -> Size 
 // Returns a place in the last ten bytes, or their end, where a delta starts unless an earlier one
 // is damaged. A byte below 128 ends a delta, and no varint goes on through ten that aren't.
 pub fn delta_start_near_end(bytes: [u8]) -> Size {
+  claim is_cut_before(bytes, bytes.size, result)
+
   tail = bytes.last_items(leb128.max_size)
   bytes.size - tail.size + (tail.find_last_where(byte => byte < 0x80) else -1) + 1
+}
+
+// Whether `cut` is just after the last byte below 128 before `end`, or else ten bytes back.
+pub spec fn is_cut_before(bytes: [u8], end: Int, cut: Int) -> Bool {
+  max(end - 10, 0) <= cut <= end <= bytes.size
+    and (every k in cut..end { bytes[k] >= 128 })
+    and (cut == max(end - 10, 0) or bytes[cut - 1] < 128)
+}
+
+pub spec fn cut_before(bytes: [u8], end: Int) -> Int {
+  opaque
+
+  require 0 <= end <= bytes.size
+  claim is_cut_before(bytes, end, result)
+
+  from = max(end - 10, 0)
+  from + (bytes[from..end].find_last_where(byte => byte < 128) else -1) + 1
 }
 
 data Varint { value: Tick, size: Int, byte_sum: Int } where 1 <= size <= leb128.max_size
@@ -223,6 +250,8 @@ spec fn kept(word: u32, i: Int, size: Int) -> Int {
 }
 
 fn plain_read_varint(bytes: [u8], at: Size) -> Varint? {
+  claim if result is some(value) { value.byte_sum <= 4095 and at + value.size <= bytes.size }
+
   claim is_varint_at(result, bytes, at)
 
   var end: Int = at

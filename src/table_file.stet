@@ -1,20 +1,33 @@
 // A packed table that's read a piece at a time, so that a long one needn't be held in memory.
+must not panic
+
 import cores
 import io
 import leb128
+import ./deltas
 import ./packed { Damage, Header }
 import ./scan { Tally }
 import ./ticks { Tick }
 
 pub type TableFile { path: Path, pub readonly size: Size, contents: Contents }
+  claim if @contents is :held(bytes) { bytes.size == @size }
+
 type Contents = held(List<u8>) | on_disk(io.File, io.Stat)
+
+// Whether the table is these bytes, and every read of it so far has agreed with them.
+pub spec fn TableFile.holds(self, bytes: [u8]) -> Bool {
+  bytes.size == @size and match @contents {
+    :held(held) => held == bytes
+    :on_disk(file, _) => io.holds(file.name, bytes)
+  }
+}
 
 // Only a regular file can be read twice, so anything else is held whole, whatever its size.
 pub fn TableFile.open(path: Path, max_held_bytes: Size) -> TableFile {
   if io.stat(path) is some(found) and found.kind is :file and found.size > max_held_bytes {
     file = io.open(path)
     stat = file.stat()
-    return TableFile { path, size: stat.size, contents: :on_disk(file, stat) }
+    return TableFile { path, size: file.size(), contents: :on_disk(file, stat) }
   }
 
   bytes = io.read(path)
@@ -23,8 +36,13 @@ pub fn TableFile.open(path: Path, max_held_bytes: Size) -> TableFile {
 
 // Returns the bytes in from..to that are before the table's end. It fails if the file has been
 // written to since it was opened, so all that it returns belongs to one table.
-pub fn TableFile.read(self, from: Size, to: Size) -> List<u8> {
+pub fn TableFile.read(self, from: Size, to: Int) -> List<u8> {
   require from <= to, from <= @size
+  claim never uses files except [files.read]
+  claim if succeeds { result.size == min(to, @size) - from }
+  claim every bytes: List<u8> {
+    if succeeds and @holds(bytes) { result == bytes[from..min(to, @size)] }
+  }
 
   end = min(to, @size)
   match @contents {
@@ -42,14 +60,63 @@ pub fn TableFile.changed(self) -> io.Error { io.error(@path, :changed) }
 // Returns the header, or fails as packed.unpack would. The pieces are tallied on all cores.
 pub fn TableFile.check(self, piece_size: Size) -> Header fails Damage | io.Error {
   require piece_size > 0
+  claim never uses files except [files.read]
+  claim every bytes: List<u8> {
+    if succeeds and @holds(bytes) {
+      packed.header_of(bytes) == some(result) and packed.ticks_of(bytes) is not none
+    }
+  }
 
-  header = packed.read_header(@read(0, packed.max_header_size))
+  claim every bytes: List<u8> {
+    if fails Damage and @holds(bytes) { packed.ticks_of(bytes) is none }
+  }
+
+  first_bytes = @read(0, packed.max_header_size)
+  prove every bytes: List<u8> {
+    if @holds(bytes) { packed.header_of(bytes) == packed.header_of(first_bytes) }
+  } by {
+    packed.header_is_at_start(bytes)
+  }
+
+  header = packed.read_header(first_bytes)
   starts =
     List.filled_by((@size - header.size).ceil_div(piece_size), i => header.size + i * piece_size)
   tallies = cores.map(starts, start => scan.tally(@piece(header, start, piece_size)))
+  prove every bytes: List<u8> {
+    if @holds(bytes) {
+      every i in 0..starts.size {
+        scan.is_tally_of(tallies[i], piece_of(bytes[header.size..], i * piece_size, piece_size))
+      }
+    }
+  }
 
   var total = Tally {}
   for i, tally in tallies {
+    invariant every bytes: List<u8> {
+      if @holds(bytes) {
+        scan.is_tally_of(total, before_piece(bytes[header.size..], i * piece_size))
+      }
+    }
+
+    prove every bytes: List<u8> {
+      if @holds(bytes) {
+        scan.is_tally_of(
+          tally?.after(total),
+          before_piece(bytes[header.size..], (i + 1) * piece_size),
+        )
+      }
+    } by {
+      one_more_piece(bytes[header.size..], i * piece_size, piece_size, total, tally)
+    }
+
+    prove every bytes: List<u8> {
+      if @holds(bytes) and tally?.after(total) is none {
+        deltas.decoding(bytes[header.size..], 0) is none
+      }
+    } by {
+      damage_is_no_accident(bytes[header.size..], (i + 1) * piece_size)
+    }
+
     total = tally?.after(total) else {
       // The damage is in this piece, at the first delta that can't be decoded.
       var ticks = List<Tick>()
@@ -58,16 +125,62 @@ pub fn TableFile.check(self, piece_size: Size) -> Header fails Damage | io.Error
     }
   }
 
+  prove every bytes: List<u8> {
+    if @holds(bytes) { scan.is_tally_of(total, bytes[header.size..]) }
+  }
+
   if total.cues != header.count { fail Damage.wrong_count(header.count, total.cues) }
   header
 }
 
 // Returns about `size` bytes from about `start`. Both ends are moved back to where a delta starts.
 fn TableFile.piece(self, header: Header, start: Size, size: Size) -> List<u8> {
+  proved require header.size <= start < @size, size > 0
+  claim every bytes: List<u8> {
+    if succeeds and @holds(bytes) {
+      result == piece_of(bytes[header.size..], start - header.size, size)
+    }
+  }
+
   from = max(start - leb128.max_size, header.size)
   var bytes = @read(from, start + size)
   first = scan.delta_start_near_end(bytes[..start - from])
   if start + size < @size { bytes.truncate(scan.delta_start_near_end(bytes)) }
   bytes.remove_range(0, first)
   bytes
+}
+
+// Where the deltas are cut, for a piece that would end at `end`.
+spec fn cut_at(body: [u8], end: Int) -> Int {
+  claim 0 <= result <= body.size
+
+  if end >= body.size { body.size } else { scan.cut_before(body, max(end, 0)) }
+}
+
+spec fn piece_of(body: [u8], start: Int, size: Int) -> [u8] {
+  body[cut_at(body, start)..max(cut_at(body, start), cut_at(body, start + size))]
+}
+
+spec fn before_piece(body: [u8], start: Int) -> [u8] { body[..cut_at(body, start)] }
+
+proof fn one_more_piece(body: [u8], start: Int, size: Int, total: Tally, tally: Tally?) {
+  require start >= 0, size > 0, body.size <= Size.max_items()
+  require scan.is_tally_of(total, before_piece(body, start)),
+    scan.is_tally_of(tally, piece_of(body, start, size))
+  claim scan.is_tally_of(tally?.after(total), before_piece(body, start + size))
+
+  prove before_piece(body, start) + piece_of(body, start, size) == before_piece(body, start + size)
+
+  scan.damage_stays(before_piece(body, start), piece_of(body, start, size))
+}
+
+// Cutting the deltas doesn't damage them.
+proof fn damage_is_no_accident(body: [u8], start: Int) {
+  claim if deltas.decoding(body, 0) is not none {
+    deltas.decoding(before_piece(body, start), 0) is not none
+  }
+
+  if deltas.decoding(body, 0) is not none and start < body.size {
+    scan.cut_splits_no_delta(body, max(start, 0), cut_at(body, start), 0)
+  }
 }

@@ -78,3 +78,39 @@ proof fn one_more_delta(bytes: [u8], at: Int, previous: Int) {
     deltas.decodings_join(bytes[..at], bytes[at..][..size], previous)
   }
 }
+
+// No cut splits a delta, unless the bytes are damaged.
+pub proof fn cut_splits_no_delta(bytes: [u8], end: Int, cut: Int, previous: Int) {
+  require is_cut_before(bytes, end, cut), decoding(bytes, previous) is not none
+  decreases bytes.size
+  claim decoding(bytes[..cut], previous) is not none
+
+  size = first_size(bytes)
+  if cut > 0 {
+    if bytes[0] == escape { varint_ends_at_low_byte(bytes[1..], 0) }
+    prove size <= cut by { prove size == 1 or bytes[size - 1] < 128 }
+    deltas.first_delta_survives(bytes, cut)
+    prove bytes[..cut][size..] == bytes[size..][..cut - size]
+    cut_splits_no_delta(bytes[size..], end - size, cut - size, previous + first_delta(bytes))
+  }
+}
+
+proof fn varint_ends_at_low_byte(bytes: [u8], from: Int) {
+  spec end = leb128.end(bytes, from)
+
+  require end > 0
+  decreases max(10 - from, 0)
+
+  claim bytes[end - 1] < 128 and every k in from..end - 1 { bytes[k] >= 128 }
+
+  if bytes[from] >= 128 { varint_ends_at_low_byte(bytes, from + 1) }
+}
+
+// Deltas that are damaged after the tick 0 are damaged after any other.
+pub proof fn damage_stays(a: [u8], b: [u8]) {
+  claim if decoding(a, 0) is not none and decoding(b, 0) is none { decoding(a + b, 0) is none }
+
+  deltas.decodings_join(a, b, 0)
+  totals_match(b, 0)
+  if decoding(a, 0) is some(ticks) { totals_match(b, ticks.last() else 0) }
+}
