@@ -4,7 +4,9 @@
 // once for each stretch of ticks, and a line takes a few multiplications, lookups and stores.
 must not panic
 
-import ./ticks { Rate, Tick, micros_at, micros_per_second }
+part proofs/lines
+
+import ./ticks { Rate, Tick, micros_at, micros_per_second, time_of }
 
 const low_limit = 100_000_000
 
@@ -15,7 +17,25 @@ const seconds_per_high = low_limit / micros_per_second
 type Low = Int where 0 <= it < low_limit
 
 // The text of 0000 to 9999, with the first digit in the lowest byte.
-const four_digits: List<u32> = List.filled_by(10_000, n => n.zero_pad(4).bytes.load_le32(0))
+const four_digits = DigitTable.new()
+
+type DigitTable { words: List<u32> } where words.size == 10_000
+  claim every n in 0..10_000 { bytes_of(@words[n], 4) == digits(n, 4) }
+
+fn DigitTable.new() -> DigitTable {
+  DigitTable { words: List.filled_by(10_000, n => digit_word(n)) }
+}
+
+fn digit_word(n: Int) -> u32 {
+  require 0 <= n < 10_000
+  claim bytes_of(result, 4) == digits(n, 4) by { unfold digits(n, 4) 5 }
+
+  0x3030_3030
+    + u32(n / 1000)
+    + (u32(n / 100 % 10) << 8)
+    + (u32(n / 10 % 10) << 16)
+    + (u32(n % 10) << 24)
+}
 
 // The most that's stored for one line, counting scrap past its end.
 const line_room = 34
@@ -30,26 +50,48 @@ pub fn heading(count: Size, rate: Rate) -> Text {
   "# {count.with_noun("cue", "cues")} at {rate} Hz\n# tick\tmicroseconds\n"
 }
 
-pub fn line(tick: Tick, rate: Rate) -> Text { "{tick}\t{micros_at(tick, rate)}\n" }
+// A tick's line.
+pub spec fn text_of(tick: Tick, rate: Rate) -> [u8] {
+  decimal(tick) + ['\t'] + decimal(time_of(tick, rate)) + ['\n']
+}
+
+pub spec fn text_of_all(ticks: [Tick], rate: Rate) -> [u8] {
+  ticks.flat_map(tick => text_of(tick, rate))
+}
+
+pub fn line(tick: Tick, rate: Rate) -> Text {
+  claim result.bytes == text_of(tick, rate)
+
+  "{tick}\t{micros_at(tick, rate)}\n"
+}
 
 pub fn plain_put_lines(edit out: List<u8>, ticks: [Tick], rate: Rate) {
+  claim out == old out + text_of_all(ticks, rate)
+
   for tick in ticks { out.extend(line(tick, rate)) }
 }
 
 pub simd fn put_lines(edit out: List<u8>, ticks: [Tick], rate: Rate) {
-  tested claim same as plain_put_lines
+  claim same as plain_put_lines
+  claim out == old out + text_of_all(ticks, rate)
 
   reciprocal = Reciprocal.new(rate)
   var at = 0, end = out.size
   while at < ticks.size {
+    invariant 0 <= at <= ticks.size and 0 <= end <= out.size
+    invariant out[..end] == old out + text_of_all(ticks[..at], rate)
+    decreases ticks.size - at
+
     if out.size < end + line_room { out.grow_by(growth, 0) }
     if Stretch.starting_at(ticks[at], rate) is some(stretch) {
       count = stretch.put_lines(edit out[end..], ticks[at..], reciprocal)
+      proof texts_join(ticks, at, count, rate)
       at += count
       end += count * (stretch.tick.size() + stretch.time.size())
     } else {
       out.truncate(end)
       out.extend(line(ticks[at], rate))
+      proof texts_join(ticks, at, 1, rate)
       (at, end) = (at + 1, out.size)
     }
   }
@@ -64,6 +106,10 @@ type Stretch { first: Tick, span: Int, tick: Column, time: Column, tick_low: Low
 
 // Returns none if the time has over 16 digits.
 inline fn Stretch.starting_at(first: Tick, rate: Rate) -> Stretch? {
+  claim if result is some(stretch) {
+    stretch.first == first and stretch.span > 0 and stretch.is_right(rate)
+  }
+
   ticks_per_high = seconds_per_high * rate
   (time_high, ticks_in) = (try Low.of(first / ticks_per_high), first % ticks_per_high)
   time_low = if time_high > 0 { 0 } else { (ticks_in * micros_per_second + rate / 2) / rate }
@@ -71,24 +117,52 @@ inline fn Stretch.starting_at(first: Tick, rate: Rate) -> Stretch? {
   (tick, tick_limit) = Column.of(first / low_limit, first % low_limit)
   ticks_in_limit = (time_limit * rate - rate / 2).ceil_div(micros_per_second)
   span = min(tick_limit - first % low_limit, ticks_in_limit - ticks_in)
+  prove every offset in 0..span {
+    time_low <= time_of(ticks_in + offset, rate) < time_limit
+      and time_of(first + offset, rate) == time_high * low_limit + time_of(ticks_in + offset, rate)
+  } by {
+    time_splits(time_high, ticks_in, offset, time_limit, rate)
+  }
+
+  proof time_splits(time_high, ticks_in, 0, time_limit, rate)
+
   Stretch { first, span, tick, time, tick_low: first % low_limit, ticks_in }
 }
 
 // Writes lines until a tick is outside the stretch or `out` is full. Returns how many it wrote.
 inline fn Stretch.put_lines(self, edit out: [u8], ticks: [Tick], reciprocal: Reciprocal) -> Size {
   proved require @ticks_in + @span <= seconds_per_high * reciprocal.rate
+  proved require @is_right(reciprocal.rate)
+  spec line_size = @tick.size() + @time.size()
+  claim result <= ticks.size and result * line_size <= out.size
+  claim out[..result * line_size] == text_of_all(ticks[..result], reciprocal.rate)
+  claim if ticks.first() == some(@first) and @span > 0 and out.size >= line_room { result > 0 }
 
   var end = 0
   for i, tick in ticks {
+    invariant end == i * line_size and 0 <= end <= out.size
+    invariant out[..end] == text_of_all(ticks[..i], reciprocal.rate)
+
     offset = tick - @first
     if not 0 <= offset < @span or end > out.size - line_room { return i }
-    edit text = out[end..end + line_room]
-    @tick.put(edit text, @tick_low + offset, '\t')
-    @time.put(edit text[@tick.size()..], reciprocal.micros_at(@ticks_in + offset), '\n')
+    spec before = out[..end]
+    @put_line(edit out[end..end + line_room], offset, reciprocal)
+    proof texts_join(ticks, i, 1, reciprocal.rate)
+    prove out[..end + line_size] == before + text_of(tick, reciprocal.rate)
     end += @tick.size() + @time.size()
   }
 
   ticks.size
+}
+
+inline fn Stretch.put_line(self, edit out: [u8], offset: Int, reciprocal: Reciprocal) {
+  proved require @ticks_in + @span <= seconds_per_high * reciprocal.rate
+  proved require @is_right(reciprocal.rate), 0 <= offset < @span, out.size == line_room
+  proved require @first + offset <= Int.max_value()
+  claim out[..@tick.size() + @time.size()] == text_of(@first + offset, reciprocal.rate)
+
+  @tick.put(edit out, @tick_low + offset, '\t')
+  @time.put(edit out[@tick.size()..], reciprocal.micros_at(@ticks_in + offset), '\n')
 }
 
 // How a stretch writes one of its numbers: as fixed leading digits, and then up to eight more.
@@ -97,30 +171,61 @@ type Column { high_text: u64, high_size: Int, low_size: Int }
 
 // Also returns the first low part that the column doesn't fit.
 inline fn Column.of(high: Low, low: Low) -> (Column, Int) {
+  claim low < result.1 <= low_limit and (high == 0 or result.1 == low_limit)
+  claim every n in (if high == 0 { low } else { 0 })..result.1 {
+    result.0.text(n) == decimal(high * low_limit + n)
+  }
+
   if high == 0 {
     low_size = count_digits(low)
+    prove every n in low..10.power(low_size) { digits(n, low_size) == decimal(n) } by {
+      all_digits(n, low_size)
+    }
+
     return (Column { high_text: 0, high_size: 0, low_size }, 10.pow(low_size))
   }
 
   high_size = count_digits(high)
+  proof all_digits(high, high_size)
+  prove every n in 0..low_limit {
+    decimal(high * low_limit + n) == decimal(high) + digits(n, 8)
+  } by {
+    decimal_splits(high, n, 8)
+  }
+
   (Column { high_text: last_digits(high, high_size), high_size, low_size: 8 }, low_limit)
 }
 
 inline fn Column.size(self) -> Int { @high_size + @low_size + 1 }
 
 inline fn Column.put(self, edit out: [u8], low: Low, ending: u8) {
+  proved require out.size >= 17
+  claim out[..@size()] == @text(low) + [ending]
+
   out.store_le64(0, @high_text)
   out.store_le64(@high_size, last_digits(low, @low_size))
   out[@high_size + @low_size] = ending
 }
 
-inline fn count_digits(n: Low) -> Int { u64(max(n, 1)).ilog10() + 1 }
+inline fn count_digits(n: Low) -> Int {
+  claim 1 <= result <= 8 and n < 10.power(result) and (result == 1 or n >= 10.power(result - 1))
+
+  u64(max(n, 1)).ilog10() + 1
+}
 
 // The text of a number's last `count` digits, with the first of them in the lowest byte.
 inline fn last_digits(n: Low, count: Int) -> u64 {
   require 1 <= count <= 8
+  claim bytes_of(result, count) == digits(n, count)
 
-  (u64(four_digits[n / 10_000]) | (u64(four_digits[n % 10_000]) << 32)) >> (64 - 8 * count)
+  (high, low) = (four_digits.words[n / 10_000], four_digits.words[n % 10_000])
+  word = u64(high) | (u64(low) << 32)
+  proof words_join(high, low)
+  proof digits_split(n, 4, 4)
+  prove bytes_of(word, 8) == digits(n, 8)
+  proof shift_drops_bytes(word, count)
+  proof digits_split(n, 8 - count, count)
+  word >> (64 - 8 * count)
 }
 
 // Divides by the rate with a multiplication. The factor is 2^(62 + shift) / rate, rounded up,
@@ -153,6 +258,7 @@ proof fn reciprocal_is_exact(n: Int, rate: Int, factor: Int, scale: Int) {
 
 inline fn Reciprocal.micros_at(self, tick: Low) -> Low {
   proved require tick < seconds_per_high * @rate
+  claim result == time_of(tick, @rate)
 
   @divide(tick * micros_per_second + @rate / 2)
 }

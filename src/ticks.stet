@@ -86,7 +86,15 @@ inline fn round_millionths(n: Int) -> Tick {
   ((F64(n) + 500_000.5) * 1.0e-6).to_int_clamped(0, max_float_ticks)
 }
 
-// When a tick plays, to the nearest microsecond. A tick that was rounded up can be past any Micros.
+// When a tick plays, to the nearest microsecond.
+pub spec fn time_of(tick: Int, rate: Rate) -> Int { (tick * 1_000_000 + rate / 2) / rate }
+
+// A tick that was rounded up can be past any Micros.
 pub fn micros_at(tick: Tick, rate: Rate) -> i128 {
+  claim result == time_of(tick, rate)
+
+  // It's within half a microsecond of tick / rate seconds, and a tie goes to the later one.
+  claim -rate < 2 * (result * rate - tick * 1_000_000) <= rate
+
   (i128(tick) * micros_per_second + rate / 2) / rate
 }

@@ -1,0 +1,85 @@
+// Why the fast writer of lines is right.
+part of lines
+
+// The last `count` digits of a number, with any leading zeros.
+spec fn digits(n: Int, count: Int) -> [u8] {
+  require n >= 0
+  decreases max(count, 0)
+  claim result.size == max(count, 0)
+
+  if count <= 0 { [] } else { digits(n / 10, count - 1) + [u8('0' + n % 10)] }
+}
+
+// The lowest `count` bytes of a word.
+spec fn bytes_of(word: u64, count: Int) -> [u8] {
+  require 0 <= count <= 8
+  claim result.size == count and every k in 0..count { result[k] == byte_of(word, k) }
+
+  if count == 0 { [] } else { bytes_of(word, count - 1) + [byte_of(word, count - 1)] }
+}
+
+spec fn Column.text(self, low: Int) -> [u8] {
+  bytes_of(@high_text, @high_size) + digits(max(low, 0), @low_size)
+}
+
+spec fn Stretch.is_right(self, rate: Rate) -> Bool {
+  every offset in 0..@span {
+    @tick.text(@tick_low + offset) == decimal(@first + offset)
+      and @time.text(time_of(@ticks_in + offset, rate)) == decimal(time_of(@first + offset, rate))
+  }
+}
+
+proof fn all_digits(n: Int, count: Int) {
+  require count >= 1, 0 <= n < 10.power(count), count == 1 or n >= 10.power(count - 1)
+  decreases count
+  claim digits(n, count) == decimal(n)
+
+  if count > 1 { all_digits(n / 10, count - 1) }
+}
+
+proof fn decimal_splits(high: Int, low: Int, count: Int) {
+  require high > 0, count >= 0, 0 <= low < 10.power(count)
+  decreases count
+  claim decimal(high * 10.power(count) + low) == decimal(high) + digits(low, count)
+
+  if count > 0 { decimal_splits(high, low / 10, count - 1) }
+}
+
+proof fn digits_split(n: Int, first: Int, last: Int) {
+  require n >= 0, first >= 0, 0 <= last <= 8
+  decreases last
+  claim digits(n, first + last) == digits(n / 10.power(last), first) + digits(n, last)
+
+  if last > 0 {
+    digits_split(n / 10, first, last - 1)
+    prove n / 10 / 10.power(last - 1) == n / 10.power(last) by { cases last }
+  }
+}
+
+proof fn words_join(first: u32, second: u32) {
+  claim bytes_of(u64(first) | (u64(second) << 32), 8) == bytes_of(first, 4) + bytes_of(second, 4)
+}
+
+proof fn shift_drops_bytes(word: u64, count: Int) {
+  require 1 <= count <= 8
+  claim bytes_of(word >> (64 - 8 * count), count) == bytes_of(word, 8)[8 - count..]
+}
+
+// Each 100 seconds adds one to a time's high digits, and leaves the low ones as they were.
+proof fn time_splits(high: Int, ticks_in: Int, offset: Int, limit: Int, rate: Rate) {
+  require high >= 0, ticks_in >= 0, offset >= 0
+
+  spec low = time_of(ticks_in + offset, rate)
+  claim time_of(high * (seconds_per_high * rate) + ticks_in + offset, rate)
+    == high * low_limit + low
+  claim time_of(ticks_in, rate) <= low
+  claim (low < limit) == ((ticks_in + offset) * 1_000_000 < limit * rate - rate / 2)
+}
+
+proof fn texts_join(ticks: [Tick], at: Int, count: Int, rate: Rate) {
+  require at >= 0, count >= 0, at + count <= ticks.size
+  claim text_of_all(ticks[..at + count], rate)
+    == text_of_all(ticks[..at], rate) + text_of_all(ticks[at..][..count], rate)
+
+  prove ticks[..at + count] == ticks[..at] + ticks[at..][..count]
+}
