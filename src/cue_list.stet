@@ -2,7 +2,7 @@
 // and a # starts a comment.
 must only panic explicitly
 
-part fast_lines
+part fast_lines, list_format
 
 import masks
 import ./ticks { Micros }
@@ -19,7 +19,15 @@ pub table Mistake | message: LogLine {
 
 pub fn CueList.new() -> CueList { CueList { times: [] } }
 
+// What the list would hold once the text had been added.
+pub spec fn CueList.after(self, text: [u8]) -> Reading {
+  Reading { times: @times, lines: @lines }.then(reading(text, @times.last() else 0))
+}
+
 pub fn CueList.add_line(edit self, line: [u8]) fails Mistake {
+  spec found = line_reading(line, (old @times).last() else 0)
+  claim @times == old @times + found.times and @lines == old @lines
+  claim if fails mistake { found.mistake == some(mistake) } else { found.mistake is none }
   claim never panics
 
   // In a file with such line endings, the first comment would hide every cue after it.
@@ -34,13 +42,29 @@ pub fn CueList.add_line(edit self, line: [u8]) fails Mistake {
 
 // Adds whole lines, of which the last needn't have an ending.
 pub fn CueList.plain_add_lines(edit self, text: [u8]) fails Mistake {
+  spec found = (old self).after(text)
+  claim @times == found.times and @lines == found.lines
+  claim if fails mistake { found.mistake == some(mistake) } else { found.mistake is none }
+
   var at = 0
-  while at < text.size { at += @add_first_line(text[at..]) }
+  while at < text.size {
+    invariant 0 <= at <= text.size and @after(text[at..]) == found
+
+    at += @add_first_line(text[at..])
+  }
 }
 
 // Returns the line's size, with its ending.
 pub fn CueList.add_first_line(edit self, text: [u8]) -> Size fails Mistake {
-  claim if succeeds { min(text.size, 1) <= result <= text.size }
+  proved require text.size > 0
+  spec found = (old self).after(text)
+  claim if succeeds { 1 <= result <= text.size and result == first_line_size(text) }
+  claim if succeeds { @after(text[result..]) == found and @lines == old @lines + 1 }
+  claim if succeeds {
+    (old @times).is_prefix_of(@times) and @times.size <= old @times.size + 1
+  }
+
+  claim if fails mistake { found == Reading { times: @times, lines: @lines, mistake } }
 
   end = text.find_or_end('\n')
   line = text[..end]
