@@ -2,7 +2,7 @@
 // and a # starts a comment.
 must only panic explicitly
 
-part fast_lines, list_format
+part fast_lines, list_format, proofs/digits
 
 import masks
 import ./ticks { Micros }

@@ -113,6 +113,16 @@ inline fn CueList.add_gathered(
   width: Width,
 ) -> Bool {
   require 1 <= count <= max_count
+  claim if not result { identical(self, old self) }
+  claim if result {
+    @times.size == old @times.size + count
+      and (old @times).is_prefix_of(@times)
+      and @lines == old @lines + count
+  }
+
+  claim if result {
+    every i in 0..count { spells(old gathered, i, width, @times[old @times.size + i]) }
+  }
 
   // The bytes before a time's digits belong to the line above.
   var keep = [u8(0); 64], largest = [u8(0); 64]
@@ -126,21 +136,13 @@ inline fn CueList.add_gathered(
   @times.grow_by(count.round_up(row_size), 0)
   edit added = @times[start..]
   for at in 0..count by row_size {
-    var digits = [u8(0); 128], twos = [i16(0); 64], fours = [i32(0); 32], eights = [u64(0); 16]
-    for k in 0..128 {
-      digits[k] = (gathered[max_width * at + k] ^ '0') & keep[k % 64]
+    invariant every i in 0..at {
+      added[i] == number(gathered, width, max_width * i, max_width)
     }
 
-    for k in 0..64 { largest[k] = max(largest[k], max(digits[k], digits[k + 64])) }
-    for k in 0..64 { twos[k] = i16(digits[2 * k]) * 10 + i16(digits[2 * k + 1]) }
-    for k in 0..32 { fours[k] = i32(twos[2 * k]) * 100 + i32(twos[2 * k + 1]) }
-    for k in 0..16 {
-      eights[k] = u64(u32(fours[2 * k])) * 10_000 + u64(u32(fours[2 * k + 1]))
-    }
+    invariant every k in 0..max_width * at { digit(gathered, width, k) <= largest[k % 64] }
 
-    for k in 0..8 {
-      added[at + k] = Int(u32(eights[2 * k])) * 100_000_000 + Int(eights[2 * k + 1])
-    }
+    convert_row(gathered, at, width, keep, edit largest, edit added[at..at + row_size])
   }
 
   @times.truncate(start + count)
@@ -149,8 +151,70 @@ inline fn CueList.add_gathered(
     return false
   }
 
+  prove every k in 0..64 { largest[k] <= 9 }
+  prove every i in 0..count { spells(old gathered, i, width, @times[start + i]) } by {
+    prove slot(old gathered, i) == slot(gathered, i)
+    number_is_spelled(gathered, width, i, max_width)
+  }
+
   @lines = add_counts(@lines, count)
   true
+}
+
+// Turns the row of lines from `at` on into times, and notes the largest digit in each lane.
+inline fn convert_row(
+  gathered: Gathered,
+  at: Size,
+  width: Width,
+  keep: [u8; 64],
+  edit largest: [u8; 64],
+  edit times: [Micros],
+) {
+  require at < max_count, times.size == row_size
+  proved require every k in 0..64 {
+    keep[k] == if k % max_width >= max_width - width { 0xff } else { 0 }
+  }
+
+  spec from = max_width * at
+  claim every i in 0..row_size {
+    times[i] == number(gathered, width, from + max_width * i, max_width)
+  }
+
+  claim every k in 0..128 { digit(gathered, width, from + k) <= largest[k % 64] }
+  claim every k in 0..64 { (old largest)[k] <= largest[k] }
+
+  var digits = [u8(0); 128], twos = [i16(0); 64], fours = [i32(0); 32], eights = [u64(0); 16]
+  for k in 0..128 {
+    digits[k] = (gathered[max_width * at + k] ^ '0') & keep[k % 64]
+  }
+
+  prove every k in 0..128 { digits[k] == digit(gathered, width, from + k) }
+  for k in 0..64 { largest[k] = max(largest[k], max(digits[k], digits[k + 64])) }
+  for k in 0..64 { twos[k] = i16(digits[2 * k]) * 10 + i16(digits[2 * k + 1]) }
+  prove every k in 0..64 { twos[k] == number(gathered, width, from + 2 * k, 2) } by {
+    numbers_join(gathered, width, from + 2 * k, 1, 1)
+  }
+
+  for k in 0..32 { fours[k] = i32(twos[2 * k]) * 100 + i32(twos[2 * k + 1]) }
+  prove every k in 0..32 { fours[k] == number(gathered, width, from + 4 * k, 4) } by {
+    numbers_join(gathered, width, from + 4 * k, 2, 2)
+  }
+
+  for k in 0..16 {
+    eights[k] = u64(u32(fours[2 * k])) * 10_000 + u64(u32(fours[2 * k + 1]))
+  }
+
+  prove every k in 0..16 { eights[k] == number(gathered, width, from + 8 * k, 8) } by {
+    numbers_join(gathered, width, from + 8 * k, 4, 4)
+  }
+
+  for k in 0..8 {
+    times[k] = Int(u32(eights[2 * k])) * 100_000_000 + Int(eights[2 * k + 1])
+  }
+
+  prove every k in 0..8 { times[k] == number(gathered, width, from + 16 * k, 16) } by {
+    numbers_join(gathered, width, from + 16 * k, 8, 8)
+  }
 }
 
 // Unlike is_sorted, this doesn't stop early, so it runs in vectors.
