@@ -1,8 +1,8 @@
 // Reads a cue list, which has one start time in microseconds on each line. Blank lines are skipped,
 // and a # starts a comment.
-must only panic explicitly
+must not panic
 
-part fast_lines, list_format, proofs/digits
+part fast_lines, list_format, proofs/digits, proofs/gathering
 
 import masks
 import ./ticks { Micros }
@@ -42,6 +42,7 @@ pub fn CueList.add_line(edit self, line: [u8]) fails Mistake {
 
 // Adds whole lines, of which the last needn't have an ending.
 pub fn CueList.plain_add_lines(edit self, text: [u8]) fails Mistake {
+  proved require @lines + text.size <= Size.largest()
   spec found = (old self).after(text)
   claim @times == found.times and @lines == found.lines
   claim if fails mistake { found.mistake == some(mistake) } else { found.mistake is none }
@@ -49,6 +50,7 @@ pub fn CueList.plain_add_lines(edit self, text: [u8]) fails Mistake {
   var at = 0
   while at < text.size {
     invariant 0 <= at <= text.size and @after(text[at..]) == found
+    invariant @lines <= old @lines + at
 
     at += @add_first_line(text[at..])
   }
@@ -56,7 +58,7 @@ pub fn CueList.plain_add_lines(edit self, text: [u8]) fails Mistake {
 
 // Returns the line's size, with its ending.
 pub fn CueList.add_first_line(edit self, text: [u8]) -> Size fails Mistake {
-  proved require text.size > 0
+  proved require text.size > 0, @lines < Size.largest()
   spec found = (old self).after(text)
   claim if succeeds { 1 <= result <= text.size and result == first_line_size(text) }
   claim if succeeds { @after(text[result..]) == found and @lines == old @lines + 1 }
@@ -69,14 +71,9 @@ pub fn CueList.add_first_line(edit self, text: [u8]) -> Size fails Mistake {
   end = text.find_or_end('\n')
   line = text[..end]
   @add_line(if end < text.size { line.strip_suffix("\r") else line } else { line })
-  @lines = add_counts(@lines, 1)
+  @lines += 1
   min(end + 1, text.size)
 }
 
 // The last time is all that's needed to go on.
 pub fn CueList.keep_only_last(edit self) { @times.remove_range(0, max(@times.size - 1, 0)) }
-
-// Adds up lines or cues. A pipe puts no limit on those, but this many would take years to read.
-pub fn add_counts(a: Size, b: Size) -> Size {
-  Size.of(a + b) else panic("a list has over 2^56 lines")
-}

@@ -20,17 +20,52 @@ const gathered_size = (max_count + row_size) * max_width
 type Gathered = [u8; gathered_size]
 
 pub simd fn CueList.add_lines(edit self, text: [u8]) fails Mistake {
-  tested claim same as CueList.plain_add_lines
+  proved require @lines + text.size <= Size.largest()
+  claim same as CueList.plain_add_lines
+  spec found = (old self).after(text)
+  claim @times == found.times and @lines == found.lines
+  claim if fails mistake { found.mistake == some(mistake) } else { found.mistake is none }
 
   var gathered: Gathered = [0; gathered_size], at: Size = 0
   while at < text.size {
+    invariant at <= text.size and @after(text[at..]) == found
+    invariant @lines <= old @lines + at
+    decreases text.size - at
+
     line = text[at..at + @add_first_line(text[at..])]
     at += line.size
     width = Width.of(line.find_where(byte => not byte.is_digit()) else line.size) else continue
+    spec first_end = at
     loop {
+      invariant first_end <= at <= text.size and (at == text.size or text[at - 1] == '\n')
+      invariant @after(text[at..]) == found and @lines <= old @lines + at
+      decreases text.size - at
+
       (count, end) = gather(text, at, width, edit gathered)
       if count == 0 { break }
-      if not @add_gathered(edit gathered, count, width) { @plain_add_lines(text[at..end]) }
+
+      spec before = self
+      spec digits = gathered
+      prove text[at..] == text[at..end] + text[end..]
+      proof readings_join(text[at..end], text[end..], @times.last() else 0)
+      if @add_gathered(edit gathered, count, width) {
+        spec added = @times[before.times.size..]
+        proof batch_is_read(
+          text,
+          at,
+          width,
+          count,
+          end,
+          digits,
+          added,
+          before.times.last() else 0,
+          count,
+        )
+        prove @times == before.times + added
+      } else {
+        @plain_add_lines(text[at..end])
+      }
+
       at = end
       if count < batch_size { break }
     }
@@ -41,35 +76,68 @@ pub simd fn CueList.add_lines(edit self, text: [u8]) fails Mistake {
 // how many there were, and where the next line starts. Masks have a bit for each byte of a block,
 // so a comment costs no branch.
 inline fn gather(text: [u8], start: Size, width: Width, edit gathered: Gathered) -> (Size, Size) {
+  proved require start == text.size or (0 < start < text.size and text[start - 1] == '\n')
+  claim result.0 <= max_count
+  claim if result.0 > 0 {
+    is_batch(text, start, width, result.0, result.1)
+      and is_gathered(text, start, width, result.0, gathered)
+  }
+
   if start < max_width { return (0, start) }
 
   // The first block begins with the line feed before `start`, and each line feed starts a line.
   var started = 0, end: Size = start, at = start - 1
   var feeds_before: u64 = 0, returns_before: u64 = 0, carry: u64 = 0
   while started <= batch_size and at + block_size + max_width < text.size {
+    invariant at >= start - 1 and 0 <= started <= max_count
+    invariant at == start - 1 or at >= start - 1 + block_size
+    invariant every k in 0..64 {
+      has_bit(feeds_before, k) == is_byte(text, start, at - 64 + k, '\n')
+    }
+
+    invariant has_bit(returns_before, 63) == is_byte(text, start, at - 1, '\r')
+    invariant carry == u64(follows_time(text, start, width, at - 1) and is_space(text, at - 1))
+    invariant feed_at(text, start, started) == next_feed(text, at)
+    invariant started == 0 or (end == feed_at(text, start, started - 1) + 1 and end <= at)
+    invariant every p in start - 1..at { not is_doubtful(text, start, width, p) }
+    invariant is_gathered(text, start, width, started, gathered)
+
     block = text[at..at + block_size]
     feeds = masks.bitmask_x64(k => block[k] == '\n')
     returns = masks.bitmask_x64(k => block[k] == '\r')
     spaces = masks.bitmask_x64(k => (block[k] == ' ') | (block[k] == '\t'))
     stops = feeds | returns | masks.bitmask_x64(k => block[k] == '#')
 
-    // Adding a bit at the start of a run of spaces carries it past them, even to the next block.
-    past_spaces = (shifted(feeds, feeds_before, width + 1) | carry) +% spaces
-    carry = u64(past_spaces < spaces)
+    time_ends = shifted(feeds, feeds_before, width + 1)
+    after_time = through_spaces(time_ends | carry, spaces)
+    proof time_is_followed(text, start, width, at, time_ends, carry, spaces, after_time)
+    carry = (after_time & spaces) >> 63
 
-    more_after_time = past_spaces & ~spaces & ~stops
+    more_after_time = after_time & ~spaces & ~stops
     no_time_at_start = shifted(feeds, feeds_before, 1) & (stops | spaces)
     lone_returns = shifted(returns, returns_before, 1) & ~feeds
     doubts = more_after_time | no_time_at_start | lone_returns
+    prove every k in 0..64 {
+      has_bit(doubts, k) == is_doubtful(text, start, width, at + k)
+    }
+
     (feeds_before, returns_before) = (feeds, returns)
 
-    sure_feeds = feeds & ~doubts & (doubts -% 1)  // those before the first doubt
+    sure_feeds = before_first(feeds, doubts)
+    spec sure_size = masks.first_set_bit(doubts)
+    prove every p in at..at + sure_size {
+      not has_bit(doubts, p - at) and not is_doubtful(text, start, width, p)
+    }
+
+    proof block_has_next_feeds(text, start, started, at, sure_feeds, sure_size)
+    spec before = gathered
     end = if sure_feeds != 0 { at + sure_feeds.bit_width() } else { end }
     copy_digits(
       text[at + 1 + width - max_width..],
       sure_feeds,
       edit gathered[started * max_width..],
     )
+    proof more_are_gathered(text, start, width, started, at, sure_feeds, before, gathered)
     started += sure_feeds.count_ones()
     if doubts != 0 { break }
     at += block_size
@@ -79,9 +147,29 @@ inline fn gather(text: [u8], start: Size, width: Width, edit gathered: Gathered)
   (max(started - 1, 0), end)
 }
 
+// Extends each bit through any run of spaces that starts there, and on to the byte after that run.
+// Adding a bit to a run carries it past the run.
+inline fn through_spaces(starts: u64, spaces: u64) -> u64 {
+  claim result == starts | ((result & spaces) <<% 1) by bits
+
+  (((starts & spaces) +% spaces) ^ spaces) | starts
+}
+
+// Keeps the bits that come before the first of `limits`.
+inline fn before_first(mask: u64, limits: u64) -> u64 {
+  claim every k in 0..64 {
+    has_bit(result, k) == (has_bit(mask, k) and k < masks.first_set_bit(limits))
+  }
+
+  mask & ~limits & (limits -% 1)
+}
+
 // Moves a block's mask to later bytes, and fills it in from the block before.
 inline fn shifted(mask: u64, before: u64, by: Int) -> u64 {
   require 1 <= by < 64
+  claim every k in 0..64 {
+    has_bit(result, k) == if k >= by { has_bit(mask, k - by) } else { has_bit(before, 64 + k - by) }
+  }
 
   (mask <<% by) | (before >> (64 - by))
 }
@@ -90,10 +178,20 @@ inline fn shifted(mask: u64, before: u64, by: Int) -> u64 {
 // this always makes five copies, which is usually enough, and any extra are overwritten later.
 inline fn copy_digits(text: [u8], positions: u64, edit out: [u8]) {
   require text.size >= block_size + max_width, out.size >= block_size * max_width
+  claim is_copied(text, positions, positions.count_ones(), out)
 
   var left = positions
-  for i in 0..5 { copy_next(text, edit left, edit out.chunk(i, max_width)) }
-  for i in 5..positions.count_ones() { copy_next(text, edit left, edit out.chunk(i, max_width)) }
+  for i in 0..5 {
+    invariant left == cleared(positions, i) and is_copied(text, positions, i, out)
+
+    copy_next(text, edit left, edit out.chunk(i, max_width))
+  }
+
+  for i in 5..positions.count_ones() {
+    invariant left == cleared(positions, i) and is_copied(text, positions, i, out)
+
+    copy_next(text, edit left, edit out.chunk(i, max_width))
+  }
 }
 
 inline fn copy_next(text: [u8], edit positions: u64, edit out: [u8]) {
@@ -113,6 +211,7 @@ inline fn CueList.add_gathered(
   width: Width,
 ) -> Bool {
   require 1 <= count <= max_count
+  proved require @lines + count <= Size.largest()
   claim if not result { identical(self, old self) }
   claim if result {
     @times.size == old @times.size + count
@@ -157,7 +256,7 @@ inline fn CueList.add_gathered(
     number_is_spelled(gathered, width, i, max_width)
   }
 
-  @lines = add_counts(@lines, count)
+  @lines += count
   true
 }
 

@@ -3,7 +3,7 @@
 must only panic explicitly
 
 import ./bulk
-import ./cue_list { CueList, Mistake, add_counts }
+import ./cue_list { CueList, Mistake }
 import ./deltas
 import ./ticks { Micros, Rate, fast_nearest_ticks, nearest_tick }
 
@@ -26,14 +26,18 @@ pub fn Section.new(rate: Rate) -> Section { Section { rate, cues: CueList.new() 
 
 // Adds whole lines, of which only the list's last needn't have an ending.
 pub fn Section.add(edit self, text: [u8]) {
-  require @mistake is none
+  require @mistake is none, @cues.lines + text.size <= Size.largest()
 
   @add_lines(text) catch mistake { @mistake = mistake }
 }
 
 fn Section.add_lines(edit self, text: [u8]) fails Mistake {
+  proved require @cues.lines + text.size <= Size.largest()
+
   var at = 0
   while @first is none and at < text.size {
+    invariant 0 <= at <= text.size and @cues.lines <= old @cues.lines + at
+
     at += @cues.add_first_line(text[at..])
     if @cues.times.first() is some(time) {
       @first = FirstCue { line: @cues.lines, time }
@@ -74,3 +78,6 @@ pub fn Progress.join(edit self, section: Section) -> List<u8> fails BadLine {
   @last_time = section.cues.times.last() else @last_time
   bytes
 }
+
+// Adds up lines or cues. A pipe puts no limit on those, but this many would take years to read.
+fn add_counts(a: Size, b: Size) -> Size { Size.of(a + b) else panic("a list has over 2^56 lines") }
