@@ -3,9 +3,9 @@
 must only panic explicitly
 
 import ./bulk
-import ./cue_list { CueList, Mistake }
+import ./cue_list { CueList, Mistake, is_whole_lines, reading }
 import ./deltas
-import ./ticks { Micros, Rate, fast_nearest_ticks, nearest_tick }
+import ./ticks { Micros, Rate, fast_nearest_ticks, nearest_tick, tick_at, ticks_at }
 
 // Lines are numbered from 1.
 pub data BadLine { number: Size, mistake: Mistake }
@@ -14,12 +14,28 @@ data FirstCue { line: Size, time: Micros }
 
 // `deltas` has those of all the cues but the first. A section ends at its first mistake.
 pub type Section {
-  rate: Rate,
+  pub readonly rate: Rate,
   cues: CueList,
   pub readonly count: Size = 0,
   first: FirstCue? = none,
   pub readonly deltas: List<u8> = [],
   pub readonly mistake: Mistake? = none,
+  pub readonly text: ProofOnly<List<u8>> = proof_only([]),  // all that has been added
+}
+  claim @mistake == reading(@text, 0).mistake and @cues.lines == reading(@text, 0).lines
+  claim @first?.time == reading(@text, 0).times.first()
+  claim @count <= @cues.lines and (@first?.line else 0) <= @cues.lines
+  claim if @mistake is none {
+    times = reading(@text, 0).times
+    @count == times.size
+      and @cues.times == times[max(times.size - 1, 0)..]
+      and @deltas == later_deltas(times, @rate)
+  }
+
+// The deltas of all the cues but the first.
+spec fn later_deltas(times: [Micros], rate: Rate) -> [u8] {
+  first = times.first() else return []
+  deltas.encoding(ticks_at(times[1..], rate), tick_at(first, rate))
 }
 
 pub fn Section.new(rate: Rate) -> Section { Section { rate, cues: CueList.new() } }
@@ -27,32 +43,63 @@ pub fn Section.new(rate: Rate) -> Section { Section { rate, cues: CueList.new() 
 // Adds whole lines, of which only the list's last needn't have an ending.
 pub fn Section.add(edit self, text: [u8]) {
   require @mistake is none, @cues.lines + text.size <= Size.largest()
+  proved require is_whole_lines(@text) or text.size == 0
+  claim @text == old @text + text and @rate == old @rate
 
-  @add_lines(text) catch mistake { @mistake = mistake }
-}
-
-fn Section.add_lines(edit self, text: [u8]) fails Mistake {
-  proved require @cues.lines + text.size <= Size.largest()
-
-  var at = 0
-  while @first is none and at < text.size {
-    invariant 0 <= at <= text.size and @cues.lines <= old @cues.lines + at
-
-    at += @cues.add_first_line(text[at..])
-    if @cues.times.first() is some(time) {
-      @first = FirstCue { line: @cues.lines, time }
-      @count = 1
-    }
+  spec before = reading(@text, 0).times
+  spec added = reading(text, before.last() else 0).times
+  proof cue_list.readings_join(@text, text, 0)
+  @text = proof_only(@text + text)
+  read_lines(edit @cues, edit @first, text) catch mistake {
+    @mistake = mistake
+    return
   }
 
   // The list starts with the last cue that's been packed, whose own delta is left out.
-  @cues.add_lines(text[at..])
   ticks = fast_nearest_ticks(@cues.times, @rate)
   packed_tick = ticks.first() else return
   bytes = bulk.encode(ticks)
+  prove ticks == ticks_at(@cues.times, @rate) and ticks[1..] == ticks_at(@cues.times[1..], @rate)
+  prove bytes == deltas.delta_encoding(packed_tick) + later_deltas(@cues.times, @rate)
+  proof later_deltas_join(before, added, @rate)
   @deltas.extend(bytes[deltas.encode([packed_tick]).size..])
-  @count = add_counts(@count, ticks.size - 1)
+  @count = max(@count, 1) + ticks.size - 1
   @cues.keep_only_last()
+}
+
+// Adds the lines to the list, and notes where its first cue is.
+fn read_lines(edit cues: CueList, edit first: FirstCue?, text: [u8]) fails Mistake {
+  proved require cues.lines + text.size <= Size.largest()
+  proved require (first is none) == cues.times.is_empty(), (first?.line else 0) <= cues.lines
+  spec found = (old cues).after(text)
+  claim cues.times == found.times and cues.lines == found.lines
+  claim if fails mistake { found.mistake == some(mistake) } else { found.mistake is none }
+  claim first?.time == if old first is none { found.times.first() } else { (old first)?.time }
+  claim (first?.line else 0) <= cues.lines
+
+  var at = 0
+  while first is none and at < text.size {
+    invariant 0 <= at <= text.size and cues.lines <= (old cues).lines + at
+    invariant cues.after(text[at..]) == found and (first?.line else 0) <= cues.lines
+    invariant first?.time == if old first is none { cues.times.first() } else { (old first)?.time }
+
+    at += cues.add_first_line(text[at..])
+    if cues.times.first() is some(time) { first = FirstCue { line: cues.lines, time } }
+  }
+
+  cues.add_lines(text[at..])
+}
+
+// More cues' deltas can be worked out from just the last cue before them.
+proof fn later_deltas_join(a: [Micros], b: [Micros], rate: Rate) {
+  claim later_deltas(a + b, rate)
+    == later_deltas(a, rate) + later_deltas(a[max(a.size - 1, 0)..] + b, rate)
+
+  if a.first() is some(first) {
+    prove ticks_at((a + b)[1..], rate) == ticks_at(a[1..], rate) + ticks_at(b, rate)
+    prove (a[a.size - 1..] + b)[1..] == b
+    deltas.encodings_join(ticks_at(a[1..], rate), ticks_at(b, rate), tick_at(first, rate))
+  }
 }
 
 // What the sections so far add up to.

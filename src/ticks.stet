@@ -17,10 +17,16 @@ pub spec fn is_within_half_a_tick(tick: Int, time: Int, rate: Int) -> Bool {
   -1_000_000 <= 2 * (tick * 1_000_000 - time * rate) <= 1_000_000
 }
 
+pub spec fn tick_at(time: Micros, rate: Rate) -> Tick { (time * rate + 500_000) / 1_000_000 }
+
+pub spec fn ticks_at(times: [Micros], rate: Rate) -> [Tick] {
+  times.map(time => tick_at(time, rate))
+}
+
 // A time that's halfway between two ticks goes to the later one.
 pub fn nearest_tick(time: Micros, rate: Rate) -> Tick {
   claim is_within_half_a_tick(result, time, rate)
-  claim result == (time * rate + 500_000) / 1_000_000
+  claim result == tick_at(time, rate)
 
   // Whole seconds are whole ticks. Taking them out first keeps the product from overflowing.
   (seconds, micros) = (time / micros_per_second, time % micros_per_second)
@@ -29,7 +35,7 @@ pub fn nearest_tick(time: Micros, rate: Rate) -> Tick {
 
 // Each tick is rounded from its cue's running time. Rounding the gaps would let errors add up.
 pub fn nearest_ticks(times: [Micros], rate: Rate) -> List<Tick> {
-  claim result.size == times.size
+  claim result.size == times.size and result == ticks_at(times, rate)
   claim every i in 0..times.size { is_within_half_a_tick(result[i], times[i], rate) }
 
   // Rounding never makes a cue overtake another.
