@@ -15,6 +15,7 @@ pub table Mistake | message: LogLine {
   not_a_time      | "expected a start time in whole microseconds, from 0 to 2^63 - 1"
   out_of_order    | "this cue starts before the one above it"
   carriage_return | "lines have to end with LF or CR LF, and not with CR alone"
+  too_many_lines  | "a list has to have fewer than 2^56 lines"
 }
 
 pub fn CueList.new() -> CueList { CueList { times: [] } }

@@ -124,3 +124,18 @@ pub proof fn readings_join(a: [u8], b: [u8], previous: Int) {
     readings_join(a[size..], b, line_reading(first_line(a), previous).times.last() else previous)
   }
 }
+
+// The cue above the text matters only if the text's first cue starts before it.
+pub proof fn only_first_cue_looks_back(text: [u8], previous: Int) {
+  require previous >= 0
+  decreases text.size
+  claim if reading(text, 0).times.first() is some(first) and first < previous {
+    reading(text, previous).mistake == some(:out_of_order)
+  } else {
+    reading(text, previous) == reading(text, 0)
+  }
+
+  if text.size > 0 {
+    only_first_cue_looks_back(text[first_line_size(text)..], previous)
+  }
+}

@@ -19,7 +19,7 @@ pub fn pack(input: Path, rate: Rate, output: Path, section_size: Size) {
     save(output, rate, count, [], deltas)
   } else {
     section = read_section(io.reader(input), rate, Size.largest())
-    var progress = Progress.new()
+    var progress = Progress.new(rate)
     first_delta = progress.join(section)
     save(output, rate, progress.count, first_delta, section.deltas)
   }
@@ -104,7 +104,7 @@ fn LongList.pack<T: Owned>(
   (progress, filled) = cores.fold(
     starts,
     :in_order,
-    (Progress.new(), out),
+    (Progress.new(@rate), out),
     start => @section(start, @section_size),
     (edit state, section) => {
       add(edit state.1, state.0.join(section))

@@ -1,6 +1,6 @@
 // Packs a cue list in sections, each of which can be packed without knowing what comes before it.
 // Every tick is rounded from its own time, so only a section's first delta has to wait.
-must only panic explicitly
+must not panic
 
 import ./bulk
 import ./cue_list { CueList, Mistake, is_whole_lines, reading }
@@ -102,29 +102,94 @@ proof fn later_deltas_join(a: [Micros], b: [Micros], rate: Rate) {
   }
 }
 
-// What the sections so far add up to.
-pub type Progress { pub readonly count: Size, lines: Size, last_time: Micros }
+// What the sections so far add up to. Its proof-only fields aren't kept when the program runs.
+pub type Progress {
+  pub readonly rate: Rate,
+  pub readonly count: Size = 0,
+  lines: Size = 0,
+  last_time: Micros = 0,
+  pub readonly text: ProofOnly<List<u8>> = proof_only([]),
+  pub readonly deltas: ProofOnly<List<u8>> = proof_only([]),
+  pub readonly splits_a_line: ProofOnly<Bool> = proof_only(false),
+}
+  claim @count <= @lines
 
-pub fn Progress.new() -> Progress { Progress { count: 0, lines: 0, last_time: 0 } }
+  // However the text was cut between lines, the deltas are those of all its times.
+  claim if not @splits_a_line {
+    found = reading(@text, 0)
+    found.mistake is none
+      and @lines == found.lines
+      and @count == found.times.size
+      and @last_time == (found.times.last() else 0)
+      and @deltas == deltas.encoding(ticks_at(found.times, @rate), 0)
+  }
+
+pub fn Progress.new(rate: Rate) -> Progress { Progress { rate } }
 
 // Moves past the next section, and returns the delta that goes before its others.
 pub fn Progress.join(edit self, section: Section) -> List<u8> fails BadLine {
+  require section.rate == @rate
+  spec text = old @text + section.text
+  spec splits_a_line =
+    old @splits_a_line or not (is_whole_lines(old @text) or section.text.size == 0)
+  claim @rate == old @rate
+  claim if succeeds {
+    @text == text
+      and @splits_a_line == splits_a_line
+      and @deltas == old @deltas + result + section.deltas
+  }
+
+  // No right list is refused.
+  claim if fails and not splits_a_line and text.size < Size.largest() {
+    reading(text, 0).mistake is not none
+  }
+
+  proof if not splits_a_line {
+    cue_list.readings_join(@text, section.text, 0)
+    cue_list.only_first_cue_looks_back(section.text, @last_time)
+    deltas_join(reading(@text, 0).times, reading(section.text, 0).times, @rate)
+  }
+
+  lines = @lines + section.cues.lines
+  if lines >= Size.largest() {
+    fail BadLine { number: Size.largest(), mistake: :too_many_lines }
+  }
+
   var bytes = List<u8>()
   if section.first is some(first) {
     if first.time < @last_time {
-      fail BadLine { number: add_counts(@lines, first.line), mistake: :out_of_order }
+      fail BadLine { number: @lines + first.line, mistake: :out_of_order }
     }
 
-    delta = nearest_tick(first.time, section.rate) - nearest_tick(@last_time, section.rate)
+    delta = nearest_tick(first.time, @rate) - nearest_tick(@last_time, @rate)
     deltas.put_delta(edit bytes, u64(delta))
   }
 
-  @lines = add_counts(@lines, section.cues.lines)
-  if section.mistake is some(mistake) { fail BadLine { number: add_counts(@lines, 1), mistake } }
-  @count = add_counts(@count, section.count)
-  @last_time = section.cues.times.last() else @last_time
+  if section.mistake is some(mistake) { fail BadLine { number: lines + 1, mistake } }
+  self = Progress {
+    rate: @rate,
+    count: @count + section.count,
+    lines,
+    last_time: section.cues.times.last() else @last_time,
+    text: proof_only(text),
+    deltas: proof_only(@deltas + bytes + section.deltas),
+    splits_a_line: proof_only(splits_a_line),
+  }
+
   bytes
 }
 
-// Adds up lines or cues. A pipe puts no limit on those, but this many would take years to read.
-fn add_counts(a: Size, b: Size) -> Size { Size.of(a + b) else panic("a list has over 2^56 lines") }
+// Where two sections meet, the delta is from the last cue of one to the first of the next.
+proof fn deltas_join(a: [Micros], b: [Micros], rate: Rate) {
+  claim if b.first() is some(first) {
+    deltas.encoding(ticks_at(a + b, rate), 0)
+      == deltas.encoding(ticks_at(a, rate), 0)
+        + deltas.delta_encoding(tick_at(first, rate) - tick_at(a.last() else 0, rate))
+        + later_deltas(b, rate)
+  }
+
+  prove ticks_at(a + b, rate) == ticks_at(a, rate) + ticks_at(b, rate)
+  prove b.size == 0 or ticks_at(b, rate)[1..] == ticks_at(b[1..], rate)
+
+  deltas.encodings_join(ticks_at(a, rate), ticks_at(b, rate), 0)
+}

@@ -3,7 +3,7 @@ import ./packed
 
 // Packs the lines in sections, and adds them to each in pieces, all of random sizes.
 fn pack_in_sections(lines: [Text], rate: Rate) -> List<u8> {
-  var progress = Progress.new(), body = List<u8>()
+  var progress = Progress.new(rate), body = List<u8>()
   for section_lines in lines.chunks(1 + Sim.below(lines.size + 1)) {
     var section = Section.new(rate)
     for piece in section_lines.chunks(1 + Sim.below(section_lines.size)) {
@@ -47,4 +47,11 @@ test "sections give the plain version's table, or its first mistake" (size: u8, 
   }
 
   expect pack_in_sections(lines, rate) == bytes
+}
+
+test "a list of 2^56 lines is refused, and doesn't crash" {
+  var section = Section.new(100)
+  section.add("# the last night\n5\n")
+  var progress = Progress { rate: 100, lines: Size.largest() - 2, splits_a_line: proof_only(true) }
+  expect progress.join(section) fails BadLine { mistake: :too_many_lines, .. }
 }
