@@ -20,7 +20,12 @@
 - Cues may share a time, or round to the same tick. Each is kept, with a delta of 0.
 - A list with no cues is valid, and packs to just a header.
 - `pack` refuses an `--out` that is the cue list itself, and replaces any other file without asking.
+- A cue list of 2^56 lines or more is refused.
 - A cue list's lines end with LF or CR LF. A CR anywhere else is refused, even in a comment.
+- If another program writes into a cue list while `pack` reads it, so that it shrinks, grows or is
+  rewritten, `pack` stops with exit code 2 and keeps the old table. Replacing the file doesn't
+  disturb it. A write is noticed by the file's size and modification time, so one that keeps both
+  is missed, here and in `unpack`.
 - `unpack` prints no cues from a damaged table. It accepts a number that's written wider than it
   needs to be, though `pack` never writes one.
 - `unpack` reads a table of over 1 MiB twice, to check it and then to print it. If another program

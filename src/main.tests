@@ -1,5 +1,6 @@
 // These tests run the real main on a simulated machine.
 import sim
+import tasks
 import server/scenarios {
   CommandResult, check_all_or_nothing, check_concurrent, read_file, read_file_bytes, run_command,
   write_file,
@@ -247,5 +248,49 @@ test "a long list's mistake is reported, and nothing written, whatever the outpu
     }
 
     expect read_file("old.cue") == "old"
+  })
+}
+
+// Lines of one width, so that a mix of two lists would pass for a list.
+fn list_of(times: [Micros]) -> Text { times.map(time => "{time}\n").join("") }
+
+test "a list that changes while it's packed is never packed as a mix of old and new"
+    with scenarios {
+  before: List<Micros> = List.filled_by(16, i => 1_000_000 + 100_000 * i)
+  after: List<Micros> = match each(0..4) {
+    0 => before[..2].list()                         // it shrinks
+    1 => before + [9_000_000]                       // it grows
+    2 => before.map(time => time + 50_000)          // it's rewritten, and a mix would be in order
+    else => before.map(time => time / 2 + 500_000)  // a mix would seem to have a mistake
+  }
+
+  (section_size, operation) = (each(16, 1000), each(1..=60))
+  with_sizes(Sizes { list_section: section_size }, () => {
+    write_file("show.txt", list_of(before))
+    write_file("show.cue", "old")
+    _ = tasks.sleep(1s)
+    (result, change) = sim.pause_at_file_operation(
+      operation,
+      1m,
+      () => run_command("pack show.txt -r 100 -o show.cue"),
+      _ => write_file("show.txt", list_of(after)),
+    )
+
+    if operation == 60 { expect change is none }  // So no operation was left out.
+    table = read_file_bytes("show.cue")
+    if result == CommandResult {} {
+      expect table == packed.pack(before, 100) or table == packed.pack(after, 100)
+    } else {
+      stderr = "cuepack: \"show.txt\": it has changed since it was read\n"
+      expect result == CommandResult { exit_code: 2, stderr }
+      expect change is not none and table == "old".bytes
+    }
+  })
+}
+
+test "a list that's replaced while it's packed is read as the old one or the new" with scenarios {
+  with_tiny_sections(() => {
+    write_file("other.txt", "5\n")
+    check_concurrent("pack show.txt -r 100 -o old.cue", "pack other.txt -r 100 -o show.txt")
   })
 }

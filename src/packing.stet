@@ -11,18 +11,24 @@ const byte_order_mark: [u8; 3] = [0xef, 0xbb, 0xbf]
 pub fn pack(input: Path, rate: Rate, output: Path, section_size: Size) {
   require section_size > 0
 
-  if io.stat(input) is some(stat) and stat.kind is :file and stat.size > section_size {
-    file = io.open(input)
-    list = LongList { size: file.size(), file, rate, section_size }
-    if can_be_drafted(output) { return list.save_while_packing(output) }
-    (count, deltas) = list.pack(List<u8>(), (edit deltas, bytes) => deltas.extend(bytes))
-    save(output, rate, count, [], deltas)
-  } else {
-    section = read_section(io.reader(input), rate, Size.largest())
-    var progress = Progress.new(rate)
-    first_delta = progress.join(section)
-    save(output, rate, progress.count, first_delta, section.deltas)
+  if io.stat(input)?.kind != some(:file) {
+    return save_section(output, read_section(io.reader(input), rate, Size.largest()))
   }
+
+  file = io.open(input)
+  stat = file.stat()
+  list = ListFile { size: file.size(), file, stat, rate, section_size }
+  if list.size <= section_size { return save_section(output, list.only_section()) }
+  if can_be_drafted(output) { return list.save_while_packing(output) }
+  (count, deltas) = list.pack(List<u8>(), (edit deltas, bytes) => deltas.extend(bytes))
+  save(output, rate, count, [], deltas)
+}
+
+// Saves a list that was read as one section.
+fn save_section(output: Path, section: Section) {
+  var progress = Progress.new(section.rate)
+  first_delta = progress.join(section)
+  save(output, section.rate, progress.count, first_delta, section.deltas)
 }
 
 fn save(output: Path, rate: Rate, count: Size, first_deltas: [u8], other_deltas: [u8]) {
@@ -33,8 +39,9 @@ fn save(output: Path, rate: Rate, count: Size, first_deltas: [u8], other_deltas:
   })
 }
 
-// A cue list in a regular file. If that grows past `size` meanwhile, the rest is ignored.
-type LongList { file: io.File, size: Size, rate: Rate, section_size: Size } where section_size > 0
+// A cue list in a regular file, with its `stat` from before any of it was read.
+type ListFile { file: io.File, stat: io.Stat, size: Size, rate: Rate, section_size: Size }
+  where section_size > 0
 
 // A plain file is saved by way of a draft, which is dropped if there's a mistake. A pipe can't be,
 // and a link may lead to one, so their table is held until it's whole.
@@ -45,7 +52,7 @@ fn can_be_drafted(output: Path) -> Bool {
 
 // The header comes first, but its size depends on the number of cues. So that's guessed, and the
 // list is packed again if the guess leaves the wrong amount of room.
-fn LongList.save_while_packing(self, output: Path) {
+fn ListFile.save_while_packing(self, output: Path) {
   var guess = @estimate_count()
   loop {
     return @save_with_guess(output, guess) catch e {
@@ -67,7 +74,7 @@ fn LongList.save_while_packing(self, output: Path) {
 
 data WrongGuess { count: Size }
 
-fn LongList.save_with_guess(self, output: Path, guess: Size) {
+fn ListFile.save_with_guess(self, output: Path, guess: Size) {
   file_changes.save_by_writer(output, (edit writer) => {
     writer.add(packed.header_bytes(@rate, guess))
     room = writer.position()
@@ -89,13 +96,13 @@ fn add_and_sync(edit writer: file_changes.Writer, bytes: [u8]) {
 }
 
 // Takes the whole list to be as dense as its middle.
-fn LongList.estimate_count(self) -> Size {
+fn ListFile.estimate_count(self) -> Size {
   sample_size = min(@section_size, 1 << 16)
   @section(@size / 2, sample_size).count * (@size / sample_size)
 }
 
 // Adds the deltas to `out`, in order. Returns the number of cues, and `out`.
-fn LongList.pack<T: Owned>(
+fn ListFile.pack<T: Owned>(
   self,
   take out: T,
   add: concurrent fn(edit T, [u8]) fails io.Error,
@@ -115,13 +122,35 @@ fn LongList.pack<T: Owned>(
   (progress.count, filled)
 }
 
+// This doesn't go by the file's size, which is 0 for some that the system makes as they're read.
+fn ListFile.only_section(self) -> Section {
+  @unless_changed(() => read_section(@file.reader(), @rate, Size.largest()))
+}
+
 // Packs the lines that start in the `size` bytes from `start` on.
-fn LongList.section(self, start: Size, size: Size) -> Section {
-  (from, end) = (max(start - 1, 0), start + size)
-  var reader = @file.reader(from, @size - from)
-  if reader.size() is some(size_now) and size_now < @size { fail @file.error(:busy) }
-  if start > 0 { skip_line(edit reader, end) }
-  read_section(reader, @rate, end)
+fn ListFile.section(self, start: Size, size: Size) -> Section {
+  @unless_changed(() => {
+    (from, end) = (max(start - 1, 0), start + size)
+    var reader = @file.reader(from, @size - from)
+    if start > 0 { skip_line(edit reader, end) }
+    read_section(reader, @rate, end)
+  })
+}
+
+// Fails if the file has been written to by the time it's read. So all the sections come from one
+// list, and a change isn't reported as a mistake or as some other trouble.
+inline fn ListFile.unless_changed(self, read: fn() -> Section fails io.Error) -> Section {
+  section = read() catch error {
+    @check_unchanged()
+    fail error
+  }
+
+  @check_unchanged()
+  section
+}
+
+fn ListFile.check_unchanged(self) {
+  if @file.stat() != @stat { fail @file.error(:changed) }
 }
 
 // Moves past the next line feed, but gives up once it's past `end`.
