@@ -1,0 +1,247 @@
+// Reads a cue list's file in sections, which are cut where lines start.
+must not panic
+
+import io
+import ./cue_list
+import ./section { Section }
+import ./ticks { Rate }
+
+const byte_order_mark: [u8; 3] = [0xef, 0xbb, 0xbf]
+
+// A cue list in a regular file, with its `stat` from before any of it was read.
+pub type ListFile { file: io.File, stat: io.Stat, pub readonly size: Size }
+
+// Whether every read of the file so far has agreed with these contents.
+pub spec fn ListFile.holds(self, contents: [u8]) -> Bool {
+  contents.size == @size and io.holds(@file.name, contents)
+}
+
+// Where the first line that starts at `at` or later does, or the file's end if there's none.
+spec fn line_start(contents: [u8], at: Int) -> Int {
+  opaque
+
+  claim at.clamp(0, contents.size) <= result <= contents.size and (at > 0 or result == 0)
+  claim result == 0 or result == contents.size or contents[result - 1] == '\n'
+  claim every p in max(at - 1, 0)..result - 1 { contents[p] != '\n' }
+
+  if at <= 0 { return 0 }
+  from = min(at - 1, contents.size)
+  min(from + contents[from..].find_or_end('\n') + 1, contents.size)
+}
+
+// Where one section ends and the next begins. The first begins after any byte order mark.
+pub spec fn cut_at(contents: [u8], at: Int) -> Int {
+  claim 0 <= result <= contents.size
+
+  max(line_start(contents, at), if contents.starts_with([0xef, 0xbb, 0xbf]) { 3 } else { 0 })
+}
+
+// Whether the section has the lines that start in start..end, or else stopped after a mistake.
+pub spec fn is_section(section: Section, contents: [u8], start: Int, end: Int) -> Bool {
+  from = cut_at(contents, start)
+  to = from + section.text.size
+  to <= contents.size
+    and section.text == contents[from..to]
+    and (to == contents.size or section.text.size == 0 or contents[to - 1] == '\n')
+    and (section.mistake is not none or to == cut_at(contents, end))
+}
+
+pub fn ListFile.open(path: Path) -> ListFile {
+  file = io.open(path)
+  stat = file.stat()
+  ListFile { size: file.size(), file, stat }
+}
+
+// This doesn't go by the file's size, which is 0 for some that the system makes as they're read.
+pub fn ListFile.only_section(self, rate: Rate) -> Section {
+  claim never uses files except [files.read]
+  claim if succeeds { result.rate == rate }
+  claim every contents: List<u8> {
+    if succeeds and @holds(contents) { is_section(result, contents, 0, Size.largest()) }
+  }
+
+  @unless_changed(() => read_section(@file.reader(), rate, 0, Size.largest()))
+}
+
+// Packs the lines that start in start..end.
+pub fn ListFile.section(self, rate: Rate, start: Size, end: Int) -> Section {
+  require start < end, start <= @size
+  claim never uses files except [files.read]
+  claim if succeeds { result.rate == rate }
+  claim every contents: List<u8> {
+    if succeeds and @holds(contents) { is_section(result, contents, start, end) }
+  }
+
+  from = max(start - 1, 0)
+  @unless_changed(() => read_section(@file.reader(from, @size - from), rate, start, end))
+}
+
+// Fails if the file has been written to by the time it's read. So all the sections come from one
+// list, and a change isn't reported as a mistake or as some other trouble.
+inline fn ListFile.unless_changed(self, read: fn() -> Section fails io.Error) -> Section {
+  section = read() catch error {
+    @check_unchanged()
+    fail error
+  }
+
+  @check_unchanged()
+  section
+}
+
+fn ListFile.check_unchanged(self) {
+  if @file.stat() != @stat { fail @file.error(:changed) }
+}
+
+// Packs all of a pipe or a device.
+pub fn read_stream(path: Path, rate: Rate) -> Section {
+  claim if succeeds { result.rate == rate }
+  claim every contents: List<u8> {
+    if succeeds and io.holds(path.display(), contents) {
+      is_section(result, contents, 0, Size.largest())
+    }
+  }
+
+  read_section(io.reader(path), rate, 0, Size.largest())
+}
+
+// Packs the lines that start in start..end, a piece at a time, while each is still in the cache.
+fn read_section(take reader: io.Reader, rate: Rate, start: Size, end: Int) -> Section {
+  proved require start < end, reader.position() == max(start - 1, 0)
+  claim if succeeds { result.rate == rate }
+  claim every contents: List<u8> {
+    if succeeds and reads(reader, contents) { is_section(result, contents, start, end) }
+  }
+
+  spec opened = reader
+  var section = Section.new(rate), searched = 0
+  if start > 0 and not skip_line(edit reader, end) { return section }
+  while reader.position() < end and section.mistake is none {
+    invariant reader.name == opened.name and reader.end == opened.end and section.rate == rate
+    invariant 0 <= searched <= reader.buffered().size
+    invariant section.text.size <= reader.position() and cue_list.is_whole_lines(section.text)
+    invariant reader.position() >= end or not reader.buffered()[..searched].has('\n')
+    invariant every contents: List<u8> {
+      if reads(opened, contents) {
+        has_lines_before(section.text, contents, start, end, reader.position())
+      }
+    }
+
+    is_at_end = reader.fill(searched + 1) <= searched
+    text = reader.buffered()
+    size = if is_at_end {
+      text.size
+    } else {
+      size_of_lines(text, searched, end - reader.position())
+    }
+
+    lines = text[..size]
+    added = if reader.position() > 0 {
+      lines
+    } else {
+      lines.strip_prefix(byte_order_mark) else lines
+    }
+
+    prove every contents: List<u8> {
+      if reads(opened, contents) {
+        has_lines_before(section.text + added, contents, start, end, reader.position() + size)
+          and (not is_at_end or reader.position() + size == contents.size)
+      }
+    } by {
+      more_lines(section.text, contents, start, end, reader.position(), lines, added)
+    }
+
+    section.add(added)
+    if is_at_end { break }
+    searched = text.size - size
+    reader.skip(size)
+  }
+
+  section
+}
+
+// Whether the reader can reach the end of these contents, and has agreed with them so far.
+spec fn reads(reader: io.Reader, contents: [u8]) -> Bool {
+  reader.end >= contents.size and io.holds(reader.name, contents)
+}
+
+// Whether the text has the lines of the section for start..end that come before `at`.
+spec fn has_lines_before(text: [u8], contents: [u8], start: Int, end: Int, at: Int) -> Bool {
+  line_start(contents, start) <= at <= line_start(contents, end)
+    and line_start(contents, at) == at
+    and cut_at(contents, start) <= cut_at(contents, at)
+    and text == contents[cut_at(contents, start)..cut_at(contents, at)]
+}
+
+proof fn more_lines(
+  text: [u8],
+  contents: [u8],
+  start: Int,
+  end: Int,
+  at: Int,
+  lines: [u8],
+  added: [u8],
+) {
+  spec to = at + lines.size
+
+  require has_lines_before(text, contents, start, end, at), at < end
+  require to <= contents.size, lines == contents[at..to]
+  require to == contents.size or cue_list.is_whole_lines(lines)
+  require every k in end - at - 1..lines.size - 1 { lines[k] != '\n' }
+  require added == if at > 0 { lines } else { lines.strip_prefix(byte_order_mark) else lines }
+
+  claim has_lines_before(text + added, contents, start, end, to)
+
+  prove line_start(contents, to) == to by {
+    prove lines.size == 0 or contents[to - 1] == lines[lines.size - 1]
+  }
+
+  last = line_start(contents, end)
+  prove to <= last by { prove last >= to or lines[last - 1 - at] == '\n' }
+}
+
+// Moves past the next line feed. Returns false if the input ends, or it gets to `end`, before one.
+fn skip_line(edit reader: io.Reader, end: Int) -> Bool {
+  spec start = (old reader).position() + 1
+  proved require start < end
+  claim reader.name == old reader.name and reader.end == old reader.end
+  claim every contents: List<u8> {
+    if succeeds and reads(old reader, contents) {
+      if result {
+        reader.position() == line_start(contents, start) and reader.position() >= start
+      } else {
+        line_start(contents, start) == line_start(contents, end)
+      }
+    }
+  }
+
+  while reader.position() < end and reader.fill(1) > 0 {
+    invariant reader.name == old reader.name
+      and reader.end == old reader.end
+      and reader.position() >= start - 1
+    invariant every contents: List<u8> {
+      if reads(old reader, contents) {
+        every p in start - 1..reader.position() { p < contents.size and contents[p] != '\n' }
+      }
+    }
+
+    feed = reader.buffered().find('\n')
+    reader.skip(feed.map(at => at + 1) else reader.buffered().size)
+    if feed is not none { return true }
+  }
+
+  false
+}
+
+// Returns the size of the whole lines that start before `end`. The first `searched` bytes have no
+// line feed, and skipping them keeps a very long line from being searched again and again.
+fn size_of_lines(text: [u8], searched: Size, end: Int) -> Size {
+  require searched <= text.size, end > 0
+  proved require not text[..searched].has('\n')
+  claim result <= text.size and cue_list.is_whole_lines(text[..result])
+  claim every k in end - 1..result - 1 { text[k] != '\n' }
+  claim result >= end or not text[result..].has('\n')
+
+  from = (end - 1).clamp(searched, text.size)
+  if text[from..].find('\n') is some(at) { return from + at + 1 }
+  text[searched..from].find_last('\n').map(at => searched + at + 1) else 0
+}
