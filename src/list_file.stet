@@ -36,6 +36,11 @@ pub spec fn cut_at(contents: [u8], at: Int) -> Int {
   max(line_start(contents, at), if contents.starts_with([0xef, 0xbb, 0xbf]) { 3 } else { 0 })
 }
 
+// What a file's list holds.
+pub spec fn cues_in(contents: [u8]) -> cue_list.Reading {
+  cue_list.reading(contents[if contents.starts_with([0xef, 0xbb, 0xbf]) { 3 } else { 0 }..], 0)
+}
+
 // Whether the section has the lines that start in start..end, or else stopped after a mistake.
 pub spec fn is_section(section: Section, contents: [u8], start: Int, end: Int) -> Bool {
   from = cut_at(contents, start)

@@ -110,12 +110,12 @@ pub type Progress {
   last_time: Micros = 0,
   pub readonly text: ProofOnly<List<u8>> = proof_only([]),
   pub readonly deltas: ProofOnly<List<u8>> = proof_only([]),
-  pub readonly splits_a_line: ProofOnly<Bool> = proof_only(false),
+  pub readonly is_seamless: ProofOnly<Bool> = proof_only(true),  // cut between lines, at one rate
 }
   claim @count <= @lines
 
   // However the text was cut between lines, the deltas are those of all its times.
-  claim if not @splits_a_line {
+  claim if @is_seamless {
     found = reading(@text, 0)
     found.mistake is none
       and @lines == found.lines
@@ -128,23 +128,23 @@ pub fn Progress.new(rate: Rate) -> Progress { Progress { rate } }
 
 // Moves past the next section, and returns the delta that goes before its others.
 pub fn Progress.join(edit self, section: Section) -> List<u8> fails BadLine {
-  require section.rate == @rate
   spec text = old @text + section.text
-  spec splits_a_line =
-    old @splits_a_line or not (is_whole_lines(old @text) or section.text.size == 0)
+  spec is_seamless = old @is_seamless
+    and section.rate == old @rate
+    and (is_whole_lines(old @text) or section.text.size == 0)
   claim @rate == old @rate
   claim if succeeds {
     @text == text
-      and @splits_a_line == splits_a_line
+      and @is_seamless == is_seamless
       and @deltas == old @deltas + result + section.deltas
   }
 
   // No right list is refused.
-  claim if fails and not splits_a_line and text.size < Size.largest() {
+  claim if fails and is_seamless and text.size < Size.largest() {
     reading(text, 0).mistake is not none
   }
 
-  proof if not splits_a_line {
+  proof if is_seamless {
     cue_list.readings_join(@text, section.text, 0)
     cue_list.only_first_cue_looks_back(section.text, @last_time)
     deltas_join(reading(@text, 0).times, reading(section.text, 0).times, @rate)
@@ -173,7 +173,7 @@ pub fn Progress.join(edit self, section: Section) -> List<u8> fails BadLine {
     last_time: section.cues.times.last() else @last_time,
     text: proof_only(text),
     deltas: proof_only(@deltas + bytes + section.deltas),
-    splits_a_line: proof_only(splits_a_line),
+    is_seamless: proof_only(is_seamless),
   }
 
   bytes

@@ -52,6 +52,6 @@ test "sections give the plain version's table, or its first mistake" (size: u8, 
 test "a list of 2^56 lines is refused, and doesn't crash" {
   var section = Section.new(100)
   section.add("# the last night\n5\n")
-  var progress = Progress { rate: 100, lines: Size.largest() - 2, splits_a_line: proof_only(true) }
+  var progress = Progress { rate: 100, lines: Size.largest() - 2, is_seamless: proof_only(false) }
   expect progress.join(section) fails BadLine { mistake: :too_many_lines, .. }
 }
