@@ -52,6 +52,11 @@ pub spec fn is_section(section: Section, contents: [u8], start: Int, end: Int) -
 }
 
 pub fn ListFile.open(path: Path) -> ListFile {
+  claim if succeeds { result.file.name == path.display() }
+  claim every contents: List<u8> {
+    if succeeds and io.holds(path.display(), contents) { result.holds(contents) }
+  }
+
   file = io.open(path)
   stat = file.stat()
   ListFile { size: file.size(), file, stat }

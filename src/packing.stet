@@ -1,15 +1,42 @@
 // Reads a cue list, and saves its packed table. A long file's sections are packed on all cores.
+must not panic
+
 import file_changes
 import io
-import ./list_file { ListFile }
+import ./list_file { ListFile, cues_in }
 import ./long_list { LongList }
 import ./output { Draft, Dropped, Held, Output }
 import ./packed
 import ./section { BadLine, Progress, Section }
-import ./ticks { Rate }
+import ./ticks { Rate, ticks_at }
+
+// Whether the list has no mistake, and the table has each of its cues at the nearest tick.
+pub spec fn is_table_for(table: [u8], contents: [u8], rate: Rate) -> Bool {
+  found = cues_in(contents)
+  found.mistake is none and table == packed.encoding(rate, ticks_at(found.times, rate))
+}
 
 pub fn pack(input: Path, rate: Rate, output: Path, section_size: Size) {
   require section_size > 0
+  claim never uses files except [files.read, save, save_with_guess]
+
+  // Whichever way it's saved, the table is the right one for what was read.
+  claim before save(path, table_rate, count, first_deltas, other_deltas) {
+    table = packed.header_encoding(table_rate, count) + first_deltas + other_deltas
+    path == output and every contents: List<u8> {
+      if io.holds(input.display(), contents) { is_table_for(table, contents, rate) }
+    }
+  }
+
+  claim every fill_draft returned draft {
+    every contents: List<u8> {
+      if io.holds(input.display(), contents) { is_table_for(draft.written(), contents, rate) }
+    }
+  }
+
+  claim if succeeds {
+    save returned _ or save_with_guess(output: output) returned _
+  }
 
   if io.stat(input)?.kind != some(:file) {
     return save_section(output, list_file.read_stream(input, rate))
@@ -70,12 +97,22 @@ fn save_while_packing(list: LongList, output: Path) {
 data WrongGuess { count: Size }
 
 fn save_with_guess(list: LongList, output: Path, guess: Size) {
+  claim if succeeds { fill_draft returned _ }
+  claim before file_changes.save_by_writer(path) { path == output }
+
   file_changes.save_by_writer(output, (edit writer) => {
     writer = fill_draft(list, Draft.new(writer.take()), guess).into_writer()
   })
 }
 
 fn fill_draft(list: LongList, take empty: Draft, guess: Size) -> Draft {
+  proved require empty.written().size == 0
+  claim every contents: List<u8> {
+    if succeeds and list.file.holds(contents) {
+      is_table_for(result.written(), contents, list.rate)
+    }
+  }
+
   var draft = empty
   guessed_header = packed.header_bytes(list.rate, guess)
   draft.add(guessed_header)
