@@ -124,6 +124,12 @@ pub spec fn decoding(bytes: [u8], previous: Int) -> List<Tick>? {
     ticks.size <= bytes.size and (ticks.size == 0) == (bytes.size == 0)
   }
 
+  claim if result is some(ticks) {
+    every i, tick in ticks {
+      tick >= if i == 0 { previous } else { ticks[i - 1] }
+    }
+  }
+
   if bytes.size == 0 { return [] }
   tick = previous + first_delta(bytes)
   if first_size(bytes) == 0 or not 0 <= tick <= Int.max_value() { return none }

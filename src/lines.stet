@@ -46,7 +46,18 @@ const growth = 4096
 // The most room that put_lines takes beyond its lines.
 pub const max_excess = growth + line_room
 
+pub spec fn heading_text(count: Int, rate: Rate) -> [u8] {
+  "# "
+    + decimal_with_commas(count)
+    + (if count == 1 { " cue" } else { " cues" })
+    + " at "
+    + decimal(rate)
+    + " Hz\n# tick\tmicroseconds\n"
+}
+
 pub fn heading(count: Size, rate: Rate) -> Text {
+  claim result.bytes == heading_text(count, rate)
+
   "# {count.with_noun("cue", "cues")} at {rate} Hz\n# tick\tmicroseconds\n"
 }
 

@@ -1,10 +1,13 @@
 // Prints a table's listing. Nearly all of the time goes to the system's writes, so other cores
 // prepare the next blocks while one writes. A file takes them fastest if they all have the same
 // round size, so a line may be split between two.
+must not panic
+
 import cores
 import io
 import leb128
-import ./lines
+import ./deltas
+import ./lines { text_of, text_of_all }
 import ./packed { Header }
 import ./scan
 import ./table_file { TableFile }
@@ -18,7 +21,7 @@ const min_cues_for_cores = 50_000
 
 // The table has to have passed its check, which gives the header.
 pub fn print(table: TableFile, header: Header, block_size: Size) {
-  require block_size > 0
+  require block_size > 0, header.count <= table.size
 
   cores.at_most(if header.count < min_cues_for_cores { 1 } else { max_cores })
   _ = cores.fold_stream(
@@ -34,7 +37,16 @@ pub fn print(table: TableFile, header: Header, block_size: Size) {
 // A block has some text that's left over from the one before, and then a line for each tick.
 type Block { lead: List<u8> = [], ticks: List<Tick> = [] }
 
+// This can run past the block's size, and the next block then leads with the excess.
+spec fn Block.whole_text(self, rate: Rate) -> [u8] { @lead + text_of_all(@ticks, rate) }
+
+spec fn Block.own_text(self, rate: Rate, block_size: Size) -> [u8] {
+  @whole_text(rate)[..min(@whole_text(rate).size, block_size)]
+}
+
 fn Block.text(self, rate: Rate, block_size: Size) -> List<u8> {
+  claim result == @own_text(rate, block_size)
+
   var text = List<u8>()
   text.reserve(block_size + lines.max_excess)
   text.extend(@lead)
@@ -43,37 +55,86 @@ fn Block.text(self, rate: Rate, block_size: Size) -> List<u8> {
   text
 }
 
-// Decodes the table in order, and deals its ticks out to blocks.
-type Cutter { rate: Rate, block_size: Size, next: Block, at: Size, last_tick: Tick = 0 }
+// Decodes a table's deltas in order.
+type Decoder { at: Size, last_tick: Tick = 0 }
 
-fn Cutter.new(header: Header, block_size: Size) -> Cutter {
-  heading = lines.heading(Size(header.count), header.rate)
-  next = Block { lead: heading.into_bytes() }
-  Cutter { rate: header.rate, block_size, next, at: header.size }
+// The ticks that are still to come, if the table is these bytes.
+spec fn Decoder.rest(self, bytes: [u8]) -> List<Tick>? {
+  deltas.decoding(bytes[min(@at, bytes.size)..], @last_tick)
 }
 
-fn Cutter.next_block(edit self, table: TableFile) -> Block? {
-  var block = replace(edit @next, Block {})
-  var room = @block_size - block.lead.size, count = 0
-  while room > 0 {
-    line_size = @line_size(block.ticks.get(count) else @last_tick)
-    wanted = room.ceil_div(line_size)
-    if count < block.ticks.size {
-      run = block.ticks[count..].first_items(wanted)
-      alike = @count_lines_of_size(run, line_size)
-      count += alike
-      room -= alike * line_size
-    } else if @at < table.size {
-      @decode_more(edit block.ticks, table, wanted)
-    } else {
-      break
+// Adds at least one tick, and about `wanted`. The margin is for the deltas that take several bytes.
+fn Decoder.decode_more(edit self, edit ticks: List<Tick>, table: TableFile, wanted: Size) {
+  proved require @at < table.size, @follows(ticks)
+  claim @follows(ticks) and (old ticks).is_prefix_of(ticks)
+  claim every bytes: List<u8> {
+    if succeeds and table.holds(bytes) and (old self).rest(bytes) is some(before) {
+      @rest(bytes) is some(after) and ticks + after == old ticks + before
     }
   }
 
+  piece = table.read(@at, @at + wanted + wanted / 4 + leb128.max_size)
+  used = scan.decode_some(edit ticks, piece, @last_tick)
+  if used == 0 { fail table.changed() }
+  prove every bytes: List<u8> {
+    if table.holds(bytes) and @rest(bytes) is some(before) {
+      deltas.decoding(bytes[@at + used..], ticks[ticks.size - 1]) is some(after)
+        and ticks + after == old ticks + before
+    }
+  } by {
+    prove bytes[@at..] == piece[..used] + bytes[@at + used..]
+    deltas.decodings_join(piece[..used], bytes[@at + used..], @last_tick)
+  }
+
+  @at += used
+  @last_tick = ticks[ticks.size - 1]
+}
+
+// Whether the ticks are in order, and none is later than the next to be decoded.
+spec fn Decoder.follows(self, ticks: [Tick]) -> Bool {
+  (every i in 1..ticks.size { ticks[i - 1] <= ticks[i] }) and (ticks.last() else 0) <= @last_tick
+}
+
+// Deals a table's ticks out to blocks.
+type Cutter { rate: Rate, block_size: Size, next: Block, decoder: Decoder } where block_size > 0
+  claim @decoder.follows(@next.ticks)
+
+// The text that's still to come, if the table is these bytes.
+spec fn Cutter.rest(self, bytes: [u8]) -> [u8]? {
+  @next.lead + text_of_all(@next.ticks + try @decoder.rest(bytes), @rate)
+}
+
+fn Cutter.new(header: Header, block_size: Size) -> Cutter {
+  require block_size > 0, header.count <= Size.largest()
+
+  heading = lines.heading(Size(header.count), header.rate)
+  next = Block { lead: heading.into_bytes() }
+  Cutter { rate: header.rate, block_size, next, decoder: Decoder { at: header.size } }
+}
+
+fn Cutter.next_block(edit self, table: TableFile) -> Block? {
+  claim @rate == old @rate and @block_size == old @block_size
+
+  // No text is lost or repeated between two blocks, and they go on to the end.
+  claim every bytes: List<u8> {
+    if succeeds and table.holds(bytes) and (old self).rest(bytes) is some(before) {
+      @rest(bytes) is some(after)
+        and if result is some(block) {
+          before == block.own_text(@rate, @block_size) + after
+        } else {
+          before.size == 0 and after.size == 0
+        }
+    }
+  }
+
+  var block = replace(edit @next, Block {})
+  (count, room) = fill(edit block.ticks, edit @decoder, table, @rate, @block_size - block.lead.size)
   if room == @block_size { return none }
+  spec ticks = block.ticks
   @next.ticks = block.ticks.split_off(count)
   if room < 0 {
     cut = if block.ticks.last() is some(tick) {
+      proof lines.texts_join(block.ticks, count - 1, 1, @rate)
       lines.line(tick, @rate).into_bytes()
     } else {
       block.lead
@@ -82,22 +143,86 @@ fn Cutter.next_block(edit self, table: TableFile) -> Block? {
     @next.lead = cut.last_items(-room).list()
   }
 
+  prove block.own_text(@rate, @block_size) + @next.lead == block.whole_text(@rate)
+  prove every bytes: List<u8> {
+    if @decoder.rest(bytes) is some(rest) {
+      text_of_all(ticks + rest, @rate)
+        == text_of_all(block.ticks, @rate) + text_of_all(@next.ticks + rest, @rate)
+    }
+  } by {
+    rest = @decoder.rest(bytes) else []
+    prove ticks + rest == block.ticks + (@next.ticks + rest)
+  }
+
   block
 }
 
-fn Cutter.line_size(self, tick: Tick) -> Size { lines.line(tick, @rate).size }
+// Decodes ticks until their lines fill the space, or the table ends. Returns how many lines that
+// takes, and the room that's left, which is negative if the last of them runs over.
+fn fill(
+  edit ticks: List<Tick>,
+  edit decoder: Decoder,
+  table: TableFile,
+  rate: Rate,
+  space: Int,
+) -> (Size, Int) {
+  proved require decoder.follows(ticks), space <= Size.largest()
+  claim decoder.follows(ticks)
+  claim if succeeds {
+    (count, room) = result
+    count <= ticks.size
+      and room == space - text_of_all(ticks[..count], rate).size
+      and (count == 0 or -room < text_of(ticks[count - 1], rate).size)
+      and (room <= 0 or (count == ticks.size and decoder.at >= table.size))
+      and (count == 0 or room < space)
+  }
 
-// Lines only get longer, and seldom do.
-fn Cutter.count_lines_of_size(self, ticks: [Tick], size: Size) -> Size {
-  if ticks.last() is some(last) and @line_size(last) == size { return ticks.size }
-  ticks.partition_point(tick => @line_size(tick) == size)
+  claim every bytes: List<u8> {
+    if succeeds and table.holds(bytes) and (old decoder).rest(bytes) is some(before) {
+      decoder.rest(bytes) is some(after) and ticks + after == old ticks + before
+    }
+  }
+
+  var room = space, count = 0
+  while room > 0 {
+    invariant decoder.follows(ticks) and 0 <= count <= ticks.size
+    invariant room == space - text_of_all(ticks[..count], rate).size
+    invariant count == 0 or (-room < text_of(ticks[count - 1], rate).size and room < space)
+    invariant every bytes: List<u8> {
+      if table.holds(bytes) and (old decoder).rest(bytes) is some(before) {
+        decoder.rest(bytes) is some(after) and ticks + after == old ticks + before
+      }
+    }
+
+    size = line_size(ticks.get(count) else decoder.last_tick, rate)
+    wanted = room.ceil_div(size)
+    if count < ticks.size {
+      alike = count_lines_of_size(ticks[count..].first_items(wanted), rate, size)
+      proof lines.run_has_one_size(ticks[count..][..alike], rate)
+      proof lines.texts_join(ticks, count, alike, rate)
+      count += alike
+      room -= alike * size
+    } else if decoder.at < table.size {
+      decoder.decode_more(edit ticks, table, wanted)
+    } else {
+      break
+    }
+  }
+
+  (count, room)
 }
 
-// Adds at least one tick, and about `wanted`. The margin is for the deltas that take several bytes.
-fn Cutter.decode_more(edit self, edit ticks: List<Tick>, table: TableFile, wanted: Size) {
-  bytes = table.read(@at, @at + wanted + wanted / 4 + leb128.max_size)
-  used = scan.decode_some(edit ticks, bytes, @last_tick)
-  if used == 0 { fail table.changed() }
-  @at += used
-  @last_tick = ticks[ticks.size - 1]
+fn line_size(tick: Tick, rate: Rate) -> Size {
+  claim result == text_of(tick, rate).size and result > 0
+
+  lines.line(tick, rate).size
+}
+
+// Lines only get longer, and seldom do.
+fn count_lines_of_size(ticks: [Tick], rate: Rate, size: Size) -> Size {
+  proved require ticks.size > 0, text_of(ticks[0], rate).size == size
+  claim 1 <= result <= ticks.size and text_of(ticks[result - 1], rate).size == size
+
+  if line_size(ticks[ticks.size - 1], rate) == size { return ticks.size }
+  ticks.partition_point(tick => line_size(tick, rate) == size)
 }

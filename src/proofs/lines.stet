@@ -76,10 +76,45 @@ proof fn time_splits(high: Int, ticks_in: Int, offset: Int, limit: Int, rate: Ra
   claim (low < limit) == ((ticks_in + offset) * 1_000_000 < limit * rate - rate / 2)
 }
 
-proof fn texts_join(ticks: [Tick], at: Int, count: Int, rate: Rate) {
+pub proof fn texts_join(ticks: [Tick], at: Int, count: Int, rate: Rate) {
   require at >= 0, count >= 0, at + count <= ticks.size
   claim text_of_all(ticks[..at + count], rate)
     == text_of_all(ticks[..at], rate) + text_of_all(ticks[at..][..count], rate)
 
   prove ticks[..at + count] == ticks[..at] + ticks[at..][..count]
+}
+
+// Lines only get longer. So if a run's first and last have the same size, they all do.
+pub proof fn run_has_one_size(ticks: [Tick], rate: Rate) {
+  require ticks.size > 0, every i in 1..ticks.size { ticks[i - 1] <= ticks[i] }
+
+  spec size = text_of(ticks[0], rate).size
+
+  require text_of(ticks[ticks.size - 1], rate).size == size
+  decreases ticks.size
+
+  claim text_of_all(ticks, rate).size == ticks.size * size
+
+  if ticks.size > 1 {
+    lines_grow(ticks[0], ticks[1], rate)
+    lines_grow(ticks[1], ticks[ticks.size - 1], rate)
+    run_has_one_size(ticks[1..], rate)
+    texts_join(ticks, 1, ticks.size - 1, rate)
+  }
+}
+
+proof fn lines_grow(a: Tick, b: Tick, rate: Rate) {
+  require a <= b
+  claim text_of(a, rate).size <= text_of(b, rate).size
+
+  decimals_grow(a, b)
+  decimals_grow(time_of(a, rate), time_of(b, rate))
+}
+
+proof fn decimals_grow(a: Int, b: Int) {
+  require 0 <= a <= b
+  decreases a
+  claim decimal(a).size <= decimal(b).size
+
+  if a >= 10 { decimals_grow(a / 10, b / 10) }
 }
