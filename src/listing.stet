@@ -19,18 +19,66 @@ const max_cores = 4
 // Below this many cues, starting threads costs more than it saves.
 const min_cues_for_cores = 50_000
 
+// What has gone to standard output. Only proofs keep this.
+pub type Printer { pub readonly printed: ProofOnly<List<u8>> = proof_only([]) }
+
+fn Printer.print(edit self, text: [u8]) {
+  claim if succeeds {
+    io.printed() == some(text) and @printed == old @printed + text
+  }
+
+  io.with_stdout(add => add(text))
+  @printed = proof_only(@printed + text)
+}
+
+pub spec fn listing_of(ticks: [Tick], rate: Rate) -> [u8] {
+  lines.heading_text(ticks.size, rate) + text_of_all(ticks, rate)
+}
+
 // The table has to have passed its check, which gives the header.
-pub fn print(table: TableFile, header: Header, block_size: Size) {
+pub fn print(table: TableFile, header: Header, block_size: Size) -> Printer {
   require block_size > 0, header.count <= table.size
+  claim never uses files except [files.read]
+  claim never uses Stdout except [Printer.print]
+  claim every bytes: List<u8> {
+    if succeeds
+        and table.holds(bytes)
+        and packed.header_of(bytes) == some(header)
+        and packed.ticks_of(bytes) is some(ticks) {
+      result.printed == listing_of(ticks, header.rate)
+    }
+  }
 
   cores.at_most(if header.count < min_cues_for_cores { 1 } else { max_cores })
-  _ = cores.fold_stream(
-    Cutter.new(header, block_size),
+  print_blocks(table, Cutter.new(header, block_size)).0
+}
+
+// The claims have the form of the fold's invariants, which can't be written in it.
+fn print_blocks(table: TableFile, take first: Cutter) -> (Printer, Cutter) {
+  proved require first.given.size == 0
+  claim if succeeds {
+    result.1.rate == first.rate and result.1.block_size == first.block_size
+  }
+
+  claim if succeeds { result.0.printed == result.1.given }
+  claim every bytes: List<u8> {
+    if succeeds and table.holds(bytes) and first.rest(bytes) is some(all) {
+      result.1.rest(bytes) is some(after) and result.1.given + after == all
+    }
+  }
+
+  claim every bytes: List<u8> {
+    if succeeds and table.holds(bytes) and first.rest(bytes) is some(all) { result.1.given == all }
+  }
+
+  (rate, block_size) = (first.rate, first.block_size)
+  cores.fold_stream(
+    first,
     (edit cutter) => cutter.next_block(table),
     :in_order,
-    (),
-    block => block.text(header.rate, block_size),
-    (edit _, text) => io.with_stdout(add => add(text)),
+    Printer {},
+    block => block.text(rate, block_size),
+    (edit printer, text) => printer.print(text),
   )
 }
 
@@ -96,7 +144,13 @@ spec fn Decoder.follows(self, ticks: [Tick]) -> Bool {
 }
 
 // Deals a table's ticks out to blocks.
-type Cutter { rate: Rate, block_size: Size, next: Block, decoder: Decoder } where block_size > 0
+type Cutter {
+  rate: Rate,
+  block_size: Size,
+  next: Block,
+  decoder: Decoder,
+  given: ProofOnly<List<u8>> = proof_only([]),
+} where block_size > 0
   claim @decoder.follows(@next.ticks)
 
 // The text that's still to come, if the table is these bytes.
@@ -114,6 +168,9 @@ fn Cutter.new(header: Header, block_size: Size) -> Cutter {
 
 fn Cutter.next_block(edit self, table: TableFile) -> Block? {
   claim @rate == old @rate and @block_size == old @block_size
+  claim if succeeds {
+    @given == old @given + (result?.own_text(@rate, @block_size) else [])
+  }
 
   // No text is lost or repeated between two blocks, and they go on to the end.
   claim every bytes: List<u8> {
@@ -154,6 +211,7 @@ fn Cutter.next_block(edit self, table: TableFile) -> Block? {
     prove ticks + rest == block.ticks + (@next.ticks + rest)
   }
 
+  @given = proof_only(@given + block.own_text(@rate, @block_size))
   block
 }
 

@@ -55,7 +55,7 @@ fn unpack(input: Path, sizes: Sizes) -> u8 {
     return io.report(1, "cuepack: {damage}")
   }
 
-  listing.print(table, header, sizes.listing_block)
+  _ = listing.print(table, header, sizes.listing_block)
   0
 }
 
