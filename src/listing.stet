@@ -37,7 +37,7 @@ pub spec fn listing_of(ticks: [Tick], rate: Rate) -> [u8] {
 
 // The table has to have passed its check, which gives the header.
 pub fn print(table: TableFile, header: Header, block_size: Size) -> Printer {
-  require block_size > 0, header.count <= table.size
+  require block_size > 0, header.count <= Size.largest()
   claim never uses files except [files.read]
   claim never uses Stdout except [Printer.print]
   claim every bytes: List<u8> {

@@ -1,5 +1,7 @@
 // The command line. It exits with 1 if the input is wrong, and with 2 if the arguments are, or if a
 // file can't be read or written.
+must be proved
+
 import cli
 import io
 import ./bench
@@ -7,7 +9,7 @@ import ./listing
 import ./packed
 import ./packing
 import ./section { BadLine }
-import ./table_file { TableFile }
+import ./table_file { TableFile, file_holds }
 import ./ticks { Rate }
 
 // Packs cue tables for playback controllers.
@@ -29,15 +31,29 @@ Command is cli.Cli
 PackOptions is cli.Cli { rate as "-r --rate N", out as "-o --out FILE" }
 BenchOptions is cli.Cli { long_gaps as "--long-gaps PERCENT" }
 
+type PieceSize = Size where it > 0
+
 // How many bytes are handled at a time. These change no answer, and the tests make them tiny.
 data Sizes {
-  list_section: Size = 1 << 22,   // what one core packs
-  held_table: Size = 1 << 20,     // a table up to this size is read just once
-  table_piece: Size = 1 << 17,    // what one core checks
-  listing_block: Size = 1 << 19,  // what one write prints
+  list_section: PieceSize = 1 << 22,   // what one core packs
+  held_table: Size = 1 << 20,          // a table up to this size is read just once
+  table_piece: PieceSize = 1 << 17,    // what one core checks
+  listing_block: PieceSize = 1 << 19,  // what one write prints
 }
 
 fn pack(input: Path, rate: Rate, output: Path, sizes: Sizes) -> u8 {
+  claim never panics
+  claim never uses files except [files.read, packing.pack]
+  claim before packing.pack(from, at_rate, to) {
+    from == input
+      and at_rate == rate
+      and to == output
+      and io.is_same_file(input, output) returned false
+  }
+
+  claim if succeeds and result == 0 { packing.pack returned _ }
+  claim if succeeds and result == 1 { packing.pack failed BadLine(_) }
+
   if io.is_same_file(input, output) {
     return cli.report(cli.invalid("cuepack", "--out would overwrite the cue list"))
   }
@@ -50,6 +66,35 @@ fn pack(input: Path, rate: Rate, output: Path, sizes: Sizes) -> u8 {
 }
 
 fn unpack(input: Path, sizes: Sizes) -> u8 {
+  claim never panics
+  claim never uses files except [files.read]
+  claim never uses Stdout except [listing.print]
+
+  // Nothing is printed from a damaged table, and no other table is called damaged.
+  claim before listing.print(_, _, _) {
+    every bytes: List<u8> {
+      if file_holds(input, bytes) { packed.ticks_of(bytes) is not none }
+    }
+  }
+
+  claim every bytes: List<u8> {
+    if succeeds and file_holds(input, bytes) {
+      result == if packed.ticks_of(bytes) is none { 1 } else { 0 }
+    }
+  }
+
+  // The whole listing is printed, once.
+  claim listing.print.calls.size <= 1
+  claim if succeeds and result == 0 { listing.print returned _ }
+  claim every listing.print returned printer {
+    every bytes: List<u8> {
+      if file_holds(input, bytes) and packed.header_of(bytes) is some(header) {
+        packed.ticks_of(bytes) is some(ticks)
+          and printer.printed == listing.listing_of(ticks, header.rate)
+      }
+    }
+  }
+
   table = TableFile.open(input, sizes.held_table)
   header = table.check(sizes.table_piece) catch packed.Damage(damage) {
     return io.report(1, "cuepack: {damage}")

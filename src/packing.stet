@@ -3,17 +3,36 @@ must not panic
 
 import file_changes
 import io
-import ./list_file { ListFile, cues_in }
+import ./cue_list
+import ./list_file { ListFile, cues_in, cut_at, is_section }
 import ./long_list { LongList }
 import ./output { Draft, Dropped, Held, Output }
 import ./packed
 import ./section { BadLine, Progress, Section }
-import ./ticks { Rate, ticks_at }
+import ./ticks { Rate, is_within_half_a_tick, ticks_at }
 
 // Whether the list has no mistake, and the table has each of its cues at the nearest tick.
 pub spec fn is_table_for(table: [u8], contents: [u8], rate: Rate) -> Bool {
   found = cues_in(contents)
   found.mistake is none and table == packed.encoding(rate, ticks_at(found.times, rate))
+}
+
+// From end to end: `pack` saves such a table, and `unpack` prints its `ticks_of`. No cue is lost,
+// added, reordered or moved by more than half a tick, and no part of the table passes for a show.
+pub proof fn every_cue_plays_on_time(contents: List<u8>, rate: Rate, table: [u8]) {
+  require contents.size <= Size.largest(), is_table_for(table, contents, rate)
+
+  spec times = cues_in(contents).times
+  claim packed.header_of(table)?.rate == some(rate)
+  claim packed.ticks_of(table) is some(ticks)
+    and ticks.size == times.size
+    and every i, tick in ticks { is_within_half_a_tick(tick, times[i], rate) }
+  claim every size in 0..table.size { packed.ticks_of(table[..size]) is none } by {
+    prove table[..size] + table[size..] == table
+    packed.cut_table_is_refused(table[..size], table[size..])
+  }
+
+  packed.table_reads_back(rate, ticks_at(times, rate))
 }
 
 pub fn pack(input: Path, rate: Rate, output: Path, section_size: Size) {
@@ -31,6 +50,13 @@ pub fn pack(input: Path, rate: Rate, output: Path, section_size: Size) {
   claim every fill_draft returned draft {
     every contents: List<u8> {
       if io.holds(input.display(), contents) { is_table_for(draft.written(), contents, rate) }
+    }
+  }
+
+  // A list that's read as one section is only refused for a mistake that it has.
+  claim every contents: List<u8> {
+    if fails BadLine and LongList.pack never called and io.holds(input.display(), contents) {
+      cues_in(contents).mistake is not none
     }
   }
 
@@ -52,12 +78,26 @@ pub fn pack(input: Path, rate: Rate, output: Path, section_size: Size) {
 
 // Saves a list that was read as one section.
 fn save_section(output: Path, section: Section) {
+  claim every contents: List<u8> {
+    if fails BadLine and is_section(section, contents, 0, Size.largest()) {
+      cues_in(contents).mistake is not none
+    }
+  } by {
+    rest = contents[cut_at(contents, 0) + section.text.size..]
+    prove section.text + rest == contents[cut_at(contents, 0)..]
+    cue_list.readings_join(section.text, rest, 0)
+  }
+
   var progress = Progress.new(section.rate)
   first_delta = progress.join(section)
   save(output, section.rate, progress.count, first_delta, section.deltas)
 }
 
 fn save(output: Path, rate: Rate, count: Size, first_deltas: [u8], other_deltas: [u8]) {
+  claim if succeeds {
+    any io.save_or_print(path, _) returned _ { path == some(output) }
+  }
+
   io.save_or_print(output, add => {
     add(packed.header_bytes(rate, count))
     add(first_deltas)

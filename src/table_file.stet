@@ -22,8 +22,18 @@ pub spec fn TableFile.holds(self, bytes: [u8]) -> Bool {
   }
 }
 
+// Whether every read of the file so far, whole or in part, has agreed with these bytes.
+pub spec fn file_holds(path: Path, bytes: [u8]) -> Bool {
+  io.holds(path.display(), bytes)
+    and every io.read(from) returned got { from != path or got == bytes }
+}
+
 // Only a regular file can be read twice, so anything else is held whole, whatever its size.
 pub fn TableFile.open(path: Path, max_held_bytes: Size) -> TableFile {
+  claim every bytes: List<u8> {
+    if succeeds and file_holds(path, bytes) { result.holds(bytes) }
+  }
+
   if io.stat(path) is some(found) and found.kind is :file and found.size > max_held_bytes {
     file = io.open(path)
     stat = file.stat()
@@ -60,6 +70,7 @@ pub fn TableFile.changed(self) -> io.Error { io.error(@path, :changed) }
 // Returns the header, or fails as packed.unpack would. The pieces are tallied on all cores.
 pub fn TableFile.check(self, piece_size: Size) -> Header fails Damage | io.Error {
   require piece_size > 0
+  claim if succeeds { result.count <= Size.largest() }
   claim never uses files except [files.read]
   claim every bytes: List<u8> {
     if succeeds and @holds(bytes) {
