@@ -17,9 +17,10 @@ That packs to 11 bytes, and prints each cue's tick and when that tick plays:
     900	9000000
 
 A cue list has one start time on each line, in order, from 0 to 2^63 - 1. Blank lines are skipped,
-and `#` starts a comment, which isn't packed. The rate is from 1 to 1,000,000 ticks a second. The
-exit code is 1 for a mistake in a list or a damaged table, and 2 for a wrong argument or a file that
-can't be read or written.
+and `#` starts a comment, which isn't packed. A UTF-8 byte order mark is skipped at the very start of
+the list, and nowhere else. The rate is from 1 to 1,000,000 ticks a second. The exit code is 1 for a
+mistake in a list or a damaged table, and 2 for a wrong argument, a file that can't be read or
+written, or one that another program writes into while it's being read.
 
 ## The format
 

@@ -294,3 +294,42 @@ test "a list that's replaced while it's packed is read as the old one or the new
     check_concurrent("pack show.txt -r 100 -o old.cue", "pack other.txt -r 100 -o show.txt")
   })
 }
+
+test "a byte order mark is skipped at the start of a list, and nowhere else" with scenarios {
+  with_sizes(Sizes { list_section: each(1, 2, 3, 4, 8, 1000) }, () => {
+    mark: List<u8> = [0xef, 0xbb, 0xbf]
+    write_file("show.txt", mark + "5000\n".bytes)
+    expect run_command("pack show.txt -r 1000 -o show.cue") == CommandResult {}
+    expect read_file_bytes("show.cue") == packed.pack([5000], 1000)
+
+    write_file("show.txt", concat([mark, "5000\n", mark, "6000\n"]))
+    expect run_command("pack show.txt -r 1000 -o show.cue")
+      == CommandResult { exit_code: 1, stderr: "cuepack: line 2: {Mistake.not_a_time.message}\n" }
+  })
+}
+
+test "a table that's rewritten while it's printed gives only the start of one listing"
+    with scenarios {
+  before = packed.pack(List.filled_by(16, i => 100_000 * i), 100)
+  after = packed.pack(List.filled_by(each(8, 16, 24), i => 200_000 * i), 100)
+  operation = each(1..=70)
+  with_sizes(Sizes { held_table: 0, table_piece: 8, listing_block: 32 }, () => {
+    write_file("show.cue", before)
+    _ = tasks.sleep(1s)
+    (result, change) = sim.pause_at_file_operation(
+      operation,
+      1m,
+      () => run_command("unpack show.cue"),
+      _ => write_file("show.cue", after),
+    )
+
+    if operation == 70 { expect change is none }  // So no operation was left out.
+    if result.exit_code == 0 {
+      expect result == plain_unpack(before) or result == plain_unpack(after)
+    } else {
+      expect result.exit_code == 2 and change is not none
+      expect result.stderr == "cuepack: \"show.cue\": it has changed since it was read\n"
+      expect plain_unpack(before).stdout.starts_with(result.stdout)
+    }
+  })
+}
