@@ -88,9 +88,6 @@ proof fn one_more_cue(ticks: [Tick], at: Int) {
   require 1 <= at < ticks.size
   claim encoded(ticks, at + 1)
     == encoded(ticks, at) + deltas.delta_encoding(ticks[at] - ticks[at - 1])
-
-  deltas.encodings_join(ticks[..at], [ticks[at]], 0)
-  prove ticks[..at] + [ticks[at]] == ticks[..at + 1]
 }
 
 proof fn run_is_copied(ticks: [Tick], at: Int, run: [u8]) {

@@ -49,12 +49,7 @@ pub fn CueList.plain_add_lines(edit self, text: [u8]) fails Mistake {
   claim if fails mistake { found.mistake == some(mistake) } else { found.mistake is none }
 
   var at = 0
-  while at < text.size {
-    invariant 0 <= at <= text.size and @after(text[at..]) == found
-    invariant @lines <= old @lines + at
-
-    at += @add_first_line(text[at..])
-  }
+  while at < text.size { at += @add_first_line(text[at..]) }
 }
 
 // Returns the line's size, with its ending.

@@ -48,8 +48,6 @@ pub fn encode(ticks: [Tick]) -> List<u8> {
   var out = List<u8>(), previous: Tick = 0
   out.reserve(ticks.size)
   for i, tick in ticks {
-    invariant previous == if i == 0 { 0 } else { ticks[i - 1] }
-
     // What's been written and what's still to come make up the whole encoding.
     invariant out + encoding(ticks[i..], previous) == encoding(ticks, 0)
 
@@ -150,7 +148,6 @@ pub proof fn decodings_join(a: [u8], b: [u8], previous: Int) {
 
   if first_size(a) > 0 {
     first_delta_stays(a, b)
-    prove (a + b)[first_size(a)..] == a[first_size(a)..] + b
     decodings_join(a[first_size(a)..], b, previous + first_delta(a))
   }
 }
@@ -159,8 +156,6 @@ pub proof fn decodings_join(a: [u8], b: [u8], previous: Int) {
 pub proof fn first_delta_stays(a: [u8], b: [u8]) {
   require first_size(a) > 0
   claim first_size(a + b) == first_size(a) and first_delta(a + b) == first_delta(a)
-
-  prove (a + b)[1..] == a[1..] + b
 
   if a[0] == 255 { varint_stays(a[1..], b) }
 }
@@ -180,8 +175,6 @@ pub proof fn varint_survives(bytes: [u8], size: Int) {
   claim leb128.first(bytes[..size]) == leb128.first(bytes)
 
   varint_end_survives(bytes, size, 0)
-  prove bytes[..size] + bytes[size..] == bytes
-  varint_stays(bytes[..size], bytes[size..])
 }
 
 proof fn varint_end_survives(bytes: [u8], size: Int, from: Int) {

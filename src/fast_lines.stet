@@ -89,14 +89,16 @@ inline fn gather(text: [u8], start: Size, width: Width, edit gathered: Gathered)
   var started = 0, end: Size = start, at = start - 1
   var feeds_before: u64 = 0, returns_before: u64 = 0, carry: u64 = 0
   while started <= batch_size and at + block_size + max_width < text.size {
-    invariant at >= start - 1 and 0 <= started <= max_count
-    invariant at == start - 1 or at >= start - 1 + block_size
     invariant every k in 0..64 {
       has_bit(feeds_before, k) == is_byte(text, start, at - 64 + k, '\n')
     }
 
     invariant has_bit(returns_before, 63) == is_byte(text, start, at - 1, '\r')
+
+    // The carry says that a run of spaces after a time goes on from the block before.
     invariant carry == u64(follows_time(text, start, width, at - 1) and is_space(text, at - 1))
+
+    // Each line feed before this block has started one line.
     invariant feed_at(text, start, started) == next_feed(text, at)
     invariant started == 0 or (end == feed_at(text, start, started - 1) + 1 and end <= at)
     invariant every p in start - 1..at { not is_doubtful(text, start, width, p) }
@@ -250,9 +252,7 @@ inline fn CueList.add_gathered(
     return false
   }
 
-  prove every k in 0..64 { largest[k] <= 9 }
   prove every i in 0..count { spells(old gathered, i, width, @times[start + i]) } by {
-    prove slot(old gathered, i) == slot(gathered, i)
     number_is_spelled(gathered, width, i, max_width)
   }
 
@@ -290,14 +290,9 @@ inline fn convert_row(
   prove every k in 0..128 { digits[k] == digit(gathered, width, from + k) }
   for k in 0..64 { largest[k] = max(largest[k], max(digits[k], digits[k + 64])) }
   for k in 0..64 { twos[k] = i16(digits[2 * k]) * 10 + i16(digits[2 * k + 1]) }
-  prove every k in 0..64 { twos[k] == number(gathered, width, from + 2 * k, 2) } by {
-    numbers_join(gathered, width, from + 2 * k, 1, 1)
-  }
+  prove every k in 0..64 { twos[k] == number(gathered, width, from + 2 * k, 2) }
 
   for k in 0..32 { fours[k] = i32(twos[2 * k]) * 100 + i32(twos[2 * k + 1]) }
-  prove every k in 0..32 { fours[k] == number(gathered, width, from + 4 * k, 4) } by {
-    numbers_join(gathered, width, from + 4 * k, 2, 2)
-  }
 
   for k in 0..16 {
     eights[k] = u64(u32(fours[2 * k])) * 10_000 + u64(u32(fours[2 * k + 1]))

@@ -28,7 +28,7 @@ fn DigitTable.new() -> DigitTable {
 
 fn digit_word(n: Int) -> u32 {
   require 0 <= n < 10_000
-  claim bytes_of(result, 4) == digits(n, 4) by { unfold digits(n, 4) 5 }
+  claim bytes_of(result, 4) == digits(n, 4)
 
   0x3030_3030
     + u32(n / 1000)
@@ -102,7 +102,6 @@ pub simd fn put_lines(edit out: List<u8>, ticks: [Tick], rate: Rate) {
     } else {
       out.truncate(end)
       out.extend(line(ticks[at], rate))
-      proof texts_join(ticks, at, 1, rate)
       (at, end) = (at + 1, out.size)
     }
   }
@@ -131,11 +130,7 @@ inline fn Stretch.starting_at(first: Tick, rate: Rate) -> Stretch? {
   prove every offset in 0..span {
     time_low <= time_of(ticks_in + offset, rate) < time_limit
       and time_of(first + offset, rate) == time_high * low_limit + time_of(ticks_in + offset, rate)
-  } by {
-    time_splits(time_high, ticks_in, offset, time_limit, rate)
   }
-
-  proof time_splits(time_high, ticks_in, 0, time_limit, rate)
 
   Stretch { first, span, tick, time, tick_low: first % low_limit, ticks_in }
 }
@@ -152,14 +147,13 @@ inline fn Stretch.put_lines(self, edit out: [u8], ticks: [Tick], reciprocal: Rec
   var end = 0
   for i, tick in ticks {
     invariant end == i * line_size and 0 <= end <= out.size
+
+    // A line's scrap lies past `end`, so it spoils none of the lines before it.
     invariant out[..end] == text_of_all(ticks[..i], reciprocal.rate)
 
     offset = tick - @first
     if not 0 <= offset < @span or end > out.size - line_room { return i }
-    spec before = out[..end]
     @put_line(edit out[end..end + line_room], offset, reciprocal)
-    proof texts_join(ticks, i, 1, reciprocal.rate)
-    prove out[..end + line_size] == before + text_of(tick, reciprocal.rate)
     end += @tick.size() + @time.size()
   }
 
@@ -197,7 +191,6 @@ inline fn Column.of(high: Low, low: Low) -> (Column, Int) {
   }
 
   high_size = count_digits(high)
-  proof all_digits(high, high_size)
   prove every n in 0..low_limit {
     decimal(high * low_limit + n) == decimal(high) + digits(n, 8)
   } by {
@@ -231,8 +224,6 @@ inline fn last_digits(n: Low, count: Int) -> u64 {
 
   (high, low) = (four_digits.words[n / 10_000], four_digits.words[n % 10_000])
   word = u64(high) | (u64(low) << 32)
-  proof words_join(high, low)
-  proof digits_split(n, 4, 4)
   prove bytes_of(word, 8) == digits(n, 8)
   proof shift_drops_bytes(word, count)
   proof digits_split(n, 8 - count, count)

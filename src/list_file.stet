@@ -200,13 +200,6 @@ proof fn more_lines(
   require added == if at > 0 { lines } else { lines.strip_prefix(byte_order_mark) else lines }
 
   claim has_lines_before(text + added, contents, start, end, to)
-
-  prove line_start(contents, to) == to by {
-    prove lines.size == 0 or contents[to - 1] == lines[lines.size - 1]
-  }
-
-  last = line_start(contents, end)
-  prove to <= last by { prove last >= to or lines[last - 1 - at] == '\n' }
 }
 
 // Moves past the next line feed. Returns false if the input ends, or it gets to `end`, before one.

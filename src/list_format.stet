@@ -71,17 +71,6 @@ pub proof fn written_time_is_read(
 
   claim line_reading(indent + digits + gap + comment, previous)
     == Reading { times: [time], lines: 1 }
-
-  (line, kept) = (indent + digits + gap + comment, indent + digits + gap)
-  prove line.find_or_end('#') == kept.size by { prove comment.size == 0 or line[kept.size] == '#' }
-  prove line[..kept.size] == kept
-  prove every i in 0..indent.size + 1 { spaces_from(kept, i) == spaces_from(kept, 0) }
-  prove spaces_from(kept, 0) == indent.size
-  prove every i in indent.size + digits.size..kept.size + 1 {
-    spaces_back(kept, indent.size, i) == indent.size + digits.size
-  }
-
-  prove kept.trim() == digits
 }
 
 // No cue is skipped or made up: the digits before any # are exactly those of the line's time.

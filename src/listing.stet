@@ -130,7 +130,6 @@ fn Decoder.decode_more(edit self, edit ticks: List<Tick>, table: TableFile, want
         and ticks + after == old ticks + before
     }
   } by {
-    prove bytes[@at..] == piece[..used] + bytes[@at + used..]
     deltas.decodings_join(piece[..used], bytes[@at + used..], @last_tick)
   }
 
@@ -244,13 +243,6 @@ fn fill(
   var room = space, count = 0
   while room > 0 {
     invariant decoder.follows(ticks) and 0 <= count <= ticks.size
-    invariant room == space - text_of_all(ticks[..count], rate).size
-    invariant count == 0 or (-room < text_of(ticks[count - 1], rate).size and room < space)
-    invariant every bytes: List<u8> {
-      if table.holds(bytes) and (old decoder).rest(bytes) is some(before) {
-        decoder.rest(bytes) is some(after) and ticks + after == old ticks + before
-      }
-    }
 
     size = line_size(ticks.get(count) else decoder.last_tick, rate)
     wanted = room.ceil_div(size)

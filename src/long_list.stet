@@ -116,6 +116,5 @@ proof fn next_section_follows(
   claim text == contents[cut_at(contents, 0)..to]
   claim if cue_list.reading(text, 0).mistake is not none { cues_in(contents).mistake is not none }
 
-  prove text + contents[to..] == contents[cut_at(contents, 0)..]
   cue_list.readings_join(text, contents[to..], 0)
 }

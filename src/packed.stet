@@ -99,8 +99,6 @@ pub fn unpack(bytes: [u8]) -> Table fails Damage {
     if ticks.is_sorted() and bytes == encoding(rate, ticks) {
       succeeds and result.rate == rate and result.ticks == ticks
     }
-  } by {
-    table_reads_back(rate, ticks)
   }
 
   header = read_header(bytes)
@@ -144,9 +142,6 @@ pub proof fn table_reads_back(rate: Rate, ticks: [Tick]) {
   claim ticks_of(encoding(rate, ticks)) == some(ticks)
   claim header_of(encoding(rate, ticks))?.rate == some(rate)
 
-  bytes = encoding(rate, ticks)
-  leb128.reads_back(bytes[4..], u64(rate))
-  leb128.reads_back(bytes[4 + leb128.encoding(rate).size..], u64(ticks.size))
   deltas.decoding_undoes_encoding(ticks, 0)
 }
 
@@ -158,7 +153,6 @@ pub proof fn cut_table_is_refused(kept: [u8], lost: [u8]) {
 
   if header_of(kept) is some(header) {
     header_stays(kept, lost)
-    prove (kept + lost)[header.size..] == kept[header.size..] + lost
     deltas.decodings_join(kept[header.size..], lost, 0)
   }
 }
@@ -168,12 +162,9 @@ pub proof fn header_is_at_start(bytes: [u8]) {
   spec start = bytes[..min(max_header_size, bytes.size)]
   claim header_of(start) == header_of(bytes)
 
-  prove start + bytes[start.size..] == bytes
   if header_of(start) is not none { header_stays(start, bytes[start.size..]) }
   if header_of(bytes) is not none {
     at = 4 + leb128.end(bytes[4..], 0)
-    prove start[4..] == bytes[4..][..start.size - 4]
-      and start[at..] == bytes[at..][..start.size - at]
     deltas.varint_survives(bytes[4..], start.size - 4)
     deltas.varint_survives(bytes[at..], start.size - at)
   }
@@ -185,7 +176,6 @@ pub proof fn header_stays(a: [u8], b: [u8]) {
   claim header_of(a + b) == header_of(a)
 
   at = 4 + leb128.end(a[4..], 0)
-  prove (a + b)[4..] == a[4..] + b and (a + b)[at..] == a[at..] + b
   deltas.varint_stays(a[4..], b)
   deltas.varint_stays(a[at..], b)
 }

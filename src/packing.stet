@@ -28,7 +28,6 @@ pub proof fn every_cue_plays_on_time(contents: List<u8>, rate: Rate, table: [u8]
     and ticks.size == times.size
     and every i, tick in ticks { is_within_half_a_tick(tick, times[i], rate) }
   claim every size in 0..table.size { packed.ticks_of(table[..size]) is none } by {
-    prove table[..size] + table[size..] == table
     packed.cut_table_is_refused(table[..size], table[size..])
   }
 
@@ -84,7 +83,6 @@ fn save_section(output: Path, section: Section) {
     }
   } by {
     rest = contents[cut_at(contents, 0) + section.text.size..]
-    prove section.text + rest == contents[cut_at(contents, 0)..]
     cue_list.readings_join(section.text, rest, 0)
   }
 

@@ -19,7 +19,6 @@ pub fn Tally.after(self, before: Tally) -> Tally? {
   } by {
     deltas.decodings_join(a, b, 0)
     totals_match(b, 0)
-    totals_match(b, before.last_tick)
   }
 
   cues = try Size.of(before.cues + @cues)
@@ -50,8 +49,9 @@ pub simd fn tally(bytes: [u8]) -> Tally? {
   var cues = bytes.size, small_sum = byte_sum(bytes), wide_sum: Tick = 0, wide_end = 0
   for start in 0..bytes.size by block_size {
     invariant 0 <= wide_end <= bytes.size and bytes.size - wide_end <= cues <= bytes.size
-    invariant bytes[wide_end..].sum() <= small_sum
     invariant is_corrected(bytes, wide_end, cues, small_sum + wide_sum)
+
+    // No escape has been passed over.
     invariant every k in wide_end..min(start, bytes.size) { bytes[k] != escape }
 
     var block = [u8(0); block_size]
@@ -64,7 +64,6 @@ pub simd fn tally(bytes: [u8]) -> Tally? {
     var escapes = masks.bitmask_x64(lane => block[lane] == escape)
     spec var from = 0
     while escapes != 0 {
-      invariant 0 <= wide_end <= bytes.size and bytes.size - wide_end <= cues <= bytes.size
       invariant bytes[wide_end..].sum() <= small_sum
       invariant is_corrected(bytes, wide_end, cues, small_sum + wide_sum)
       invariant 0 <= from <= block_size
@@ -77,8 +76,6 @@ pub simd fn tally(bytes: [u8]) -> Tally? {
       decreases escapes
 
       at = start + masks.first_set_bit(escapes)
-      prove every k in start + from..at { not has_bit(escapes, k - start) }
-      prove every k in wide_end..at { bytes[k] != escape }
       spec from = at - start + 1
       escapes = masks.clear_first_set_bit(escapes)
       if at < wide_end { continue }  // It's part of the varint before it.
@@ -94,10 +91,6 @@ pub simd fn tally(bytes: [u8]) -> Tally? {
       wide_sum = try wide_sum.checked_add(varint.value)
       small_sum -= bytes[at] + varint.byte_sum
       cues -= varint.size
-    }
-
-    prove every k in start + from..min(start + block_size, bytes.size) {
-      not has_bit(escapes, k - start) and bytes[k] != escape
     }
   }
 
@@ -126,7 +119,6 @@ pub fn decode_some(edit ticks: List<Tick>, bytes: [u8], previous: Tick) -> Size 
   edit out = ticks[start..]
   var at = 0, count = 0, tick = previous
   while at < bytes.size {
-    invariant 0 <= count <= at <= bytes.size
     invariant decoding(bytes[..at], previous) == some(out[..count])
     invariant tick == (out[..count].last() else previous)
 
@@ -196,11 +188,8 @@ inline fn read_varint(bytes: [u8], at: Size) -> Varint? {
   prove bytes[at] == byte_of(word, 0) and bytes[at + 1] == byte_of(word, 1)
   prove bytes[at + 2] == byte_of(word, 2) and bytes[at + 3] == byte_of(word, 3)
   prove varint.byte_sum == bytes[at..at + varint.size].sum() by { cases varint.size }
-  prove varint.size == leb128.end(bytes[at..], 0) by { unfold leb128.end(bytes[at..], 0) 4 }
-  prove varint.value == leb128.value(bytes[at..], varint.size) by {
-    cases varint.size
-    unfold leb128.value(bytes[at..], varint.size) 5
-  }
+  prove varint.size == leb128.end(bytes[at..], 0)
+  prove varint.value == leb128.value(bytes[at..], varint.size)
 
   varint
 }

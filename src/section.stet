@@ -79,7 +79,6 @@ fn read_lines(edit cues: CueList, edit first: FirstCue?, text: [u8]) fails Mista
 
   var at = 0
   while first is none and at < text.size {
-    invariant 0 <= at <= text.size and cues.lines <= (old cues).lines + at
     invariant cues.after(text[at..]) == found and (first?.line else 0) <= cues.lines
     invariant first?.time == if old first is none { cues.times.first() } else { (old first)?.time }
 
@@ -97,7 +96,6 @@ proof fn later_deltas_join(a: [Micros], b: [Micros], rate: Rate) {
 
   if a.first() is some(first) {
     prove ticks_at((a + b)[1..], rate) == ticks_at(a[1..], rate) + ticks_at(b, rate)
-    prove (a[a.size - 1..] + b)[1..] == b
     deltas.encodings_join(ticks_at(a[1..], rate), ticks_at(b, rate), tick_at(first, rate))
   }
 }
@@ -188,7 +186,6 @@ proof fn deltas_join(a: [Micros], b: [Micros], rate: Rate) {
         + later_deltas(b, rate)
   }
 
-  prove ticks_at(a + b, rate) == ticks_at(a, rate) + ticks_at(b, rate)
   prove b.size == 0 or ticks_at(b, rate)[1..] == ticks_at(b[1..], rate)
 
   deltas.encodings_join(ticks_at(a, rate), ticks_at(b, rate), 0)

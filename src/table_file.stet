@@ -180,8 +180,6 @@ proof fn one_more_piece(body: [u8], start: Int, size: Int, total: Tally, tally: 
     scan.is_tally_of(tally, piece_of(body, start, size))
   claim scan.is_tally_of(tally?.after(total), before_piece(body, start + size))
 
-  prove before_piece(body, start) + piece_of(body, start, size) == before_piece(body, start + size)
-
   scan.damage_stays(before_piece(body, start), piece_of(body, start, size))
 }
 

@@ -53,7 +53,6 @@ proof fn number_is_spelled(gathered: Gathered, width: Width, i: Int, size: Int) 
 
   if size > 0 {
     number_is_spelled(gathered, width, i, size - 1)
-    prove digit(gathered, width, max_width * i + size - 1) <= 9
     xor_gives_digit(gathered[max_width * i + size - 1])
   }
 }

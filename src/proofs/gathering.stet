@@ -100,16 +100,6 @@ proof fn time_is_followed(
   claim every k in 0..64 {
     has_bit(after_time, k) == follows_time(text, start, width, at + k)
   }
-
-  prove has_bit(after_time, 0) == (has_bit(time_ends, 0) or carry == 1) by bits
-  prove every k in 1..64 {
-    has_bit(after_time, k)
-      == (has_bit(time_ends, k) or (has_bit(after_time, k - 1) and has_bit(spaces, k - 1)))
-  } by bits
-
-  prove every k in 0..64 {
-    has_bit(after_time, k) == follows_time(text, start, width, at + k)
-  }
 }
 
 // The line feeds in the first `size` bytes of the block at `at` are the batch's next ones.
@@ -142,11 +132,7 @@ proof fn block_has_next_feeds(
   feeds_are_left(text, start, started, at, feeds, size, count)
   first_bit_is_next_feed(text, at, cleared(feeds, count), bits_before(feeds, count), size)
   last_bit_gives_width(feeds)
-  if feeds != 0 {
-    prove has_bit(feeds, feeds.bit_width() - 1)
-      and not has_bit(cleared(feeds, count), feeds.bit_width() - 1)
-    prove bits_before(feeds, count) == feeds.bit_width()
-  }
+  if feeds != 0 { prove bits_before(feeds, count) == feeds.bit_width() }
 }
 
 // Where the search goes on, once `count` bits have been visited.
@@ -231,7 +217,6 @@ proof fn more_are_gathered(
   } by {
     j = k - max_width * started
     prove feed_at(text, start, started + j / 16) == at + nth_bit(feeds, j / 16)
-    prove text[from..].get(nth_bit(feeds, j / 16) + j % 16) == some(after[started * max_width..][j])
   }
 }
 
@@ -263,11 +248,8 @@ proof fn batch_is_read(
     (from, feed) = (feed_at(text, start, done - 1) + 1, feed_at(text, start, done))
     batch_is_read(text, start, width, count, end, gathered, times, previous, done - 1)
     slot_has_text(text, start, width, count, gathered, done - 1)
-    prove spells(gathered, done - 1, width, times[done - 1])
     sure_line_is_read(text, start, width, from, feed, times[..done - 1].last() else previous)
-    prove text[start..feed + 1] == text[start..from] + text[from..feed + 1]
     readings_join(text[start..from], text[from..feed + 1], previous)
-    prove times[..done] == times[..done - 1] + [times[done - 1]]
   }
 }
 
@@ -284,12 +266,6 @@ proof fn slot_has_text(
   spec from = feed_at(text, start, i) + 1
   claim from + width <= text.size
     and slot(gathered, i)[max_width - width..] == text[from..from + width]
-
-  prove every j in 0..16 {
-    text.get(from + width - 16 + j) == some(gathered[16 * i + j])
-  }
-
-  prove text.get(from + width - 1) == some(gathered[16 * i + 15])
 }
 
 // A line that starts with `width` digits, and leaves no doubt, holds just the time that they spell.
@@ -312,17 +288,13 @@ proof fn sure_line_is_read(
   claim reading(text[from..feed + 1], previous) == Reading { times: [time], lines: 1 }
 
   time_end = from + width
-  prove every p in from..time_end {
-    text[p] == text[from..time_end][p - from] and '0' <= text[p] <= '9'
-  }
 
   gap_end = text.skip(time_end, ascii_set(" \t"))
   prove time_end <= gap_end <= feed
   prove every p in time_end..gap_end + 1 { follows_time(text, start, width, p) }
-  prove not is_doubtful(text, start, width, gap_end) and is_stop(text, gap_end)
-  prove every p in from..feed - 1 {
-    not is_doubtful(text, start, width, p + 1) and text[p] != '\r'
-  }
+
+  // So the spaces lead to a comment or to the line's ending, and any CR is part of that ending.
+  prove is_stop(text, gap_end)
 
   line_end = if text[feed - 1] == '\r' { feed - 1 } else { feed }
   line = text[from..feed + 1]

@@ -50,14 +50,7 @@ proof fn digits_split(n: Int, first: Int, last: Int) {
   decreases last
   claim digits(n, first + last) == digits(n / 10.power(last), first) + digits(n, last)
 
-  if last > 0 {
-    digits_split(n / 10, first, last - 1)
-    prove n / 10 / 10.power(last - 1) == n / 10.power(last) by { cases last }
-  }
-}
-
-proof fn words_join(first: u32, second: u32) {
-  claim bytes_of(u64(first) | (u64(second) << 32), 8) == bytes_of(first, 4) + bytes_of(second, 4)
+  if last > 0 { digits_split(n / 10, first, last - 1) }
 }
 
 proof fn shift_drops_bytes(word: u64, count: Int) {
@@ -65,23 +58,10 @@ proof fn shift_drops_bytes(word: u64, count: Int) {
   claim bytes_of(word >> (64 - 8 * count), count) == bytes_of(word, 8)[8 - count..]
 }
 
-// Each 100 seconds adds one to a time's high digits, and leaves the low ones as they were.
-proof fn time_splits(high: Int, ticks_in: Int, offset: Int, limit: Int, rate: Rate) {
-  require high >= 0, ticks_in >= 0, offset >= 0
-
-  spec low = time_of(ticks_in + offset, rate)
-  claim time_of(high * (seconds_per_high * rate) + ticks_in + offset, rate)
-    == high * low_limit + low
-  claim time_of(ticks_in, rate) <= low
-  claim (low < limit) == ((ticks_in + offset) * 1_000_000 < limit * rate - rate / 2)
-}
-
 pub proof fn texts_join(ticks: [Tick], at: Int, count: Int, rate: Rate) {
   require at >= 0, count >= 0, at + count <= ticks.size
   claim text_of_all(ticks[..at + count], rate)
     == text_of_all(ticks[..at], rate) + text_of_all(ticks[at..][..count], rate)
-
-  prove ticks[..at + count] == ticks[..at] + ticks[at..][..count]
 }
 
 // Lines only get longer. So if a run's first and last have the same size, they all do.
@@ -99,7 +79,6 @@ pub proof fn run_has_one_size(ticks: [Tick], rate: Rate) {
     lines_grow(ticks[0], ticks[1], rate)
     lines_grow(ticks[1], ticks[ticks.size - 1], rate)
     run_has_one_size(ticks[1..], rate)
-    texts_join(ticks, 1, ticks.size - 1, rate)
   }
 }
 

@@ -74,7 +74,6 @@ proof fn one_more_delta(bytes: [u8], at: Int, previous: Int) {
 
   if size > 0 {
     deltas.first_delta_survives(bytes[at..], size)
-    prove bytes[..at] + bytes[at..][..size] == bytes[..at + size]
     deltas.decodings_join(bytes[..at], bytes[at..][..size], previous)
   }
 }
@@ -88,9 +87,7 @@ pub proof fn cut_splits_no_delta(bytes: [u8], end: Int, cut: Int, previous: Int)
   size = first_size(bytes)
   if cut > 0 {
     if bytes[0] == escape { varint_ends_at_low_byte(bytes[1..], 0) }
-    prove size <= cut by { prove size == 1 or bytes[size - 1] < 128 }
     deltas.first_delta_survives(bytes, cut)
-    prove bytes[..cut][size..] == bytes[size..][..cut - size]
     cut_splits_no_delta(bytes[size..], end - size, cut - size, previous + first_delta(bytes))
   }
 }
@@ -112,5 +109,4 @@ pub proof fn damage_stays(a: [u8], b: [u8]) {
 
   deltas.decodings_join(a, b, 0)
   totals_match(b, 0)
-  if decoding(a, 0) is some(ticks) { totals_match(b, ticks.last() else 0) }
 }
