@@ -142,7 +142,7 @@ spec fn Decoder.follows(self, ticks: [Tick]) -> Bool {
   (every i in 1..ticks.size { ticks[i - 1] <= ticks[i] }) and (ticks.last() else 0) <= @last_tick
 }
 
-// Deals a table's ticks out to blocks.
+// Deals a table's ticks out to blocks. `given` is the text of the blocks so far.
 type Cutter {
   rate: Rate,
   block_size: Size,

@@ -35,6 +35,8 @@ pub fn LongList.pack<T: Output + Owned>(self, take out: T) -> (Size, T) {
   (progress.count, filled)
 }
 
+// The claims have the form of the fold's invariants, which can't be written in it. A proof knows
+// nothing of a fold that fails, so only Joiner.add says when a list is refused.
 fn LongList.join_sections<T: Output + Owned>(self, take out: T) -> Joiner<T> {
   claim if succeeds { result.sections.count == @file.size.ceil_div(@section_size) }
   claim if succeeds {
@@ -58,6 +60,7 @@ fn LongList.join_sections<T: Output + Owned>(self, take out: T) -> Joiner<T> {
   )
 }
 
+// What the first few sections add up to, and where their deltas have gone.
 type Joiner<T> {
   progress: Progress,
   out: T,

@@ -39,8 +39,7 @@ pub fn Draft.new(take writer: file_changes.Writer) -> Draft {
 pub Draft is Output {
   spec fn written(self) -> [u8] { @bytes }
 
-  // The save ends with a sync. Syncing on the way too lets the disk work while the other cores
-  // pack.
+  // The save ends with a sync. Syncing on the way too lets the disk work while the cores pack.
   fn add(edit self, bytes: [u8]) {
     claim file_changes.Writer.add.calls.size == 1
     claim before file_changes.Writer.add(_, data) { data == bytes }

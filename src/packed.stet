@@ -6,7 +6,7 @@
 //   the rest   one delta for each cue, as deltas.stet describes
 //
 // `pack` and `unpack` here are the plain versions, which hold a whole table. The commands work in
-// pieces, and the tests compare them with these.
+// pieces. Both are proved to follow `encoding` and `ticks_of`, and the tests compare the two.
 must not panic
 
 import leb128
