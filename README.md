@@ -60,28 +60,41 @@ table is held in memory if either command reads from a pipe, or if `--out` is a 
 
 ## What's proved
 
-These hold for every rate and every list of times that's in order, unless memory runs out.
+These are about the code that the commands run. They hold for every rate, every file of up to 2^48
+bytes and every way of cutting it into pieces, unless memory runs out. All but the last suppose that
+the file doesn't change while it's read.
 
-- Each time is rounded to within half a tick, by the plain rounding and by the fast one in `pack`.
-- The bulk encoder's bytes are identical to the plain encoder's.
-- A delta up to 254 takes one byte, and every larger one is written with the escape.
-- With the plain versions of packing and unpacking, which hold a whole table, unpacking succeeds and
-  gives back the rate and the same ticks in the same order. The commands use faster code, and that
-  it agrees with those is only tested.
+- **Reading a list.** A time is read as it's written, whatever spaces or comment go with it, and no
+  digit before a `#` is ignored. No line is lost or read twice where two pieces meet.
+- **Packing.** `pack` saves a table only if the list has no mistake. That table has the rate and
+  every cue, in order, each within half a tick of its time. A delta up to 254 takes one byte, and
+  every larger one is written with the escape.
+- **Unpacking.** Such a table gives back its rate and the same ticks in the same order. If `unpack`
+  exits with 0, its listing has the heading and then one line for each cue, with the tick and its
+  time to the nearest microsecond.
+- **Damage.** A table that's cut short anywhere, or has anything added to its end, is refused.
+  `unpack` prints nothing from a table that it refuses, and calls no whole table damaged.
+- **The fast code** gives just what the plain code does, for reading lines, rounding, encoding,
+  tallying a table's deltas and writing a listing's lines.
+- **No input can crash** `pack` or `unpack`, once the command line has been read.
 
-It's also proved that times that are out of order never reach the encoder, and that no input can
-crash the code that parses lines, rounds, encodes, decodes or writes a listing's lines, short of a
-list of 2^56 lines. That leaves out the code that cuts files into pieces and hands them to cores.
+The proofs stop in these places.
+
+- **At the output.** They follow the bytes to the few lines that hand them to the system: `save` and
+  `save_with_guess` in packing.stet, `Draft` in output.stet, and `Printer` in listing.stet. That the
+  file or standard output then has those bytes and no others is only tested.
+- **At the cores.** They trust Stet's library to join the cores' work in order.
+- **At success.** A list of up to 4 MiB, or one from a pipe, is proved to be called mistaken only if
+  it is. For a longer file, that's proved of each join of two sections, and only tested of the whole
+  run. That the commands finish, and exit with 2 only for a real reason, is only tested.
 
 ## What's only tested
 
-- That `pack` and `unpack` give the plain versions' bytes, listing and errors, wherever the pieces
-  are cut. That covers the fast reading of lines, the joining of sections, the check of a table, and
-  the fast decoding and printing.
-- Reading the right times from a cue list's text, and what `unpack` prints.
-- That a table that's cut short or has extra cues is refused, as is one that's rewritten in place
-  while it's being read.
+- The wording of errors, which mistake or damage is named, and the number of its line or cue.
 - That a mistake in the list keeps the old output file, and that a kill, a power cut or a failing
   disk leaves either the old file or the whole new one.
+- That a list or a table that shrinks, grows or is rewritten while it's read is refused. That's
+  checked at run time, by the file's size and modification time.
+- The command line, and runs that use the same files at the same time.
 - That the built program's bytes and listing match a separate model of the format, on a million cues.
-- The bench's tables and figures.
+- That ordinary lines take the fast reader's path, and the bench's tables and figures.
