@@ -76,7 +76,8 @@ the file doesn't change while it's read.
   `unpack` prints nothing from a table that it refuses, and calls no whole table damaged.
 - **The fast code** gives just what the plain code does, for reading lines, rounding, encoding,
   tallying a table's deltas and writing a listing's lines.
-- **No input can crash** `pack` or `unpack`, once the command line has been read.
+- **No input can crash** the code that packs or unpacks. That leaves out the bench, and the lines of
+  main.stet that read the command line and report a file's error.
 
 The proofs stop in these places.
 
