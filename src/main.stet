@@ -121,6 +121,9 @@ fn run(command: Command, sizes: Sizes) -> u8 {
 fn main() -> u8 { main_with(Sizes {}) }
 
 fn main_with(sizes: Sizes) -> u8 {
+  // A print can't fail, so no run succeeds until the system has confirmed what was printed.
+  claim after Console.print(_) returned _ { result != 0 or Stdout.flush returned :done }
+
   command = cli.read<Command>("cuepack") catch e { return cli.report(e) }
   run(command, sizes) catch e { io.report(2, "cuepack: {e}") }
 }
