@@ -118,12 +118,22 @@ fn run(command: Command, sizes: Sizes) -> u8 {
   }
 }
 
+fn read_and_run(sizes: Sizes) -> u8 {
+  // Left to itself, cli.read would print the help and end the program.
+  command = cli.read<Command>("cuepack", prints_help: false) catch e { return cli.report(e) }
+  run(command, sizes) catch e { io.report(2, "cuepack: {e}") }
+}
+
 fn main() -> u8 { main_with(Sizes {}) }
 
 fn main_with(sizes: Sizes) -> u8 {
   // A print can't fail, so no run succeeds until the system has confirmed what was printed.
   claim after Console.print(_) returned _ { result != 0 or Stdout.flush returned :done }
 
-  command = cli.read<Command>("cuepack") catch e { return cli.report(e) }
-  run(command, sizes) catch e { io.report(2, "cuepack: {e}") }
+  code = read_and_run(sizes)
+  if code == 0 and Stdout.flush() is :failed(reason) {
+    return io.report(2, "cuepack: {io.error("standard output", reason)}")
+  }
+
+  code
 }
