@@ -7,7 +7,13 @@ printf '0\n1504000  # house to half\n9000000\n' > show.txt
 printf 'CUE\001\144\003\000\226\377\356\005' | cmp - show.cue
 
 # The times depend on the machine, so this only checks that each size gets a row of figures.
-"$PROGRAM" bench --long-gaps 0 > bench.txt
-for size in 8 100 1,000 10,000 100,000 1,000,000; do
-  grep -Eq "^ +$size +1\.00( +[0-9]+\.[0-9]{2}){2}  " bench.txt || { cat bench.txt; exit 1; }
-done
+check_bench() {
+  "$PROGRAM" bench --long-gaps "$1" > bench.txt
+  for size in 8 100 1,000 10,000 100,000 1,000,000; do
+    grep -Eq "^ +$size +$2\.00( +[0-9]+\.[0-9]{2}){2}  " bench.txt || { cat bench.txt; exit 1; }
+  done
+}
+
+# A short gap takes one byte, and each of the bench's long ones takes three.
+check_bench 0 1
+check_bench 100 3
