@@ -92,6 +92,8 @@ fn save_section(output: Path, section: Section) {
 }
 
 fn save(output: Path, rate: Rate, count: Size, first_deltas: [u8], other_deltas: [u8]) {
+  claim never uses files except [io.save_or_print]
+  claim before io.save_or_print(path, _) { path == some(output) }
   claim if succeeds {
     any io.save_or_print(path, _) returned _ { path == some(output) }
   }
@@ -135,8 +137,14 @@ fn save_while_packing(list: LongList, output: Path) {
 data WrongGuess { count: Size }
 
 fn save_with_guess(list: LongList, output: Path, guess: Size) {
-  claim if succeeds { fill_draft returned _ }
+  claim never uses files except [files.read, file_changes.save_by_writer, fill_draft]
   claim before file_changes.save_by_writer(path) { path == output }
+
+  // The save goes through only if the draft was filled, and a save that fails is never hidden.
+  claim not (file_changes.save_by_writer returned _) or fill_draft returned _
+  claim if succeeds {
+    file_changes.save_by_writer returned _ and fill_draft returned _
+  }
 
   file_changes.save_by_writer(output, (edit writer) => {
     writer = fill_draft(list, Draft.new(writer.take()), guess).into_writer()
