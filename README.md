@@ -61,8 +61,8 @@ table is held in memory if either command reads from a pipe, or if `--out` is a 
 ## What's proved
 
 These are about the code that the commands run. They hold for every rate, every file of up to 2^48
-bytes and every way of cutting it into pieces, unless memory runs out. All but the last suppose that
-the file doesn't change while it's read.
+bytes and every way of cutting it into pieces, unless memory runs out. All but the last two suppose
+that the file doesn't change while it's read.
 
 - **Reading a list.** A time is read as it's written, whatever spaces or comment go with it, and no
   digit before a `#` is ignored. No line is lost or read twice where two pieces meet.
@@ -78,6 +78,8 @@ the file doesn't change while it's read.
   tallying a table's deltas and writing a listing's lines.
 - **No input can crash** the code that packs or unpacks. That leaves out the bench, and the lines of
   main.stet that read the command line and report a file's error.
+- **No input can hang** the code that works on a piece once it's been read: packing its lines,
+  tallying or decoding its deltas, and writing a listing's lines.
 
 The proofs stop in these places.
 
@@ -87,7 +89,8 @@ The proofs stop in these places.
 - **At the cores.** They trust Stet's library to join the cores' work in order.
 - **At success.** A list of up to 4 MiB, or one from a pipe, is proved to be called mistaken only if
   it is. For a longer file, that's proved of each join of two sections, and only tested of the whole
-  run. That the commands finish, and exit with 2 only for a real reason, is only tested.
+  run. That the loops that fetch the pieces finish, and that the commands exit with 2 only for a
+  real reason, is only tested.
 
 ## What's only tested
 

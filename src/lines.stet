@@ -85,6 +85,7 @@ pub fn plain_put_lines(edit out: List<u8>, ticks: [Tick], rate: Rate) {
 pub simd fn put_lines(edit out: List<u8>, ticks: [Tick], rate: Rate) {
   claim same as plain_put_lines
   claim out == old out + text_of_all(ticks, rate)
+  claim terminates
 
   reciprocal = Reciprocal.new(rate)
   var at = 0, end = out.size

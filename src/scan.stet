@@ -43,6 +43,7 @@ fn plain_tally(bytes: [u8]) -> Tally? {
 pub simd fn tally(bytes: [u8]) -> Tally? {
   claim same as plain_tally
   claim is_tally_of(result, bytes)
+  claim terminates
 
   proof totals_match(bytes, 0)
 
@@ -108,6 +109,7 @@ inline fn byte_sum(bytes: [u8]) -> Int {
 // the largest tick. Returns the number of bytes before that one.
 pub fn decode_some(edit ticks: List<Tick>, bytes: [u8], previous: Tick) -> Size {
   claim result <= bytes.size
+  claim terminates
   claim decoding(bytes[..result], previous) is some(added) and ticks == old ticks + added
   claim if decoding(bytes[..result], previous) is some(added) and result < bytes.size {
     first_size(bytes[result..]) == 0

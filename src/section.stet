@@ -45,6 +45,7 @@ pub fn Section.add(edit self, text: [u8]) {
   require @mistake is none, @cues.lines + text.size <= Size.largest()
   proved require is_whole_lines(@text) or text.size == 0
   claim @text == old @text + text and @rate == old @rate
+  claim terminates
 
   spec before = reading(@text, 0).times
   spec added = reading(text, before.last() else 0).times
