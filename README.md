@@ -97,8 +97,9 @@ The proofs stop in these places.
 - The wording of errors, which mistake or damage is named, and the number of its line or cue.
 - That a mistake in the list keeps the old output file, and that a kill, a power cut or a failing
   disk leaves either the old file or the whole new one.
-- That a list or a table that shrinks, grows or is rewritten while it's read is refused. That's
-  checked at run time, by the file's size and modification time.
+- That a list or a table that shrinks, grows or is rewritten while it's read is refused, except that
+  a table of up to 1 MiB is read again. That's checked at run time, by the file's size and
+  modification time.
 - The command line, and runs that use the same files at the same time.
 - That the built program's bytes and listing match a separate model of the format, on a million cues.
 - That ordinary lines take the fast reader's path, and the bench's tables and figures.

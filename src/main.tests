@@ -333,3 +333,23 @@ test "a table that's rewritten while it's printed gives only the start of one li
     }
   })
 }
+
+test "a short table that's rewritten while it's read is printed as the old one or the new"
+    with scenarios {
+  before = packed.pack(List.filled_by(16, i => 100_000 * i), 100)
+  after = packed.pack(List.filled_by(each(8, 16, 24), i => 200_000 * i), each(100, 10_000))
+  operation = each(1..=12)
+  with_tool(() => {
+    write_file("show.cue", before)
+    _ = tasks.sleep(1s)
+    (result, change) = sim.pause_at_file_operation(
+      operation,
+      1m,
+      () => run_command("unpack show.cue"),
+      _ => write_file("show.cue", after),
+    )
+
+    if operation == 12 { expect change is none }  // So no operation was left out.
+    expect result == plain_unpack(before) or result == plain_unpack(after)
+  })
+}
