@@ -20,7 +20,8 @@ A cue list has one start time on each line, in order, from 0 to 2^63 - 1. Blank 
 and `#` starts a comment, which isn't packed. A UTF-8 byte order mark is skipped at the very start of
 the list, and nowhere else. The rate is from 1 to 1,000,000 ticks a second. The exit code is 1 for a
 mistake in a list or a damaged table, and 2 for a wrong argument, a file that can't be read or
-written, or one that another program writes into while it's being read.
+written, or one that another program writes into while it's being read. Standard output counts as a
+file, but if its reader has gone, as after `| head`, the program ends quietly by SIGPIPE.
 
 ## The format
 
@@ -57,6 +58,7 @@ Both commands work through a long file in pieces, on several cores. These are fo
 Just writing that listing takes the system 0.30 s. `pack` is fastest on lines that start with a time
 of up to 16 digits, and several times slower on indented ones, or with a blank line after each. The
 table is held in memory if either command reads from a pipe, or if `--out` is a pipe or a link.
+Each line of a list is held whole, so a file with no line feeds takes its own size in memory.
 
 ## What's proved
 
@@ -100,6 +102,8 @@ The proofs stop in these places.
 - That a list or a table that shrinks, grows or is rewritten while it's read is refused, except that
   a table of up to 1 MiB is read again. That's checked at run time, by the file's size and
   modification time.
+- That output which can't be written gives exit code 2.
 - The command line, and runs that use the same files at the same time.
 - That the built program's bytes and listing match a separate model of the format, on a million cues.
-- That ordinary lines take the fast reader's path, and the bench's tables and figures.
+- That ordinary lines take the fast reader's path, and the bench's tables and the form of its rows.
+  Nothing checks that each of its columns times the encoder that it's named for.
