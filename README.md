@@ -23,6 +23,19 @@ mistake in a list or a damaged table, and 2 for a wrong argument, a file that ca
 written, or one that another program writes into while it's being read. Standard output counts as a
 file, but if its reader has gone, as after `| head`, the program ends quietly by SIGPIPE.
 
+## Limits
+
+- A cue that starts before the one above it is a mistake, and the list is refused. It isn't sorted.
+- The rate is a whole number, so 29.97 is refused. Packing at 30 for such a controller would drift
+  by 3.6 s an hour.
+- **A pipe whose writer dies packs as a shorter show.** A cue list doesn't mark its end, so `pack`
+  takes what came for the whole list, replaces the old table and exits with 0. To be safe, write the
+  list to a file, and pack that once its writer has succeeded.
+- A write into a file that's being read is noticed by the file's size and modification time. One
+  that keeps both may be missed, and either command can then give a mix of old and new, and exit
+  with 0. That takes a writer that maps the file or puts its time back, or a disk with a coarse
+  clock, such as FAT. Replacing the file is always safe.
+
 ## The format
 
 | Bytes | Meaning |
