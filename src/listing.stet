@@ -8,9 +8,9 @@ import io
 import leb128
 import ./deltas
 import ./lines { text_of, text_of_all }
-import ./packed { Header }
+import ./packed
 import ./scan
-import ./table_file { TableFile }
+import ./table_file { Layout, TableFile }
 import ./ticks { Rate, Tick }
 
 // Only one core can write at a time, and three more are enough to keep the writes coming.
@@ -35,22 +35,22 @@ pub spec fn listing_of(ticks: [Tick], rate: Rate) -> [u8] {
   lines.heading_text(ticks.size, rate) + text_of_all(ticks, rate)
 }
 
-// The table has to have passed its check, which gives the header.
-pub fn print(table: TableFile, header: Header, block_size: Size) -> Printer {
-  require block_size > 0, header.count <= Size.largest()
+// The table has to have passed its check, which gives the layout.
+pub fn print(table: TableFile, layout: Layout, block_size: Size) -> Printer {
+  require block_size > 0, layout.header.count <= Size.largest(), layout.end <= table.size
   claim never uses files except [files.read]
   claim never uses Stdout except [Printer.print]
   claim every bytes: List<u8> {
     if succeeds
         and table.holds(bytes)
-        and packed.header_of(bytes) == some(header)
+        and layout.is_of(bytes)
         and packed.ticks_of(bytes) is some(ticks) {
-      result.printed == listing_of(ticks, header.rate)
+      result.printed == listing_of(ticks, layout.header.rate)
     }
   }
 
-  cores.at_most(if header.count < min_cues_for_cores { 1 } else { max_cores })
-  print_blocks(table, Cutter.new(header, block_size)).0
+  cores.at_most(if layout.header.count < min_cues_for_cores { 1 } else { max_cores })
+  print_blocks(table, Cutter.new(layout, block_size)).0
 }
 
 // The claims have the form of the fold's invariants, which can't be written in it.
@@ -103,34 +103,34 @@ fn Block.text(self, rate: Rate, block_size: Size) -> List<u8> {
   text
 }
 
-// Decodes a table's deltas in order.
-type Decoder { at: Size, last_tick: Tick = 0 }
+// Decodes a table's deltas in order, from `at` to `end`.
+type Decoder { at: Size, end: Size, last_tick: Tick = 0 }
 
 // The ticks that are still to come, if the table is these bytes.
 spec fn Decoder.rest(self, bytes: [u8]) -> List<Tick>? {
-  deltas.decoding(bytes[min(@at, bytes.size)..], @last_tick)
+  deltas.decoding(bytes.slice(@at, @end) else [], @last_tick)
 }
 
 // Adds at least one tick, and about `wanted`. The margin is for the deltas that take several bytes.
 fn Decoder.decode_more(edit self, edit ticks: List<Tick>, table: TableFile, wanted: Size) {
-  proved require @at < table.size, @follows(ticks)
-  claim @follows(ticks) and (old ticks).is_prefix_of(ticks)
+  proved require @at < @end <= table.size, @follows(ticks)
+  claim @end == old @end and @follows(ticks) and (old ticks).is_prefix_of(ticks)
   claim every bytes: List<u8> {
     if succeeds and table.holds(bytes) and (old self).rest(bytes) is some(before) {
       @rest(bytes) is some(after) and ticks + after == old ticks + before
     }
   }
 
-  piece = table.read(@at, @at + wanted + wanted / 4 + leb128.max_size)
+  piece = table.read(@at, min(@at + wanted + wanted / 4 + leb128.max_size, @end))
   used = scan.decode_some(edit ticks, piece, @last_tick)
   if used == 0 { fail table.changed() }
   prove every bytes: List<u8> {
     if table.holds(bytes) and @rest(bytes) is some(before) {
-      deltas.decoding(bytes[@at + used..], ticks[ticks.size - 1]) is some(after)
+      deltas.decoding(bytes[@at + used..@end], ticks[ticks.size - 1]) is some(after)
         and ticks + after == old ticks + before
     }
   } by {
-    deltas.decodings_join(piece[..used], bytes[@at + used..], @last_tick)
+    deltas.decodings_join(piece[..used], bytes[@at + used..@end], @last_tick)
   }
 
   @at += used
@@ -157,12 +157,13 @@ spec fn Cutter.rest(self, bytes: [u8]) -> [u8]? {
   @next.lead + text_of_all(@next.ticks + try @decoder.rest(bytes), @rate)
 }
 
-fn Cutter.new(header: Header, block_size: Size) -> Cutter {
-  require block_size > 0, header.count <= Size.largest()
+fn Cutter.new(layout: Layout, block_size: Size) -> Cutter {
+  require block_size > 0, layout.header.count <= Size.largest()
 
+  Layout { header, end } = layout
   heading = lines.heading(Size(header.count), header.rate)
   next = Block { lead: heading.into_bytes() }
-  Cutter { rate: header.rate, block_size, next, decoder: Decoder { at: header.size } }
+  Cutter { rate: header.rate, block_size, next, decoder: Decoder { at: header.size, end } }
 }
 
 fn Cutter.next_block(edit self, table: TableFile) -> Block? {
@@ -230,7 +231,7 @@ fn fill(
     count <= ticks.size
       and room == space - text_of_all(ticks[..count], rate).size
       and (count == 0 or -room < text_of(ticks[count - 1], rate).size)
-      and (room <= 0 or (count == ticks.size and decoder.at >= table.size))
+      and (room <= 0 or (count == ticks.size and decoder.at >= decoder.end))
       and (count == 0 or room < space)
   }
 
@@ -252,7 +253,7 @@ fn fill(
       proof lines.texts_join(ticks, count, alike, rate)
       count += alike
       room -= alike * size
-    } else if decoder.at < table.size {
+    } else if decoder.at < decoder.end {
       decoder.decode_more(edit ticks, table, wanted)
     } else {
       break

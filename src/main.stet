@@ -96,11 +96,11 @@ fn unpack(input: Path, sizes: Sizes) -> u8 {
   }
 
   table = TableFile.open(input, sizes.held_table)
-  header = table.check(sizes.table_piece) catch packed.Damage(damage) {
+  layout = table.check(sizes.table_piece) catch packed.Damage(damage) {
     return io.report(1, "cuepack: {damage}")
   }
 
-  _ = listing.print(table, header, sizes.listing_block)
+  _ = listing.print(table, layout, sizes.listing_block)
   0
 }
 

@@ -6,6 +6,7 @@ import server/scenarios {
   write_file,
 }
 
+import crc
 import io
 import ./cue_list { CueList, Mistake }
 import ./deltas
@@ -79,7 +80,7 @@ test "unpack prints no cues from a damaged table" with scenarios {
 
     expect run_command("unpack show.txt") == CommandResult {
       exit_code: 1,
-      stderr: "cuepack: this isn't a packed cue table of version 1\n",
+      stderr: "cuepack: this isn't a packed cue table of version 1 or 2\n",
     }
   })
 }
@@ -130,6 +131,12 @@ fn plain_unpack(bytes: [u8]) -> CommandResult {
 test "unpack agrees with the plain version, on whole and damaged tables" (count: u8)
     with scenarios {
   var bytes = packed.pack(any_times(count % 64), sim.one_of([1, 30, 1000, 999_999]))
+  version = sim.one_of<u8>([1, 2])
+  bytes[3] = version
+
+  // Damage that comes before the checksum is worked out has to be found by the other rules.
+  is_checksum_right = Sim.below(3) > 0
+  if version == 2 and not is_checksum_right { bytes.put_le32(crc.crc32(0, bytes)) }
   at = Sim.below(bytes.size)
   match Sim.below(6) {
     0 => bytes.truncate(at)
@@ -139,9 +146,41 @@ test "unpack agrees with the plain version, on whole and damaged tables" (count:
     else => {}
   }
 
+  if version == 2 and is_checksum_right { bytes.put_le32(crc.crc32(0, bytes)) }
   with_sizes(any_sizes(), () => {
     write_file("show.cue", bytes)
     expect run_command("unpack show.cue") == plain_unpack(bytes)
+  })
+}
+
+// Runs the scene on a table that's held whole, and on one that's read in pieces.
+fn with_short_and_long_tables(scene: fn()) {
+  with_sizes(each(Sizes {}, Sizes { held_table: 0, table_piece: 2, listing_block: 16 }), scene)
+}
+
+fn unpack_bytes(bytes: [u8]) -> CommandResult {
+  write_file("show.cue", bytes)
+  run_command("unpack show.cue")
+}
+
+const three_cues = "# 3 cues at 100 Hz\n# tick\tmicroseconds\n0\t0\n65\t650000\n175\t1750000\n"
+
+fn refusal(message: Str) -> CommandResult {
+  CommandResult { exit_code: 1, stderr: "cuepack: {message}\n" }
+}
+
+test "a version 2 table is listed only if its checksum is right" with scenarios {
+  with_short_and_long_tables(() => {
+    expect unpack_bytes(concat(["CUE", [2, 100, 3, 0], "AncaDz"]))
+      == CommandResult { stdout: three_cues }
+
+    wrong = refusal("the checksum doesn't match, so the table is damaged or cut short")
+    expect unpack_bytes(concat(["CUE", [2, 100, 3, 0], "@ncaDz"])) == wrong
+    expect unpack_bytes(concat(["CUE", [2, 36, 3, 0], "AncaDz"])) == wrong
+    expect unpack_bytes(concat(["CUE", [2, 100, 3, 0], "An"]))
+      == refusal("the table is cut short, and has no room for its checksum")
+    expect unpack_bytes(concat(["CUE", [1, 100, 3, 0], "AncaDz"]))
+      == refusal("the header's count of cues is 3, but the table has 7")
   })
 }
 

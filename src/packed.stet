@@ -1,38 +1,46 @@
 // A packed cue table:
 //
-//   4 bytes    "CUE" and the format's version, which is 1
+//   4 bytes    "CUE" and the format's version, which is 1 or 2
 //   a varint   the rate, in ticks per second
 //   a varint   the number of cues
-//   the rest   one delta for each cue, as deltas.stet describes
+//   the body   one delta for each cue, as deltas.stet describes
+//   4 bytes    the CRC-32 of all that's before them, lowest byte first. Version 1 has none.
 //
 // `pack` and `unpack` here are the plain versions, which hold a whole table. The commands work in
 // pieces. Both are proved to follow `encoding` and `ticks_of`, and the tests compare the two.
 must not panic
 
+import crc
 import leb128
 import ./bulk
 import ./deltas
 import ./ticks { Micros, Rate, Tick, is_within_half_a_tick, nearest_ticks }
 
-const magic: [u8; 4] = ['C', 'U', 'E', 1]
+const version_1: [u8; 4] = ['C', 'U', 'E', 1]
+const version_2: [u8; 4] = ['C', 'U', 'E', 2]
 
-pub const max_header_size = magic.size + 2 * leb128.max_size
+pub const max_header_size = version_2.size + 2 * leb128.max_size
+pub const checksum_size = 4
 
-pub data Header { rate: Rate, count: u64, size: Size }
+pub data Header { rate: Rate, count: u64, size: Size, has_checksum: Bool }
 
-pub data Table { rate: Rate, ticks: List<Tick> }
+pub data Table { rate: Rate, ticks: List<Tick>, has_checksum: Bool }
 
 pub type Damage =
   | not_a_table
   | bad_header
+  | missing_checksum
+  | wrong_checksum
   | bad_delta(cue: Int)
   | wrong_count(stated: u64, found: Size)
 
 Damage is Shown {
   fn text(self) -> LogLine {
     match self {
-      :not_a_table => "this isn't a packed cue table of version 1"
+      :not_a_table => "this isn't a packed cue table of version 1 or 2"
       :bad_header => "the header is cut short, or its rate or count is impossible"
+      :missing_checksum => "the table is cut short, and has no room for its checksum"
+      :wrong_checksum => "the checksum doesn't match, so the table is damaged or cut short"
       :bad_delta(cue) => "the delta of cue {cue} is cut short or too large"
       :wrong_count(stated, found) =>
         "the header's count of cues is {stated}, but the table has {found}"
@@ -55,18 +63,26 @@ pub spec fn encoding(rate: Rate, ticks: [Tick]) -> [u8] {
 pub spec fn header_of(bytes: [u8]) -> Header? {
   claim if result is some(header) { header.size <= min(bytes.size, max_header_size) }
 
-  if not bytes.starts_with("CUE" + [1]) { return none }
+  if not bytes.starts_with("CUE" + [1]) and not bytes.starts_with("CUE" + [2]) { return none }
   (rate, rate_size) = (leb128.first(bytes[4..]), leb128.end(bytes[4..], 0))
   rest = bytes[4 + rate_size..]
   (count, count_size) = (leb128.first(rest), leb128.end(rest, 0))
   if rate_size == 0 or count_size == 0 or not 1 <= rate <= 1_000_000 { return none }
-  Header { rate: Int(rate), count, size: 4 + rate_size + count_size }
+  Header { rate: Int(rate), count, size: 4 + rate_size + count_size, has_checksum: bytes[3] == 2 }
+}
+
+// The bytes between the header and any checksum, or none if the checksum is missing or wrong.
+pub spec fn body_of(bytes: [u8], header: Header) -> [u8]? {
+  end = if header.has_checksum { bytes.size - 4 } else { bytes.size }
+  if end < header.size { return none }
+  if header.has_checksum and bytes.le32(end) != some(crc.crc32_of(0, bytes[..end])) { return none }
+  bytes[header.size..end]
 }
 
 // The ticks that a table holds, or none if it's damaged.
 pub spec fn ticks_of(bytes: [u8]) -> List<Tick>? {
   header = try header_of(bytes)
-  ticks = try deltas.decoding(bytes[header.size..], 0)
+  ticks = try deltas.decoding(try body_of(bytes, header), 0)
   if ticks.size == header.count { ticks } else { none }
 }
 
@@ -83,7 +99,7 @@ pub fn header_bytes(rate: Rate, count: Size) -> List<u8> {
   claim result == header_encoding(rate, count)
 
   var out = List<u8>()
-  out.extend(magic)
+  out.extend(version_1)
   leb128.put(edit out, u64(rate))
   leb128.put(edit out, u64(count))
   out
@@ -102,9 +118,14 @@ pub fn unpack(bytes: [u8]) -> Table fails Damage {
   }
 
   header = read_header(bytes)
-  ticks = deltas.decode(bytes[header.size..]) catch e { fail :bad_delta(e.cue) }
+  end = header.body_end(bytes.size)
+  if header.has_checksum and bytes.le32(end) != some(crc.crc32(0, bytes[..end])) {
+    fail :wrong_checksum
+  }
+
+  ticks = deltas.decode(bytes[header.size..end]) catch e { fail :bad_delta(e.cue) }
   if ticks.size != header.count { fail :wrong_count(header.count, ticks.size) }
-  Table { rate: header.rate, ticks }
+  Table { rate: header.rate, ticks, has_checksum: header.has_checksum }
 }
 
 pub fn read_header(bytes: [u8]) -> Header fails Damage {
@@ -113,12 +134,20 @@ pub fn read_header(bytes: [u8]) -> Header fails Damage {
   claim succeeds == (header_of(bytes) is not none)
   claim if succeeds { header_of(bytes) == some(result) }
 
-  if not bytes.starts_with(magic) { fail :not_a_table }
-  var at = magic.size
+  has_checksum = bytes.starts_with(version_2)
+  if not has_checksum and not bytes.starts_with(version_1) { fail :not_a_table }
+  var at = version_2.size
   stated_rate = leb128.read(bytes, edit at) else fail :bad_header
   rate = Rate.of(stated_rate) else fail :bad_header
   count = leb128.read(bytes, edit at) else fail :bad_header
-  Header { rate, count, size: at }
+  Header { rate, count, size: at, has_checksum }
+}
+
+// Where the deltas end and any checksum starts, in a table of this size.
+pub fn Header.body_end(self, table_size: Size) -> Size fails Damage {
+  if not @has_checksum { return table_size }
+  if table_size - checksum_size < @size { fail :missing_checksum }
+  table_size - checksum_size
 }
 
 // From end to end, no cue is lost, added, reordered or moved by more than half a tick. Nothing

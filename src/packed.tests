@@ -19,11 +19,33 @@ test "a table that's cut short anywhere is refused" (unsorted: List<Micros>, rat
 
 test "a failure says what's wrong" {
   expect unpack("0\n1500\n") fails :not_a_table
-  expect unpack(['C', 'U', 'E', 2, 25, 0]) fails :not_a_table
+  expect unpack(['C', 'U', 'E', 0, 25, 0]) fails :not_a_table
+  expect unpack(with_crc(['C', 'U', 'E', 3, 25, 0])) fails :not_a_table
   expect unpack(['C', 'U', 'E', 1, 25]) fails :bad_header
   expect unpack(['C', 'U', 'E', 1, 0, 0]) fails :bad_header
   expect unpack(['C', 'U', 'E', 1, 0xc1, 0x84, 0x3d, 0]) fails :bad_header  // 1,000,001
   expect unpack(['C', 'U', 'E', 1, 25, 2, 9, 255]) fails :bad_delta(2)
   expect unpack(['C', 'U', 'E', 1, 25, 2, 9]) fails :wrong_count(2, 1)
   expect unpack(['C', 'U', 'E', 1, 25, 1, 9, 9]) fails :wrong_count(1, 2)
+}
+
+fn with_crc(bytes: [u8]) -> List<u8> { concat([bytes, crc.crc32(0, bytes).le_bytes()]) }
+
+test "a checksum that's missing or wrong is damage" {
+  expect unpack(['C', 'U', 'E', 2, 100, 0, 0x18, 0x4b, 0x22, 0x66]).ticks == []
+  expect unpack(['C', 'U', 'E', 2, 100, 0, 0x66, 0x22, 0x4b, 0x18]) fails :wrong_checksum
+  expect unpack(['C', 'U', 'E', 2, 100, 0, 0x18, 0x4b, 0x22]) fails :missing_checksum
+  expect unpack(['C', 'U', 'E', 2, 100, 0]) fails :missing_checksum
+}
+
+test "a right checksum excuses nothing" {
+  expect unpack(with_crc(['C', 'U', 'E', 2, 0, 0])) fails :bad_header
+  expect unpack(with_crc(['C', 'U', 'E', 2, 0xc1, 0x84, 0x3d, 0])) fails :bad_header
+  expect unpack(with_crc(['C', 'U', 'E', 2, 25, 2, 9])) fails :wrong_count(2, 1)
+  expect unpack(with_crc(['C', 'U', 'E', 2, 25, 1, 9, 9])) fails :wrong_count(1, 2)
+  expect unpack(with_crc(with_crc(['C', 'U', 'E', 2, 25, 0]))) fails _
+
+  // Neither the header nor a delta may borrow the checksum's bytes.
+  expect unpack(with_crc(['C', 'U', 'E', 2, 25])) fails :missing_checksum
+  expect unpack(with_crc(['C', 'U', 'E', 2, 25, 2, 9, 255])) fails :bad_delta(2)
 }

@@ -2,6 +2,7 @@
 must not panic
 
 import cores
+import crc
 import io
 import leb128
 import ./deltas
@@ -67,15 +68,27 @@ pub fn TableFile.read(self, from: Size, to: Int) -> List<u8> {
 
 pub fn TableFile.changed(self) -> io.Error { io.error(@path, :changed) }
 
-// Returns the header, or fails as packed.unpack would. The pieces are tallied on all cores.
-pub fn TableFile.check(self, piece_size: Size) -> Header fails Damage | io.Error {
+// A table's header, and where its deltas end.
+pub data Layout { header: Header, end: Size }
+
+pub spec fn Layout.body(self, bytes: [u8]) -> [u8] { bytes.slice(@header.size, @end) else [] }
+
+pub spec fn Layout.is_of(self, bytes: [u8]) -> Bool {
+  packed.header_of(bytes) == some(@header)
+    and @header.size <= @end <= bytes.size
+    and packed.body_of(bytes, @header) == some(@body(bytes))
+}
+
+// Fails as packed.unpack would.
+pub fn TableFile.check(self, piece_size: Size) -> Layout fails Damage | io.Error {
   require piece_size > 0
-  claim if succeeds { result.count <= Size.largest() }
+  claim if succeeds {
+    result.header.count <= Size.largest() and result.end <= @size
+  }
+
   claim never uses files except [files.read]
   claim every bytes: List<u8> {
-    if succeeds and @holds(bytes) {
-      packed.header_of(bytes) == some(result) and packed.ticks_of(bytes) is not none
-    }
+    if succeeds and @holds(bytes) { result.is_of(bytes) and packed.ticks_of(bytes) is not none }
   }
 
   claim every bytes: List<u8> {
@@ -90,13 +103,55 @@ pub fn TableFile.check(self, piece_size: Size) -> Header fails Damage | io.Error
   }
 
   header = packed.read_header(first_bytes)
-  starts =
-    List.filled_by((@size - header.size).ceil_div(piece_size), i => header.size + i * piece_size)
-  tallies = cores.map(starts, start => scan.tally(@piece(header, start, piece_size)))
+  end = header.body_end(@size)
+  if header.has_checksum {
+    stated = @read(end, @size).le32(0)
+    if stated != some(@checksum(end, piece_size)) { fail Damage.wrong_checksum }
+  }
+
+  layout = Layout { header, end }
+  cues = @count_cues(layout, piece_size)
+  if cues != header.count { fail Damage.wrong_count(header.count, cues) }
+  layout
+}
+
+// The CRC-32 of the bytes before `end`.
+fn TableFile.checksum(self, end: Size, piece_size: Size) -> u32 {
+  proved require end <= @size, piece_size > 0
+  claim every bytes: List<u8> {
+    if succeeds and @holds(bytes) { result == crc.crc32_of(0, bytes[..end]) }
+  }
+
+  var checksum: u32 = 0, at = 0
+  while at < end {
+    piece = @read(at, min(at + piece_size, end))
+    checksum = crc.crc32(checksum, piece)
+    at += piece.size
+  }
+
+  checksum
+}
+
+// Fails if a delta is damaged. The pieces are tallied on all cores.
+fn TableFile.count_cues(self, layout: Layout, piece_size: Size) -> Size fails Damage | io.Error {
+  proved require layout.header.size <= layout.end <= @size, piece_size > 0
+  claim every bytes: List<u8> {
+    if succeeds and @holds(bytes) {
+      deltas.decoding(layout.body(bytes), 0) is some(ticks) and ticks.size == result
+    }
+  }
+
+  claim every bytes: List<u8> {
+    if fails Damage and @holds(bytes) { deltas.decoding(layout.body(bytes), 0) is none }
+  }
+
+  first = layout.header.size
+  starts = List.filled_by((layout.end - first).ceil_div(piece_size), i => first + i * piece_size)
+  tallies = cores.map(starts, start => scan.tally(@piece(layout, start, piece_size)))
   prove every bytes: List<u8> {
     if @holds(bytes) {
       every i in 0..starts.size {
-        scan.is_tally_of(tallies[i], piece_of(bytes[header.size..], i * piece_size, piece_size))
+        scan.is_tally_of(tallies[i], piece_of(layout.body(bytes), i * piece_size, piece_size))
       }
     }
   }
@@ -105,7 +160,7 @@ pub fn TableFile.check(self, piece_size: Size) -> Header fails Damage | io.Error
   for i, tally in tallies {
     invariant every bytes: List<u8> {
       if @holds(bytes) {
-        scan.is_tally_of(total, before_piece(bytes[header.size..], i * piece_size))
+        scan.is_tally_of(total, before_piece(layout.body(bytes), i * piece_size))
       }
     }
 
@@ -113,50 +168,49 @@ pub fn TableFile.check(self, piece_size: Size) -> Header fails Damage | io.Error
       if @holds(bytes) {
         scan.is_tally_of(
           tally?.after(total),
-          before_piece(bytes[header.size..], (i + 1) * piece_size),
+          before_piece(layout.body(bytes), (i + 1) * piece_size),
         )
       }
     } by {
-      one_more_piece(bytes[header.size..], i * piece_size, piece_size, total, tally)
+      one_more_piece(layout.body(bytes), i * piece_size, piece_size, total, tally)
     }
 
     prove every bytes: List<u8> {
       if @holds(bytes) and tally?.after(total) is none {
-        deltas.decoding(bytes[header.size..], 0) is none
+        deltas.decoding(layout.body(bytes), 0) is none
       }
     } by {
-      damage_is_no_accident(bytes[header.size..], (i + 1) * piece_size)
+      damage_is_no_accident(layout.body(bytes), (i + 1) * piece_size)
     }
 
     total = tally?.after(total) else {
       // The damage is in this piece, at the first delta that can't be decoded.
       var ticks = List<Tick>()
-      _ = scan.decode_some(edit ticks, @piece(header, starts[i], piece_size), total.last_tick)
+      _ = scan.decode_some(edit ticks, @piece(layout, starts[i], piece_size), total.last_tick)
       fail Damage.bad_delta(total.cues + ticks.size + 1)
     }
   }
 
   prove every bytes: List<u8> {
-    if @holds(bytes) { scan.is_tally_of(total, bytes[header.size..]) }
+    if @holds(bytes) { scan.is_tally_of(total, layout.body(bytes)) }
   }
 
-  if total.cues != header.count { fail Damage.wrong_count(header.count, total.cues) }
-  header
+  total.cues
 }
 
 // Returns about `size` bytes from about `start`. Both ends are moved back to where a delta starts.
-fn TableFile.piece(self, header: Header, start: Size, size: Size) -> List<u8> {
-  proved require header.size <= start < @size, size > 0
+fn TableFile.piece(self, layout: Layout, start: Size, size: Size) -> List<u8> {
+  proved require layout.header.size <= start < layout.end <= @size, size > 0
   claim every bytes: List<u8> {
     if succeeds and @holds(bytes) {
-      result == piece_of(bytes[header.size..], start - header.size, size)
+      result == piece_of(layout.body(bytes), start - layout.header.size, size)
     }
   }
 
-  from = max(start - leb128.max_size, header.size)
-  var bytes = @read(from, start + size)
+  from = max(start - leb128.max_size, layout.header.size)
+  var bytes = @read(from, min(start + size, layout.end))
   first = scan.delta_start_near_end(bytes[..start - from])
-  if start + size < @size { bytes.truncate(scan.delta_start_near_end(bytes)) }
+  if start + size < layout.end { bytes.truncate(scan.delta_start_near_end(bytes)) }
   bytes.remove_range(0, first)
   bytes
 }
