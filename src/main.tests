@@ -13,7 +13,12 @@ import ./deltas
 import ./ticks { Micros, micros_at }
 
 const show = "# Act 1\r\n0\r\n1504000  # house to half\r\n9000000"
-const packed_show: [u8; 11] = ['C', 'U', 'E', 1, 100, 3, 0, 150, 255, 0xee, 0x05]
+
+const packed_show: [u8; 15] = [
+  'C', 'U', 'E', 2, 100, 3, 0, 150, 255, 0xee, 0x05, 0x1b, 0x78, 0x79, 0xc2,
+]
+
+const version_1_show: [u8; 11] = ['C', 'U', 'E', 1, 100, 3, 0, 150, 255, 0xee, 0x05]
 
 fn with_tool(scene: fn()) {
   scenarios.run(main, autostart: false, files: [("show.txt", show), ("old.cue", "old")], scene)
@@ -72,7 +77,7 @@ test "unpack prints each tick and its time" with scenarios {
 
 test "unpack prints no cues from a damaged table" with scenarios {
   with_tool(() => {
-    write_file("short.cue", packed_show[..8])
+    write_file("short.cue", version_1_show[..8])
     expect run_command("unpack short.cue") == CommandResult {
       exit_code: 1,
       stderr: "cuepack: the header's count of cues is 3, but the table has 2\n",
@@ -132,6 +137,7 @@ test "unpack agrees with the plain version, on whole and damaged tables" (count:
     with scenarios {
   var bytes = packed.pack(any_times(count % 64), sim.one_of([1, 30, 1000, 999_999]))
   version = sim.one_of<u8>([1, 2])
+  bytes.truncate(bytes.size - packed.checksum_size)
   bytes[3] = version
 
   // Damage that comes before the checksum is worked out has to be found by the other rules.
@@ -181,6 +187,28 @@ test "a version 2 table is listed only if its checksum is right" with scenarios 
       == refusal("the table is cut short, and has no room for its checksum")
     expect unpack_bytes(concat(["CUE", [1, 100, 3, 0], "AncaDz"]))
       == refusal("the header's count of cues is 3, but the table has 7")
+  })
+}
+
+test "no cue is printed from a table with a flipped bit, a cut or an added byte" with scenarios {
+  with_short_and_long_tables(() => {
+    at = each(0..packed_show.size)
+    var changed = List<List<u8>>()
+    changed.push(packed_show[..at].list())
+    changed.push(concat([packed_show[..at + 1], [0], packed_show[at + 1..]]))
+
+    // Flipping both of the lowest bits turns version 2 into version 1.
+    for bits in [1, 2, 3, 4, 8, 16, 32, 64, 128] {
+      var bytes = packed_show.list()
+      bytes[at] ^= u8(bits)
+      changed.push(bytes)
+    }
+
+    for bytes in changed {
+      result = unpack_bytes(bytes)
+      expect result.exit_code == 1 and result.stdout == ""
+      if at > 5 { expect result.stderr.contains("checksum") }
+    }
   })
 }
 

@@ -1,8 +1,10 @@
 // Where a long list's table goes as it's packed.
 must not panic
 
+import crc
 import file_changes
 import io
+import ./checksum { with_new_start }
 
 pub trait Output {
   spec written(self) -> [u8]
@@ -28,7 +30,13 @@ pub Dropped is Output {
 }
 
 // A file that takes the output's name once it's whole. Proofs take it to hold what it was given.
-pub type Draft { writer: file_changes.Writer, bytes: ProofOnly<List<u8>> }
+pub type Draft {
+  writer: file_changes.Writer,
+  bytes: ProofOnly<List<u8>>,
+  size: Size = 0,
+  pub readonly checksum: u32 = 0,
+}
+  claim @size == @bytes.size and @checksum == crc.crc32_of(0, @bytes)
 
 const bytes_per_sync = 1 << 22
 
@@ -47,17 +55,20 @@ pub Draft is Output {
     before = @writer.position()
     @writer.add(bytes)
     @bytes = proof_only(@bytes + bytes)
+    @size += bytes.size
+    @checksum = crc.crc32(@checksum, bytes)
     if @writer.position() / bytes_per_sync > before / bytes_per_sync { @writer.sync() }
   }
 }
 
-pub fn Draft.overwrite_start(edit self, bytes: [u8]) {
-  proved require bytes.size <= @written().size
+pub fn Draft.overwrite_start(edit self, old_start: [u8], bytes: [u8]) {
+  proved require old_start.is_prefix_of(@written()), bytes.size == old_start.size
   claim if succeeds { @written() == bytes + (old self).written()[bytes.size..] }
   claim file_changes.Writer.rewrite.calls.size == 1
   claim before file_changes.Writer.rewrite(_, at, data) { at == 0 and data == bytes }
 
   @writer.rewrite(0, bytes)
+  @checksum = with_new_start(@checksum, old_start, bytes, @size - bytes.size)
   @bytes = proof_only(bytes + @bytes[bytes.size..])
 }
 

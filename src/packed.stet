@@ -1,10 +1,12 @@
 // A packed cue table:
 //
-//   4 bytes    "CUE" and the format's version, which is 1 or 2
+//   4 bytes    "CUE" and the format's version, which is 2
 //   a varint   the rate, in ticks per second
 //   a varint   the number of cues
 //   the body   one delta for each cue, as deltas.stet describes
-//   4 bytes    the CRC-32 of all that's before them, lowest byte first. Version 1 has none.
+//   4 bytes    the CRC-32 of all that's before them, lowest byte first
+//
+// Version 1, which has no checksum, is still read.
 //
 // `pack` and `unpack` here are the plain versions, which hold a whole table. The commands work in
 // pieces. Both are proved to follow `encoding` and `ticks_of`, and the tests compare the two.
@@ -51,12 +53,14 @@ Damage is Shown {
 pub spec fn header_encoding(rate: Rate, count: Int) -> [u8] {
   require count >= 0
 
-  "CUE" + [1] + leb128.encoding(rate) + leb128.encoding(count)
+  "CUE" + [2] + leb128.encoding(rate) + leb128.encoding(count)
 }
+
+pub spec fn with_checksum(bytes: [u8]) -> [u8] { bytes + crc.crc32_of(0, bytes).le_bytes() }
 
 // The bytes of a table.
 pub spec fn encoding(rate: Rate, ticks: [Tick]) -> [u8] {
-  header_encoding(rate, ticks.size) + deltas.encoding(ticks, 0)
+  with_checksum(header_encoding(rate, ticks.size) + deltas.encoding(ticks, 0))
 }
 
 // The header that the bytes start with, or none if it's damaged.
@@ -92,6 +96,7 @@ pub fn pack(times: [Micros], rate: Rate) -> List<u8> {
 
   var out = header_bytes(rate, times.size)
   out.append(bulk.encode(nearest_ticks(times, rate)))
+  out.put_le32(crc.crc32(0, out))
   out
 }
 
@@ -99,7 +104,7 @@ pub fn header_bytes(rate: Rate, count: Size) -> List<u8> {
   claim result == header_encoding(rate, count)
 
   var out = List<u8>()
-  out.extend(version_1)
+  out.extend(version_2)
   leb128.put(edit out, u64(rate))
   leb128.put(edit out, u64(count))
   out

@@ -1,6 +1,13 @@
 test "the format, worked by hand" {
-  expect pack([], 25) == ['C', 'U', 'E', 1, 25, 0]
-  expect pack([0, 1_500, 301_600], 1000) == ['C', 'U', 'E', 1, 0xe8, 0x07, 3, 0, 2, 255, 0xac, 0x02]
+  expect pack([], 100) == ['C', 'U', 'E', 2, 100, 0, 0x18, 0x4b, 0x22, 0x66]
+  expect pack([0, 1_500, 301_600], 1000)
+    == ['C', 'U', 'E', 2, 0xe8, 0x07, 3, 0, 2, 255, 0xac, 0x02, 0x30, 0x2a, 0x8f, 0x88]
+}
+
+test "version 1 tables still unpack" {
+  expect unpack(['C', 'U', 'E', 1, 25, 0]) == Table { rate: 25, ticks: [], has_checksum: false }
+  expect unpack(['C', 'U', 'E', 1, 0xe8, 0x07, 3, 0, 2, 255, 0xac, 0x02])
+    == Table { rate: 1000, ticks: [0, 2, 302], has_checksum: false }
 }
 
 test "each unpacked tick is within half a tick of its time" (unsorted: List<Micros>, rate: Rate) {
@@ -13,8 +20,22 @@ test "each unpacked tick is within half a tick of its time" (unsorted: List<Micr
 }
 
 test "a table that's cut short anywhere is refused" (unsorted: List<Micros>, rate: Rate) {
-  bytes = pack(unsorted.sorted(), rate)
+  var bytes = pack(unsorted.sorted(), rate)
   for size in 0..bytes.size { expect unpack(bytes[..size]) fails _ }
+
+  bytes[3] = 1
+  for size in 0..bytes.size - checksum_size { expect unpack(bytes[..size]) fails _ }
+}
+
+test "a table with any one byte changed to any other value is refused" {
+  table = pack(each<List<Micros>>([], [0, 1_504_000, 9_000_000]), 100)
+  for at in 0..table.size {
+    for flipped_bits in 1..=255 {
+      var changed = copy table
+      changed[at] ^= u8(flipped_bits)
+      expect unpack(changed) fails _
+    }
+  }
 }
 
 test "a failure says what's wrong" {

@@ -1,6 +1,7 @@
 // Reads a cue list, and saves its packed table. A long file's sections are packed on all cores.
 must not panic
 
+import crc
 import file_changes
 import io
 import ./cue_list
@@ -36,11 +37,11 @@ pub proof fn every_cue_plays_on_time(contents: List<u8>, rate: Rate, table: [u8]
 
 pub fn pack(input: Path, rate: Rate, output: Path, section_size: Size) {
   require section_size > 0
-  claim never uses files except [files.read, save, save_with_guess]
+  claim never uses files except [files.read, save_parts, save_with_guess]
 
   // Whichever way it's saved, the table is the right one for what was read.
-  claim before save(path, table_rate, count, first_deltas, other_deltas) {
-    table = packed.header_encoding(table_rate, count) + first_deltas + other_deltas
+  claim before save_parts(path, header, first_deltas, other_deltas, checksum) {
+    table = header + first_deltas + other_deltas + checksum
     path == output and every contents: List<u8> {
       if io.holds(input.display(), contents) { is_table_for(table, contents, rate) }
     }
@@ -60,7 +61,7 @@ pub fn pack(input: Path, rate: Rate, output: Path, section_size: Size) {
   }
 
   claim if succeeds {
-    save returned _ or save_with_guess(output: output) returned _
+    save_parts returned _ or save_with_guess(output: output) returned _
   }
 
   if io.stat(input)?.kind != some(:file) {
@@ -92,6 +93,12 @@ fn save_section(output: Path, section: Section) {
 }
 
 fn save(output: Path, rate: Rate, count: Size, first_deltas: [u8], other_deltas: [u8]) {
+  header = packed.header_bytes(rate, count)
+  checksum = crc.crc32(crc.crc32(crc.crc32(0, header), first_deltas), other_deltas)
+  save_parts(output, header, first_deltas, other_deltas, checksum.le_bytes())
+}
+
+fn save_parts(output: Path, header: [u8], first_deltas: [u8], other_deltas: [u8], checksum: [u8]) {
   claim never uses files except [io.save_or_print]
   claim before io.save_or_print(path, _) { path == some(output) }
   claim if succeeds {
@@ -99,9 +106,10 @@ fn save(output: Path, rate: Rate, count: Size, first_deltas: [u8], other_deltas:
   }
 
   io.save_or_print(output, add => {
-    add(packed.header_bytes(rate, count))
+    add(header)
     add(first_deltas)
     add(other_deltas)
+    add(checksum)
   })
 }
 
@@ -166,6 +174,7 @@ fn fill_draft(list: LongList, take empty: Draft, guess: Size) -> Draft {
   draft = filled
   header = packed.header_bytes(list.rate, count)
   if header.size != guessed_header.size { fail WrongGuess { count } }
-  draft.overwrite_start(header)
+  draft.overwrite_start(guessed_header, header)
+  draft.add(draft.checksum.le_bytes())
   draft
 }

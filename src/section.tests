@@ -1,3 +1,4 @@
+import crc
 import sim
 import ./packed
 
@@ -14,7 +15,9 @@ fn pack_in_sections(lines: [Text], rate: Rate) -> List<u8> {
     body.extend(section.deltas)
   }
 
-  packed.header_bytes(rate, progress.count) + body
+  var table = packed.header_bytes(rate, progress.count) + body
+  table.put_le32(crc.crc32(0, table))
+  table
 }
 
 fn pack_plainly(lines: [Text], rate: Rate) -> List<u8> {

@@ -4,7 +4,7 @@ set -eu
 
 printf '0\n1504000  # house to half\n9000000\n' > show.txt
 "$PROGRAM" pack show.txt --rate 100 --out show.cue
-printf 'CUE\001\144\003\000\226\377\356\005' | cmp - show.cue
+printf 'CUE\002\144\003\000\226\377\356\005\033\170\171\302' | cmp - show.cue
 
 # The times depend on the machine, so this only checks that each size gets a row of figures.
 check_bench() {

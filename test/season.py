@@ -4,6 +4,7 @@ import os
 import random
 import signal
 import subprocess
+import zlib
 from fractions import Fraction
 from itertools import accumulate
 from subprocess import PIPE
@@ -15,10 +16,14 @@ def varint(number):
     return bytes([number]) if number < 128 else bytes([number % 128 + 128]) + varint(number // 128)
 
 
+def with_checksum(table):
+    return table + zlib.crc32(table).to_bytes(4, "little")
+
+
 def model_table(ticks, rate):
     deltas = (tick - previous for previous, tick in zip([0] + ticks, ticks))
     body = b"".join(bytes([delta]) if delta < 255 else b"\xff" + varint(delta) for delta in deltas)
-    return b"CUE\x01" + varint(rate) + varint(len(ticks)) + body
+    return with_checksum(b"CUE\x02" + varint(rate) + varint(len(ticks)) + body)
 
 
 def model_listing(ticks, rate):
@@ -30,6 +35,17 @@ def run(*args, **options):
     result = subprocess.run([PROGRAM, *args], **{"stdout": PIPE, "stderr": PIPE, **options})
     return result.returncode, result.stdout, result.stderr
 
+
+def unpack(table):
+    """Unpacks the table from a file, a link and a pipe, which have to agree."""
+    with open("copy.cue", "wb") as file:
+        file.write(table)
+    result = run("unpack", "copy.cue")
+    assert result == run("unpack", "link.cue") == run("unpack", "/dev/stdin", input=table)
+    return result
+
+
+os.symlink("copy.cue", "link.cue")
 
 # Each of the 250 nights has 4,000 cues: mostly chases, with a pause now and then.
 random.seed(1)
@@ -61,7 +77,7 @@ for rate in [30, 1000, 999_999]:
 options = ["-r", str(rate), "-o", "/dev/stdout"]
 assert run("pack", "season.txt", *options) == (0, table, b"")
 assert run("pack", "/dev/stdin", *options, input=text) == (0, table, b"")
-assert run("unpack", "/dev/stdin", input=table) == (0, listing.encode(), b"")
+assert unpack(table) == (0, listing.encode(), b"")
 
 # Trouble at the very end still leaves the old table, and prints no cues.
 with open("season.txt", "ab") as file:
@@ -70,10 +86,14 @@ mistake = b"cuepack: line 1000251: this cue starts before the one above it\n"
 assert run("pack", "season.txt", "-r", "30", "-o", "season.cue") == (1, b"", mistake)
 with open("season.cue", "rb") as file:
     assert file.read() == table
-with open("damaged.cue", "wb") as file:
-    file.write(table + b"\xff")
-damage = b"cuepack: the delta of cue 1000001 is cut short or too large\n"
-assert run("unpack", "damaged.cue") == (1, b"", damage)
+version_1 = b"CUE\x01" + table[4:-4]
+bad_delta = b"cuepack: the delta of cue 1000001 is cut short or too large\n"
+assert unpack(version_1 + b"\xff") == (1, b"", bad_delta)
+assert unpack(with_checksum(table[:-4] + b"\xff")) == (1, b"", bad_delta)
+wrong_checksum = b"cuepack: the checksum doesn't match, so the table is damaged or cut short\n"
+for at in [4, len(table) // 2, len(table) - 5, len(table) - 1]:
+    assert unpack(table[:at] + bytes([table[at] ^ 1]) + table[at + 1:]) == (1, b"", wrong_checksum)
+assert unpack(table[:-1]) == unpack(table + b"\xff") == (1, b"", wrong_checksum)
 
 # All the cores stop once the listing's reader has gone.
 with subprocess.Popen([PROGRAM, "unpack", "season.cue"], stdout=PIPE, stderr=PIPE) as child:
