@@ -95,13 +95,28 @@ fn unpack(input: Path, sizes: Sizes) -> u8 {
     }
   }
 
+  // A table is listed with a warning just when it's of version 1.
+  claim before listing.print(_, _, _) {
+    every bytes: List<u8> {
+      if file_holds(input, bytes) {
+        (warn_of_no_checksum called) == bytes.starts_with("CUE" + [1])
+      }
+    }
+  }
+
   table = TableFile.open(input, sizes.held_table)
   layout = table.check(sizes.table_piece) catch packed.Damage(damage) {
     return io.report(1, "cuepack: {damage}")
   }
 
+  // The warning comes first, since a reader that leaves early ends the program.
+  if not layout.header.has_checksum { warn_of_no_checksum() }
   _ = listing.print(table, layout, sizes.listing_block)
   0
+}
+
+fn warn_of_no_checksum() {
+  Log.line("cuepack: warning: this version 1 table has no checksum, so damage may go unnoticed")
 }
 
 fn run_bench(long_gaps: bench.Percent) -> u8 {

@@ -122,6 +122,9 @@ fn any_times(count: Size) -> List<Micros> {
   })
 }
 
+const warning =
+  "cuepack: warning: this version 1 table has no checksum, so damage may go unnoticed\n"
+
 fn plain_unpack(bytes: [u8]) -> CommandResult {
   unpacked = packed.unpack(bytes) catch damage {
     return CommandResult { exit_code: 1, stderr: "cuepack: {damage}\n" }
@@ -130,7 +133,7 @@ fn plain_unpack(bytes: [u8]) -> CommandResult {
   var stdout = "# {unpacked.ticks.size.with_noun("cue", "cues")} at {unpacked.rate} Hz\n"
   stdout.add("# tick\tmicroseconds\n")
   for tick in unpacked.ticks { stdout.add("{tick}\t{micros_at(tick, unpacked.rate)}\n") }
-  CommandResult { stdout }
+  CommandResult { stdout, stderr: if unpacked.has_checksum { "" } else { warning } }
 }
 
 test "unpack agrees with the plain version, on whole and damaged tables" (count: u8)
@@ -187,6 +190,15 @@ test "a version 2 table is listed only if its checksum is right" with scenarios 
       == refusal("the table is cut short, and has no room for its checksum")
     expect unpack_bytes(concat(["CUE", [1, 100, 3, 0], "AncaDz"]))
       == refusal("the header's count of cues is 3, but the table has 7")
+  })
+}
+
+test "a version 1 table is listed with a warning" with scenarios {
+  with_short_and_long_tables(() => {
+    expect unpack_bytes(concat(["CUE", [1, 100, 3, 0], "An"]))
+      == CommandResult { stdout: three_cues, stderr: warning }
+    expect unpack_bytes(concat(["CUE", [1, 100, 0]]))
+      == CommandResult { stdout: "# 0 cues at 100 Hz\n# tick\tmicroseconds\n", stderr: warning }
   })
 }
 

@@ -13,3 +13,11 @@ for command in 'unpack show.cue' 'pack show.txt -r 100 -o /dev/stdout' bench --h
   [ "$code" = 2 ] || { echo "$command exited with $code"; exit 1; }
   cmp expected.txt error.txt
 done
+
+# A warning that's lost changes neither a version 1 table's listing nor the exit code.
+"$PROGRAM" unpack show.cue > expected.txt
+printf 'CUE\001\144\001\000' > old.cue
+"$PROGRAM" unpack old.cue > listing.txt 2> /dev/full
+cmp expected.txt listing.txt
+"$PROGRAM" unpack old.cue > listing.txt 2>&-
+cmp expected.txt listing.txt

@@ -79,6 +79,10 @@ assert run("pack", "season.txt", *options) == (0, table, b"")
 assert run("pack", "/dev/stdin", *options, input=text) == (0, table, b"")
 assert unpack(table) == (0, listing.encode(), b"")
 
+version_1 = b"CUE\x01" + table[4:-4]
+warning = b"cuepack: warning: this version 1 table has no checksum, so damage may go unnoticed\n"
+assert unpack(version_1) == (0, listing.encode(), warning)
+
 # Trouble at the very end still leaves the old table, and prints no cues.
 with open("season.txt", "ab") as file:
     file.write(b"5\n")
@@ -86,7 +90,6 @@ mistake = b"cuepack: line 1000251: this cue starts before the one above it\n"
 assert run("pack", "season.txt", "-r", "30", "-o", "season.cue") == (1, b"", mistake)
 with open("season.cue", "rb") as file:
     assert file.read() == table
-version_1 = b"CUE\x01" + table[4:-4]
 bad_delta = b"cuepack: the delta of cue 1000001 is cut short or too large\n"
 assert unpack(version_1 + b"\xff") == (1, b"", bad_delta)
 assert unpack(with_checksum(table[:-4] + b"\xff")) == (1, b"", bad_delta)
