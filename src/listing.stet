@@ -8,7 +8,7 @@ import io
 import leb128
 import ./deltas
 import ./lines { text_of, text_of_all }
-import ./packed
+import ./packed { Header }
 import ./scan
 import ./table_file { Layout, TableFile }
 import ./ticks { Rate, Tick }
@@ -50,31 +50,33 @@ pub fn print(table: TableFile, layout: Layout, block_size: Size) -> Printer {
   }
 
   cores.at_most(if layout.header.count < min_cues_for_cores { 1 } else { max_cores })
-  print_blocks(table, Cutter.new(layout, block_size)).0
+  print_blocks(table, layout.end, Cutter.new(layout.header, block_size)).0
 }
 
 // The claims have the form of the fold's invariants, which can't be written in it.
-fn print_blocks(table: TableFile, take first: Cutter) -> (Printer, Cutter) {
-  proved require first.given.size == 0
+fn print_blocks(table: TableFile, end: Size, take first: Cutter) -> (Printer, Cutter) {
+  proved require first.given.size == 0, end <= table.size
   claim if succeeds {
     result.1.rate == first.rate and result.1.block_size == first.block_size
   }
 
   claim if succeeds { result.0.printed == result.1.given }
   claim every bytes: List<u8> {
-    if succeeds and table.holds(bytes) and first.rest(bytes) is some(all) {
-      result.1.rest(bytes) is some(after) and result.1.given + after == all
+    if succeeds and table.holds(bytes) and first.rest(bytes[..end]) is some(all) {
+      result.1.rest(bytes[..end]) is some(after) and result.1.given + after == all
     }
   }
 
   claim every bytes: List<u8> {
-    if succeeds and table.holds(bytes) and first.rest(bytes) is some(all) { result.1.given == all }
+    if succeeds and table.holds(bytes) and first.rest(bytes[..end]) is some(all) {
+      result.1.given == all
+    }
   }
 
   (rate, block_size) = (first.rate, first.block_size)
   cores.fold_stream(
     first,
-    (edit cutter) => cutter.next_block(table),
+    (edit cutter) => cutter.next_block(table, end),
     :in_order,
     Printer {},
     block => block.text(rate, block_size),
@@ -103,34 +105,40 @@ fn Block.text(self, rate: Rate, block_size: Size) -> List<u8> {
   text
 }
 
-// Decodes a table's deltas in order, from `at` to `end`.
-type Decoder { at: Size, end: Size, last_tick: Tick = 0 }
+// Decodes a table's deltas in order.
+type Decoder { at: Size, last_tick: Tick = 0 }
 
-// The ticks that are still to come, if the table is these bytes.
+// The ticks that are still to come, if the table is these bytes up to where its deltas end.
 spec fn Decoder.rest(self, bytes: [u8]) -> List<Tick>? {
-  deltas.decoding(bytes.slice(@at, @end) else [], @last_tick)
+  deltas.decoding(bytes[min(@at, bytes.size)..], @last_tick)
 }
 
 // Adds at least one tick, and about `wanted`. The margin is for the deltas that take several bytes.
-fn Decoder.decode_more(edit self, edit ticks: List<Tick>, table: TableFile, wanted: Size) {
-  proved require @at < @end <= table.size, @follows(ticks)
-  claim @end == old @end and @follows(ticks) and (old ticks).is_prefix_of(ticks)
+fn Decoder.decode_more(
+  edit self,
+  edit ticks: List<Tick>,
+  table: TableFile,
+  end: Size,
+  wanted: Size,
+) {
+  proved require @at < end <= table.size, @follows(ticks)
+  claim @follows(ticks) and (old ticks).is_prefix_of(ticks)
   claim every bytes: List<u8> {
-    if succeeds and table.holds(bytes) and (old self).rest(bytes) is some(before) {
-      @rest(bytes) is some(after) and ticks + after == old ticks + before
+    if succeeds and table.holds(bytes) and (old self).rest(bytes[..end]) is some(before) {
+      @rest(bytes[..end]) is some(after) and ticks + after == old ticks + before
     }
   }
 
-  piece = table.read(@at, min(@at + wanted + wanted / 4 + leb128.max_size, @end))
+  piece = table.read(@at, min(@at + wanted + wanted / 4 + leb128.max_size, end))
   used = scan.decode_some(edit ticks, piece, @last_tick)
   if used == 0 { fail table.changed() }
   prove every bytes: List<u8> {
-    if table.holds(bytes) and @rest(bytes) is some(before) {
-      deltas.decoding(bytes[@at + used..@end], ticks[ticks.size - 1]) is some(after)
+    if table.holds(bytes) and @rest(bytes[..end]) is some(before) {
+      deltas.decoding(bytes[@at + used..end], ticks[ticks.size - 1]) is some(after)
         and ticks + after == old ticks + before
     }
   } by {
-    deltas.decodings_join(piece[..used], bytes[@at + used..@end], @last_tick)
+    deltas.decodings_join(piece[..used], bytes[@at + used..end], @last_tick)
   }
 
   @at += used
@@ -152,21 +160,21 @@ type Cutter {
 } where block_size > 0
   claim @decoder.follows(@next.ticks)
 
-// The text that's still to come, if the table is these bytes.
+// The text that's still to come, if the table is these bytes up to where its deltas end.
 spec fn Cutter.rest(self, bytes: [u8]) -> [u8]? {
   @next.lead + text_of_all(@next.ticks + try @decoder.rest(bytes), @rate)
 }
 
-fn Cutter.new(layout: Layout, block_size: Size) -> Cutter {
-  require block_size > 0, layout.header.count <= Size.largest()
+fn Cutter.new(header: Header, block_size: Size) -> Cutter {
+  require block_size > 0, header.count <= Size.largest()
 
-  Layout { header, end } = layout
   heading = lines.heading(Size(header.count), header.rate)
   next = Block { lead: heading.into_bytes() }
-  Cutter { rate: header.rate, block_size, next, decoder: Decoder { at: header.size, end } }
+  Cutter { rate: header.rate, block_size, next, decoder: Decoder { at: header.size } }
 }
 
-fn Cutter.next_block(edit self, table: TableFile) -> Block? {
+fn Cutter.next_block(edit self, table: TableFile, end: Size) -> Block? {
+  proved require end <= table.size
   claim @rate == old @rate and @block_size == old @block_size
   claim if succeeds {
     @given == old @given + (result?.own_text(@rate, @block_size) else [])
@@ -174,8 +182,8 @@ fn Cutter.next_block(edit self, table: TableFile) -> Block? {
 
   // No text is lost or repeated between two blocks, and they go on to the end.
   claim every bytes: List<u8> {
-    if succeeds and table.holds(bytes) and (old self).rest(bytes) is some(before) {
-      @rest(bytes) is some(after)
+    if succeeds and table.holds(bytes) and (old self).rest(bytes[..end]) is some(before) {
+      @rest(bytes[..end]) is some(after)
         and if result is some(block) {
           before == block.own_text(@rate, @block_size) + after
         } else {
@@ -185,7 +193,8 @@ fn Cutter.next_block(edit self, table: TableFile) -> Block? {
   }
 
   var block = replace(edit @next, Block {})
-  (count, room) = fill(edit block.ticks, edit @decoder, table, @rate, @block_size - block.lead.size)
+  (count, room) =
+    fill(edit block.ticks, edit @decoder, table, end, @rate, @block_size - block.lead.size)
   if room == @block_size { return none }
   spec ticks = block.ticks
   @next.ticks = block.ticks.split_off(count)
@@ -202,12 +211,12 @@ fn Cutter.next_block(edit self, table: TableFile) -> Block? {
 
   prove block.own_text(@rate, @block_size) + @next.lead == block.whole_text(@rate)
   prove every bytes: List<u8> {
-    if @decoder.rest(bytes) is some(rest) {
+    if table.holds(bytes) and @decoder.rest(bytes[..end]) is some(rest) {
       text_of_all(ticks + rest, @rate)
         == text_of_all(block.ticks, @rate) + text_of_all(@next.ticks + rest, @rate)
     }
   } by {
-    rest = @decoder.rest(bytes) else []
+    rest = @decoder.rest(bytes.first_items(end)) else []
     prove ticks + rest == block.ticks + (@next.ticks + rest)
   }
 
@@ -221,23 +230,24 @@ fn fill(
   edit ticks: List<Tick>,
   edit decoder: Decoder,
   table: TableFile,
+  end: Size,
   rate: Rate,
   space: Int,
 ) -> (Size, Int) {
-  proved require decoder.follows(ticks), space <= Size.largest()
+  proved require decoder.follows(ticks), end <= table.size, space <= Size.largest()
   claim decoder.follows(ticks)
   claim if succeeds {
     (count, room) = result
     count <= ticks.size
       and room == space - text_of_all(ticks[..count], rate).size
       and (count == 0 or -room < text_of(ticks[count - 1], rate).size)
-      and (room <= 0 or (count == ticks.size and decoder.at >= decoder.end))
+      and (room <= 0 or (count == ticks.size and decoder.at >= end))
       and (count == 0 or room < space)
   }
 
   claim every bytes: List<u8> {
-    if succeeds and table.holds(bytes) and (old decoder).rest(bytes) is some(before) {
-      decoder.rest(bytes) is some(after) and ticks + after == old ticks + before
+    if succeeds and table.holds(bytes) and (old decoder).rest(bytes[..end]) is some(before) {
+      decoder.rest(bytes[..end]) is some(after) and ticks + after == old ticks + before
     }
   }
 
@@ -253,8 +263,8 @@ fn fill(
       proof lines.texts_join(ticks, count, alike, rate)
       count += alike
       room -= alike * size
-    } else if decoder.at < decoder.end {
-      decoder.decode_more(edit ticks, table, wanted)
+    } else if decoder.at < end {
+      decoder.decode_more(edit ticks, table, end, wanted)
     } else {
       break
     }

@@ -54,8 +54,10 @@ pub Draft is Output {
 
     before = @writer.position()
     @writer.add(bytes)
+    @size = Size.of(@size + bytes.size)
+      else fail io.Error { path: @writer.name, reason: :too_large }
+    proof crc.crc32_of_concatenation(0, @bytes, bytes)
     @bytes = proof_only(@bytes + bytes)
-    @size += bytes.size
     @checksum = crc.crc32(@checksum, bytes)
     if @writer.position() / bytes_per_sync > before / bytes_per_sync { @writer.sync() }
   }
@@ -68,8 +70,10 @@ pub fn Draft.overwrite_start(edit self, old_start: [u8], bytes: [u8]) {
   claim before file_changes.Writer.rewrite(_, at, data) { at == 0 and data == bytes }
 
   @writer.rewrite(0, bytes)
-  @checksum = with_new_start(@checksum, old_start, bytes, @size - bytes.size)
-  @bytes = proof_only(bytes + @bytes[bytes.size..])
+  rest: ProofOnly<List<u8>> = proof_only(@bytes[bytes.size..])
+  prove @bytes == old_start + rest
+  @checksum = with_new_start(@checksum, old_start, bytes, @size - bytes.size, rest)
+  @bytes = proof_only(bytes + rest)
 }
 
 pub fn Draft.into_writer(take self) -> file_changes.Writer { take @writer }

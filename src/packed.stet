@@ -187,7 +187,10 @@ pub proof fn cut_table_is_refused(kept: [u8], lost: [u8]) {
 
   if header_of(kept) is some(header) {
     header_stays(kept, lost)
-    deltas.decodings_join(kept[header.size..], lost, 0)
+    if body_of(kept, header) is some(body) and body_of(kept + lost, header) is some(whole) {
+      prove whole == body + whole[body.size..]
+      deltas.decodings_join(body, whole[body.size..], 0)
+    }
   }
 }
 
