@@ -63,6 +63,11 @@ pub spec fn encoding(rate: Rate, ticks: [Tick]) -> [u8] {
   with_checksum(header_encoding(rate, ticks.size) + deltas.encoding(ticks, 0))
 }
 
+// The bytes that `pack` wrote before there was a checksum.
+pub spec fn version_1_encoding(rate: Rate, ticks: [Tick]) -> [u8] {
+  "CUE" + [1] + leb128.encoding(rate) + leb128.encoding(ticks.size) + deltas.encoding(ticks, 0)
+}
+
 // The header that the bytes start with, or none if it's damaged.
 pub spec fn header_of(bytes: [u8]) -> Header? {
   claim if result is some(header) { header.size <= min(bytes.size, max_header_size) }
@@ -177,6 +182,39 @@ pub proof fn table_reads_back(rate: Rate, ticks: [Tick]) {
   claim header_of(encoding(rate, ticks))?.rate == some(rate)
 
   deltas.decoding_undoes_encoding(ticks, 0)
+}
+
+// So does one that was packed before there was a checksum.
+pub proof fn version_1_table_reads_back(rate: Rate, ticks: [Tick]) {
+  require ticks.size <= Size.largest(), every i in 1..ticks.size { ticks[i - 1] <= ticks[i] }
+  claim ticks_of(version_1_encoding(rate, ticks)) == some(ticks)
+  claim header_of(version_1_encoding(rate, ticks))?.rate == some(rate)
+
+  deltas.decoding_undoes_encoding(ticks, 0)
+}
+
+// A version 2 table with any one byte changed is refused, whoever wrote it.
+pub proof fn changed_table_is_refused(table: [u8], at: Int, byte: u8) {
+  require table.starts_with("CUE" + [2]), ticks_of(table) is not none
+  require 0 <= at < table.size, byte != table[at]
+  claim ticks_of(table.with_item_at(at, byte)) is none
+
+  changed = table.with_item_at(at, byte)
+  end = table.size - 4
+  if at == 3 and byte == 1 {
+    // It now passes for version 1, but the checksum is read as more deltas than the count allows.
+    if header_of(table) is some(header) {
+      prove changed[4..] == table[4..]
+      prove changed[header.size..] == table[header.size..end] + table[end..]
+      deltas.decodings_join(table[header.size..end], table[end..], 0)
+    }
+  } else if at < end {
+    prove changed[..end] == table[..end].with_item_at(at, byte)
+    crc.crc32_shows_change(0, table[..end], at, byte)
+  } else {
+    prove changed[..end] == table[..end]
+    prove changed.le32(end) != table.le32(end)
+  }
 }
 
 // A table that's cut short never passes for a shorter show, whoever wrote it. Read the other way,

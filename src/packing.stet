@@ -19,7 +19,8 @@ pub spec fn is_table_for(table: [u8], contents: [u8], rate: Rate) -> Bool {
 }
 
 // From end to end: `pack` saves such a table, and `unpack` prints its `ticks_of`. No cue is lost,
-// added, reordered or moved by more than half a tick, and no part of the table passes for a show.
+// added, reordered or moved by more than half a tick, and neither a part of the table nor one with
+// a changed byte passes for a show.
 pub proof fn every_cue_plays_on_time(contents: List<u8>, rate: Rate, table: [u8]) {
   require contents.size <= Size.largest(), is_table_for(table, contents, rate)
 
@@ -30,6 +31,14 @@ pub proof fn every_cue_plays_on_time(contents: List<u8>, rate: Rate, table: [u8]
     and every i, tick in ticks { is_within_half_a_tick(tick, times[i], rate) }
   claim every size in 0..table.size { packed.ticks_of(table[..size]) is none } by {
     packed.cut_table_is_refused(table[..size], table[size..])
+  }
+
+  claim every at in 0..table.size {
+    every byte: u8 {
+      if byte != table[at] { packed.ticks_of(table.with_item_at(at, byte)) is none }
+    }
+  } by {
+    if byte != table[at] { packed.changed_table_is_refused(table, at, byte) }
   }
 
   packed.table_reads_back(rate, ticks_at(times, rate))
