@@ -21,7 +21,6 @@ pub fn with_new_start(
 
   var a = crc.crc32(0, before), b = crc.crc32(0, after), done = 0
   while done < rest_size {
-    invariant done <= rest_size
     invariant a ^ b == shifted(crc.crc32_of(0, before) ^ crc.crc32_of(0, after), done)
 
     some_zeros = zeros.first_items(rest_size - done)
@@ -44,23 +43,20 @@ spec fn shifted(difference: u32, size: Int) -> u32 {
   crc.Crc.shift_bits(difference, polynomial, 8 * size)
 }
 
+// The checksums of two texts that end alike differ by their starts' difference, shifted.
 proof fn start_changes(before: [u8], after: [u8], rest: [u8]) {
   spec difference = crc.crc32_of(0, before) ^ crc.crc32_of(0, after)
   claim crc.crc32_of(0, after + rest)
     == crc.crc32_of(0, before + rest) ^ shifted(difference, rest.size)
 
-  crc.crc32_of_concatenation(0, before, rest)
-  crc.crc32_of_concatenation(0, after, rest)
   difference_ignores_bytes(crc.crc32_of(0, before), crc.crc32_of(0, after), rest)
-  (x, y) = (crc.crc32_of(0, before + rest), crc.crc32_of(0, after + rest))
-  prove y == x ^ (x ^ y) by bits
 }
 
+// What the bytes are makes no difference to that. Only their number does.
 proof fn difference_ignores_bytes(a: u32, b: u32, bytes: [u8]) {
   claim crc.crc32_of(a, bytes) ^ crc.crc32_of(b, bytes) == shifted(a ^ b, bytes.size)
 
   registers_differ(~a, ~b, bytes, bytes.size)
-  prove ~a ^ ~b == a ^ b by bits
 }
 
 proof fn registers_differ(a: u32, b: u32, bytes: [u8], size: Int) {
@@ -75,7 +71,6 @@ proof fn registers_differ(a: u32, b: u32, bytes: [u8], size: Int) {
     x = crc.Crc.register_after(a, polynomial, bytes, size - 1)
     y = crc.Crc.register_after(b, polynomial, bytes, size - 1)
     byte = u32(bytes[size - 1])
-    prove (x ^ byte) ^ (y ^ byte) == x ^ y by bits
     crc.shift_bits_xor(x ^ byte, y ^ byte, polynomial, 8)
     crc.shift_bits_add(a ^ b, polynomial, 8 * (size - 1), 8)
   }

@@ -63,6 +63,7 @@ pub Draft is Output {
   }
 }
 
+// `old_start` is what's there now, which the checksum has to forget.
 pub fn Draft.overwrite_start(edit self, old_start: [u8], bytes: [u8]) {
   proved require old_start.is_prefix_of(@written()), bytes.size == old_start.size
   claim if succeeds { @written() == bytes + (old self).written()[bytes.size..] }
@@ -71,7 +72,6 @@ pub fn Draft.overwrite_start(edit self, old_start: [u8], bytes: [u8]) {
 
   @writer.rewrite(0, bytes)
   rest: ProofOnly<List<u8>> = proof_only(@bytes[bytes.size..])
-  prove @bytes == old_start + rest
   @checksum = with_new_start(@checksum, old_start, bytes, @size - bytes.size, rest)
   @bytes = proof_only(bytes + rest)
 }

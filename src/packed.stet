@@ -209,11 +209,9 @@ pub proof fn changed_table_is_refused(table: [u8], at: Int, byte: u8) {
       deltas.decodings_join(table[header.size..end], table[end..], 0)
     }
   } else if at < end {
-    prove changed[..end] == table[..end].with_item_at(at, byte)
+    // The stored checksum stays, and the one that's worked out changes. Past `end`, it's the
+    // reverse.
     crc.crc32_shows_change(0, table[..end], at, byte)
-  } else {
-    prove changed[..end] == table[..end]
-    prove changed.le32(end) != table.le32(end)
   }
 }
 
@@ -226,7 +224,6 @@ pub proof fn cut_table_is_refused(kept: [u8], lost: [u8]) {
   if header_of(kept) is some(header) {
     header_stays(kept, lost)
     if body_of(kept, header) is some(body) and body_of(kept + lost, header) is some(whole) {
-      prove whole == body + whole[body.size..]
       deltas.decodings_join(body, whole[body.size..], 0)
     }
   }

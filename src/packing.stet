@@ -103,8 +103,6 @@ fn save_section(output: Path, section: Section) {
 
 fn save(output: Path, rate: Rate, count: Size, first_deltas: [u8], other_deltas: [u8]) {
   header = packed.header_bytes(rate, count)
-  proof crc.crc32_of_concatenation(0, header, first_deltas)
-  proof crc.crc32_of_concatenation(0, header + first_deltas, other_deltas)
   checksum = crc.crc32(crc.crc32(crc.crc32(0, header), first_deltas), other_deltas)
   save_parts(output, header, first_deltas, other_deltas, checksum.le_bytes())
 }

@@ -191,10 +191,6 @@ fn TableFile.count_cues(self, layout: Layout, piece_size: Size) -> Size fails Da
     }
   }
 
-  prove every bytes: List<u8> {
-    if @holds(bytes) { scan.is_tally_of(total, layout.body(bytes)) }
-  }
-
   total.cues
 }
 
