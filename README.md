@@ -8,7 +8,7 @@ playback controller. Each tick is rounded from the running time, so errors never
     tmp/cuepack pack tmp/show.txt --rate 100 --out tmp/show.cue
     tmp/cuepack unpack tmp/show.cue
 
-That packs to 11 bytes, and prints each cue's tick and when that tick plays:
+That packs to 15 bytes, and prints each cue's tick and when that tick plays:
 
     # 3 cues at 100 Hz
     # tick	microseconds
@@ -40,14 +40,38 @@ file, but if its reader has gone, as after `| head`, the program ends quietly by
 
 | Bytes | Meaning |
 |-|-|
-| `43 55 45 01` | "CUE", and version 1 |
+| `43 55 45 02` | "CUE", and version 2 |
 | a varint | the rate, in ticks per second |
 | a varint | the number of cues |
 | for each cue, `00` to `fe` | its delta in ticks from the cue before, or from 0 for the first |
 | or `ff` and a varint | the escape, and a delta of 255 or more |
+| the last 4 bytes | the checksum: the CRC-32 of every byte before them, from the `43` on, lowest byte first |
 
 A varint is unsigned LEB128: seven bits to a byte, lowest first, with the top bit set if another
-byte follows. There's no checksum, so a changed byte can shift later cues without being noticed.
+byte follows.
+
+The CRC-32 is that of gzip and zip. Its polynomial is `04c11db7`, and it takes each byte's lowest bit
+first, so the code uses that reversed. In unsigned 32-bit numbers:
+
+    crc = 0xffffffff
+    for each byte before the last four:
+        crc = crc xor byte
+        8 times: crc = (crc >> 1) xor (0xedb88320 if crc's lowest bit was set, else 0)
+    crc = crc xor 0xffffffff
+
+That gives `cbf43926` for the text `123456789`. It gives `c279781b` for the example above, whose table
+is `43 55 45 02 64 03 00 96 ff ee 05 1b 78 79 c2`. A list with no cues, at 100 Hz, packs to
+`43 55 45 02 64 00 18 4b 22 66`.
+
+A table is damaged if its checksum is wrong. A right one excuses nothing: the rate has to be in
+range, and exactly the stated number of deltas has to fill the space up to the checksum. `unpack`
+prints no cues from a damaged table. The checksum catches accidents, and not forgery.
+
+`pack` always writes version 2. Version 1 has `01` for its fourth byte and ends after its last delta,
+so a changed byte can shift later cues without being noticed. `unpack` still lists it, with a warning
+on standard error that it has no checksum. Any other version is refused. A controller that reads both
+has to refuse bytes after a version 1 table's last delta, or a `02` that's damaged into `01` would
+turn its check off.
 
 ## The bench
 
@@ -68,7 +92,8 @@ Both commands work through a long file in pieces, on several cores. These are fo
 | `pack` | 833 MB | 57 MB | 0.13 s | 14 MB |
 | `unpack` to a new file | 57 MB | 1,447 MB | 0.35 s | 18 MB |
 
-Just writing that listing takes the system 0.30 s. `pack` is fastest on lines that start with a time
+Just writing that listing takes the system 0.30 s. The times were measured without the checksum,
+which adds 5 to 10% to each, and no memory. `pack` is fastest on lines that start with a time
 of up to 16 digits, and several times slower on indented ones, or with a blank line after each. The
 table is held in memory if either command reads from a pipe, or if `--out` is a pipe or a link.
 Each line of a list is held whole, so a file with no line feeds takes its own size in memory.
@@ -83,12 +108,14 @@ that the file doesn't change while it's read.
   digit before a `#` is ignored. No line is lost or read twice where two pieces meet.
 - **Packing.** `pack` saves a table only if the list has no mistake. That table has the rate and
   every cue, in order, each within half a tick of its time. A delta up to 254 takes one byte, and
-  every larger one is written with the escape.
-- **Unpacking.** Such a table gives back its rate and the same ticks in the same order. If `unpack`
-  exits with 0, its listing has the heading and then one line for each cue, with the tick and its
-  time to the nearest microsecond.
-- **Damage.** A table that's cut short anywhere, or has anything added to its end, is refused.
-  `unpack` prints nothing from a table that it refuses, and calls no whole table damaged.
+  every larger one is written with the escape. It ends with the CRC-32 of all before it.
+- **Unpacking.** Such a table gives back its rate and the same ticks in the same order, and so
+  does its version 1 form. If `unpack` exits with 0, its listing has the heading and then one line
+  for each cue, with the tick and its time to the nearest microsecond. It warns of no checksum before
+  listing a version 1 table, and not before any other.
+- **Damage.** A table that's cut short anywhere, or has anything added to its end, is refused. So is
+  a version 2 table with a wrong checksum, or with any one byte changed to any other value. `unpack`
+  prints nothing from a table that it refuses, and calls no whole table damaged.
 - **The fast code** gives just what the plain code does, for reading lines, rounding, encoding,
   tallying a table's deltas and writing a listing's lines.
 - **No input can crash** the code that packs or unpacks. That leaves out the bench, and the lines of
@@ -98,9 +125,11 @@ that the file doesn't change while it's read.
 
 The proofs stop in these places.
 
-- **At the output.** They follow the bytes to the few lines that hand them to the system: `save` and
-  `save_with_guess` in packing.stet, `Draft` in output.stet, and `Printer` in listing.stet. That the
-  file or standard output then has those bytes and no others is only tested.
+- **At the output.** They follow the bytes to the few lines that hand them to the system:
+  `save_parts` and `save_with_guess` in packing.stet, `Draft` in output.stet, and `Printer` in
+  listing.stet. That the file or standard output then has those bytes and no others is only tested.
+- **At the CRC.** They rely on Stet's library for the CRC-32 of a run of bytes. That it's the same as
+  zlib's is tested.
 - **At the cores.** They trust Stet's library to join the cores' work in order.
 - **At success.** A list of up to 4 MiB, or one from a pipe, is proved to be called mistaken only if
   it is. For a longer file, that's proved of each join of two sections, and only tested of the whole
@@ -110,6 +139,8 @@ The proofs stop in these places.
 ## What's only tested
 
 - The wording of errors, which mistake or damage is named, and the number of its line or cue.
+- That the warning for version 1 reaches standard error, and that a whole version 2 table puts nothing
+  there.
 - That a mistake in the list keeps the old output file, and that a kill, a power cut or a failing
   disk leaves either the old file or the whole new one.
 - That a list or a table that shrinks, grows or is rewritten while it's read is refused, except that
