@@ -4,18 +4,23 @@
 None.
 
 ## Rules that must always hold
-1. Every cue plays within half a tick of its true time, however long the show.
-2. Every table that `pack` writes is accepted, and gives back the ticks that were packed: all of
-   them, in the same order. So does every version 1 table that it wrote before.
+1. At any rate, every cue plays within half a tick of its true time, however long the show.
+2. Every table that `pack` writes is accepted, and gives back its exact rate and the ticks that were
+   packed: all of them, in the same order. So does every version 1 table that it wrote before.
 3. The fast encoder writes exactly the bytes that the plain encoder does.
 4. A gap that fits in one byte takes one byte, and every other gap is written with the escape.
 5. A cue list with a mistake in it is refused, and the packed table that was there before is kept.
 6. A packed table that's cut short anywhere is refused, and never passes for a shorter show.
-7. If any one byte of a table that `pack` writes is changed to any other value, `unpack` refuses the
+7. If any one byte of a version 2 or 3 table is changed to any other value, `unpack` refuses the
    table and prints no cues.
+8. A timecode names its cue's tick and no other: it's a label that isn't skipped, with exactly that
+   many such labels before it.
 
 ## Other rules
 - A time that's exactly halfway between two ticks goes to the later one.
+- A fraction's two numbers have to be in range as they're written, so `2000000/2` is refused. They
+  are plain digits, though a whole rate may have a `+` before it.
+- A video rate is known by its value, so `60000/2002` has the same timecodes as `29.97`.
 - Cues may share a time, or round to the same tick. Each is kept, with a delta of 0.
 - A list with no cues is valid, and packs to just a header and a checksum.
 - `pack` refuses an `--out` that is the cue list itself, or the terminal or socket that the list
@@ -30,10 +35,10 @@ None.
   disturb it.
 - `unpack` prints no cues from a damaged table. It accepts a number that's written wider than it
   needs to be, though `pack` never writes one.
-- A version 2 table with a whole header and a wrong checksum is refused for its checksum, whatever
-  else is wrong with it. A right checksum excuses no other damage.
+- A version 2 or 3 table with a whole header, a possible rate and a wrong checksum is refused for its
+  checksum, whatever else is wrong with it. A right checksum excuses no other damage.
 - The warning that a version 1 table has no checksum comes before its listing. A version 1 table
-  that's refused gets only the reason.
+  that's refused, for damage or for a timecode that doesn't suit it, gets only the reason.
 - `unpack` reads a table of over 1 MiB to check it, and then again to print it. If another program
   writes into that file meanwhile, it stops with exit code 2, having printed only the start of the
   table that it checked. Replacing the file, as `pack` does, doesn't disturb it.
