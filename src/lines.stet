@@ -2,11 +2,13 @@
 //
 // Neighboring lines differ only in the last eight digits of each number. So the rest is worked out
 // once for each stretch of ticks, and a line takes a few multiplications, lookups and stores.
+// That's only done at a whole rate.
 must not panic
 
 part proofs/lines
 
-import ./ticks { Rate, Tick, micros_at, micros_per_second, time_of }
+import ./rates { Rate, WholeRate }
+import ./ticks { Tick, micros_at, micros_per_second, time_of }
 
 const low_limit = 100_000_000
 
@@ -51,7 +53,8 @@ pub spec fn heading_text(count: Int, rate: Rate) -> [u8] {
     + decimal_with_commas(count)
     + (if count == 1 { " cue" } else { " cues" })
     + " at "
-    + decimal(rate)
+    + decimal(rate.numerator)
+    + (if rate.denominator == 1 { [] } else { "/" + decimal(rate.denominator) })
     + " Hz\n# tick\tmicroseconds\n"
 }
 
@@ -87,7 +90,9 @@ pub simd fn put_lines(edit out: List<u8>, ticks: [Tick], rate: Rate) {
   claim out == old out + text_of_all(ticks, rate)
   claim terminates
 
-  reciprocal = Reciprocal.new(rate)
+  if not rate.is_whole() { return plain_put_lines(edit out, ticks, rate) }
+
+  reciprocal = Reciprocal.new(rate.numerator)
   var at = 0, end = out.size
   while at < ticks.size {
     invariant 0 <= at <= ticks.size and 0 <= end <= out.size
@@ -95,7 +100,7 @@ pub simd fn put_lines(edit out: List<u8>, ticks: [Tick], rate: Rate) {
     decreases ticks.size - at
 
     if out.size < end + line_room { out.grow_by(growth, 0) }
-    if Stretch.starting_at(ticks[at], rate) is some(stretch) {
+    if Stretch.starting_at(ticks[at], rate.numerator) is some(stretch) {
       count = stretch.put_lines(edit out[end..], ticks[at..], reciprocal)
       proof texts_join(ticks, at, count, rate)
       at += count
@@ -116,7 +121,7 @@ type Stretch { first: Tick, span: Int, tick: Column, time: Column, tick_low: Low
   where tick_low + span <= low_limit, ticks_in + span <= low_limit
 
 // Returns none if the time has over 16 digits.
-inline fn Stretch.starting_at(first: Tick, rate: Rate) -> Stretch? {
+inline fn Stretch.starting_at(first: Tick, rate: WholeRate) -> Stretch? {
   claim if result is some(stretch) {
     stretch.first == first and stretch.span > 0 and stretch.is_right(rate)
   }
@@ -129,8 +134,9 @@ inline fn Stretch.starting_at(first: Tick, rate: Rate) -> Stretch? {
   ticks_in_limit = (time_limit * rate - rate / 2).ceil_div(micros_per_second)
   span = min(tick_limit - first % low_limit, ticks_in_limit - ticks_in)
   prove every offset in 0..span {
-    time_low <= time_of(ticks_in + offset, rate) < time_limit
-      and time_of(first + offset, rate) == time_high * low_limit + time_of(ticks_in + offset, rate)
+    time_low <= whole_time_of(ticks_in + offset, rate) < time_limit
+      and whole_time_of(first + offset, rate)
+        == time_high * low_limit + whole_time_of(ticks_in + offset, rate)
   }
 
   Stretch { first, span, tick, time, tick_low: first % low_limit, ticks_in }
@@ -142,7 +148,7 @@ inline fn Stretch.put_lines(self, edit out: [u8], ticks: [Tick], reciprocal: Rec
   proved require @is_right(reciprocal.rate)
   spec line_size = @tick.size() + @time.size()
   claim result <= ticks.size and result * line_size <= out.size
-  claim out[..result * line_size] == text_of_all(ticks[..result], reciprocal.rate)
+  claim out[..result * line_size] == text_of_all(ticks[..result], Rate.whole(reciprocal.rate))
   claim if ticks.first() == some(@first) and @span > 0 and out.size >= line_room { result > 0 }
 
   var end = 0
@@ -150,7 +156,7 @@ inline fn Stretch.put_lines(self, edit out: [u8], ticks: [Tick], reciprocal: Rec
     invariant end == i * line_size and 0 <= end <= out.size
 
     // A line's scrap lies past `end`, so it spoils none of the lines before it.
-    invariant out[..end] == text_of_all(ticks[..i], reciprocal.rate)
+    invariant out[..end] == text_of_all(ticks[..i], Rate.whole(reciprocal.rate))
 
     offset = tick - @first
     if not 0 <= offset < @span or end > out.size - line_room { return i }
@@ -165,7 +171,7 @@ inline fn Stretch.put_line(self, edit out: [u8], offset: Int, reciprocal: Recipr
   proved require @ticks_in + @span <= seconds_per_high * reciprocal.rate
   proved require @is_right(reciprocal.rate), 0 <= offset < @span, out.size == line_room
   proved require @first + offset <= Int.max_value()
-  claim out[..@tick.size() + @time.size()] == text_of(@first + offset, reciprocal.rate)
+  claim out[..@tick.size() + @time.size()] == text_of(@first + offset, Rate.whole(reciprocal.rate))
 
   @tick.put(edit out, @tick_low + offset, '\t')
   @time.put(edit out[@tick.size()..], reciprocal.micros_at(@ticks_in + offset), '\n')
@@ -233,10 +239,10 @@ inline fn last_digits(n: Low, count: Int) -> u64 {
 
 // Divides by the rate with a multiplication. The factor is 2^(62 + shift) / rate, rounded up,
 // which gives the exact quotient of any number below 2^62.
-type Reciprocal { rate: Rate, factor: u64, shift: Int } where 1 <= shift <= 20
+type Reciprocal { rate: WholeRate, factor: u64, shift: Int } where 1 <= shift <= 20
   claim @rate < 1 << @shift and 0 < @factor * @rate - (1 << (62 + @shift)) <= @rate
 
-fn Reciprocal.new(rate: Rate) -> Reciprocal {
+fn Reciprocal.new(rate: WholeRate) -> Reciprocal {
   shift = u64(rate).bit_width()
   Reciprocal { rate, factor: u64((i128(1) << (62 + shift)) / rate + 1), shift }
 }
@@ -261,7 +267,7 @@ proof fn reciprocal_is_exact(n: Int, rate: Int, factor: Int, scale: Int) {
 
 inline fn Reciprocal.micros_at(self, tick: Low) -> Low {
   proved require tick < seconds_per_high * @rate
-  claim result == time_of(tick, @rate)
+  claim result == whole_time_of(tick, @rate)
 
   @divide(tick * micros_per_second + @rate / 2)
 }

@@ -3,8 +3,8 @@ must not panic
 
 import io
 import ./cue_list
+import ./rates { Rate }
 import ./section { Section }
-import ./ticks { Rate }
 
 const byte_order_mark: [u8; 3] = [0xef, 0xbb, 0xbf]
 

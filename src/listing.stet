@@ -9,9 +9,10 @@ import leb128
 import ./deltas
 import ./lines { text_of, text_of_all }
 import ./packed { Header }
+import ./rates { Rate }
 import ./scan
 import ./table_file { Layout, TableFile }
-import ./ticks { Rate, Tick }
+import ./ticks { Tick }
 
 // Only one core can write at a time, and three more are enough to keep the writes coming.
 const max_cores = 4

@@ -6,8 +6,9 @@ import ./cue_list
 import ./deltas
 import ./list_file { ListFile, cues_in, cut_at, is_section }
 import ./output { Output }
+import ./rates { Rate }
 import ./section { BadLine, Progress, Section }
-import ./ticks { Rate, ticks_at }
+import ./ticks { ticks_at }
 
 // A list that has more than one section.
 pub data LongList { file: ListFile, rate: Rate, section_size: Size }

@@ -8,9 +8,9 @@ import ./bench
 import ./listing
 import ./packed
 import ./packing
+import ./rates { Rate }
 import ./section { BadLine }
 import ./table_file { TableFile, file_holds }
-import ./ticks { Rate }
 
 // Packs cue tables for playback controllers.
 type Command =
@@ -19,7 +19,7 @@ type Command =
   | bench(BenchOptions)                // time the plain encoder against the bulk one
 
 data PackOptions {
-  rate: Rate,     // the controller's ticks per second
+  rate: Rate,     // the controller's ticks per second, such as 25, 25/2 or 29.97
   out: cli.File,  // where to write the packed table
 }
 
@@ -28,7 +28,7 @@ data BenchOptions {
 }
 
 Command is cli.Cli
-PackOptions is cli.Cli { rate as "-r --rate N", out as "-o --out FILE" }
+PackOptions is cli.Cli { rate as "-r --rate RATE", out as "-o --out FILE" }
 BenchOptions is cli.Cli { long_gaps as "--long-gaps PERCENT" }
 
 type PieceSize = Size where it > 0

@@ -18,6 +18,10 @@ const packed_show: [u8; 15] = [
   'C', 'U', 'E', 2, 100, 3, 0, 150, 255, 0xee, 0x05, 0x1b, 0x78, 0x79, 0xc2,
 ]
 
+const version_3_show: [u8; 17] = [
+  'C', 'U', 'E', 3, 0xb0, 0xea, 0x01, 3, 0xe9, 0x07, 0, 0x2d, 0xe1, 0x6d, 0x0d, 0x60, 0xd2,
+]
+
 const version_1_show: [u8; 11] = ['C', 'U', 'E', 1, 100, 3, 0, 150, 255, 0xee, 0x05]
 
 fn with_tool(scene: fn()) {
@@ -54,11 +58,49 @@ test "a missing file, or a rate that's missing or out of range, exits with 2" wi
   with_tool(() => {
     expect run_command("pack x -r 100 -o old.cue")
       == CommandResult { exit_code: 2, stderr: "cuepack: \"x\": no such file or folder\n" }
-    for rate in ["", " -r 0", " -r 1000001", " -r 29.97"] {
+    for rate in ["", " -r 0", " -r 1000001", " -r 29.98"] {
       expect run_command("pack show.txt -o old.cue{rate}").exit_code == 2
     }
 
     expect read_file("old.cue") == "old"
+  })
+}
+
+test "a decimal that isn't a video rate, or a bad fraction, exits with 2" with scenarios {
+  with_tool(() => {
+    result = run_command("pack show.txt -o old.cue -r {each("12.5", "-0.5", "1/2", "25/0")}")
+    expect result.exit_code == 2 and result.stderr.contains("fraction")
+    expect read_file("old.cue") == "old"
+  })
+}
+
+const video_show = "0\n50049\n50050\n60026633\n60060000\n600000000\n3600000000\n"
+
+test "a video rate is packed exactly, and listed with no warning" with scenarios {
+  with_tool(() => {
+    write_file("show.txt", video_show)
+    expect run_command("pack show.txt --rate 29.97 --out show.cue") == CommandResult {}
+    expect run_command("unpack show.cue") == CommandResult {
+      stdout: """
+        # 7 cues at 30000/1001 Hz
+        # tick\tmicroseconds
+        0\t0
+        1\t33367
+        2\t66733
+        1799\t60026633
+        1800\t60060000
+        17982\t599999400
+        107892\t3599996400
+
+        """,
+    }
+  })
+}
+
+test "a fraction that reduces to a whole rate packs to version 2" with scenarios {
+  with_tool(() => {
+    expect run_command("pack show.txt --rate 200/2 --out show.cue") == CommandResult {}
+    expect read_file_bytes("show.cue") == packed_show
   })
 }
 
@@ -85,7 +127,7 @@ test "unpack prints no cues from a damaged table" with scenarios {
 
     expect run_command("unpack show.txt") == CommandResult {
       exit_code: 1,
-      stderr: "cuepack: this isn't a packed cue table of version 1 or 2\n",
+      stderr: "cuepack: this isn't a packed cue table of version 1, 2 or 3\n",
     }
   })
 }
@@ -114,6 +156,11 @@ fn any_sizes() -> Sizes {
   }
 }
 
+fn any_rate() -> Rate {
+  if Sim.below(2) == 0 { return Rate.whole(sim.one_of([1, 30, 1000, 999_999])) }
+  sim.one_of([rates.video_30, Rate.reduced(25, 2), Rate.reduced(1_000_000, 999_999)])
+}
+
 fn any_times(count: Size) -> List<Micros> {
   var time = Sim.below(10.pow(Sim.below(19)))
   List.filled_by(count, _ => {
@@ -138,14 +185,15 @@ fn plain_unpack(bytes: [u8]) -> CommandResult {
 
 test "unpack agrees with the plain version, on whole and damaged tables" (count: u8)
     with scenarios {
-  var bytes = packed.pack(any_times(count % 64), sim.one_of([1, 30, 1000, 999_999]))
-  version = sim.one_of<u8>([1, 2])
+  rate = any_rate()
+  var bytes = packed.pack(any_times(count % 64), rate)
+  version = if rate.is_whole() { sim.one_of<u8>([1, 2]) } else { 3 }
   bytes.truncate(bytes.size - packed.checksum_size)
   bytes[3] = version
 
   // Damage that comes before the checksum is worked out has to be found by the other rules.
   is_checksum_right = Sim.below(3) > 0
-  if version == 2 and not is_checksum_right { bytes.put_le32(crc.crc32(0, bytes)) }
+  if version > 1 and not is_checksum_right { bytes.put_le32(crc.crc32(0, bytes)) }
   at = Sim.below(bytes.size)
   match Sim.below(6) {
     0 => bytes.truncate(at)
@@ -155,7 +203,7 @@ test "unpack agrees with the plain version, on whole and damaged tables" (count:
     else => {}
   }
 
-  if version == 2 and is_checksum_right { bytes.put_le32(crc.crc32(0, bytes)) }
+  if version > 1 and is_checksum_right { bytes.put_le32(crc.crc32(0, bytes)) }
   with_sizes(any_sizes(), () => {
     write_file("show.cue", bytes)
     expect run_command("unpack show.cue") == plain_unpack(bytes)
@@ -193,6 +241,16 @@ test "a version 2 table is listed only if its checksum is right" with scenarios 
   })
 }
 
+test "a version 3 header is read with each number as wide as it can be" with scenarios {
+  with_short_and_long_tables(() => {
+    padding = concat([List.filled(8, u8(0x80)), [0]])
+    var bytes = concat(["CUE", [3, 0x80 + 25], padding, [0x81], padding, [0x82], padding, [5]])
+    bytes.put_le32(crc.crc32(0, bytes))
+    expect unpack_bytes(bytes)
+      == CommandResult { stdout: "# 1 cue at 25/2 Hz\n# tick\tmicroseconds\n5\t400000\n" }
+  })
+}
+
 test "a version 1 table is listed with a warning" with scenarios {
   with_short_and_long_tables(() => {
     expect unpack_bytes(concat(["CUE", [1, 100, 3, 0], "An"]))
@@ -204,14 +262,15 @@ test "a version 1 table is listed with a warning" with scenarios {
 
 test "no cue is printed from a table with a flipped bit, a cut or an added byte" with scenarios {
   with_short_and_long_tables(() => {
-    at = each(0..packed_show.size)
+    (table, header_size) = each((packed_show.list(), 6), (version_3_show.list(), 10))
+    at = each(0..table.size)
     var changed = List<List<u8>>()
-    changed.push(packed_show[..at].list())
-    changed.push(concat([packed_show[..at + 1], [0], packed_show[at + 1..]]))
+    changed.push(table[..at].list())
+    changed.push(concat([table[..at + 1], [0], table[at + 1..]]))
 
-    // Flipping both of the lowest bits turns version 2 into version 1.
+    // Flipping the lowest two bits, singly or together, turns one version into another.
     for bits in [1, 2, 3, 4, 8, 16, 32, 64, 128] {
-      var bytes = packed_show.list()
+      var bytes = table.list()
       bytes[at] ^= u8(bits)
       changed.push(bytes)
     }
@@ -219,7 +278,7 @@ test "no cue is printed from a table with a flipped bit, a cut or an added byte"
     for bytes in changed {
       result = unpack_bytes(bytes)
       expect result.exit_code == 1 and result.stdout == ""
-      if at > 5 { expect result.stderr.contains("checksum") }
+      if at >= header_size { expect result.stderr.contains("checksum") }
     }
   })
 }
@@ -282,7 +341,7 @@ fn outcome_of(
 }
 
 test "pack agrees with the plain version, on right and wrong lists" (count: u8) with scenarios {
-  (text, rate, sizes) = (any_cue_list(count), sim.one_of([1, 30, 1000, 999_999]), any_sizes())
+  (text, rate, sizes) = (any_cue_list(count), any_rate(), any_sizes())
   expect outcome_of(() => main_with(sizes), text, rate)
     == outcome_of(() => plain_pack(rate) catch _ { 2 }, text, rate)
 }
@@ -311,9 +370,10 @@ test "the header has the right size, however bad the guess at the count" with sc
     (text, count) =
       each(("{"5\n".repeat(128)}{comments}", 128), ("{comments}{"5\n".repeat(127)}{comments}", 127))
 
+    rate = each(Rate.whole(100), rates.video_30)
     write_file("show.txt", text)
-    expect run_command("pack show.txt -r 100 -o show.cue") == CommandResult {}
-    expect read_file_bytes("show.cue") == packed.pack(List<Micros>.filled(count, 5), 100)
+    expect run_command("pack show.txt -r {rate} -o show.cue") == CommandResult {}
+    expect read_file_bytes("show.cue") == packed.pack(List<Micros>.filled(count, 5), rate)
   })
 }
 
@@ -358,7 +418,8 @@ test "a list that changes while it's packed is never packed as a mix of old and 
     if operation == 60 { expect change is none }  // So no operation was left out.
     table = read_file_bytes("show.cue")
     if result == CommandResult {} {
-      expect table == packed.pack(before, 100) or table == packed.pack(after, 100)
+      expect table == packed.pack(before, Rate.whole(100))
+        or table == packed.pack(after, Rate.whole(100))
     } else {
       stderr = "cuepack: \"show.txt\": it has changed since it was read\n"
       expect result == CommandResult { exit_code: 2, stderr }
@@ -379,7 +440,7 @@ test "a byte order mark is skipped at the start of a list, and nowhere else" wit
     mark: List<u8> = [0xef, 0xbb, 0xbf]
     write_file("show.txt", mark + "5000\n".bytes)
     expect run_command("pack show.txt -r 1000 -o show.cue") == CommandResult {}
-    expect read_file_bytes("show.cue") == packed.pack([5000], 1000)
+    expect read_file_bytes("show.cue") == packed.pack([5000], Rate.whole(1000))
 
     write_file("show.txt", concat([mark, "5000\n", mark, "6000\n"]))
     expect run_command("pack show.txt -r 1000 -o show.cue")
@@ -389,8 +450,8 @@ test "a byte order mark is skipped at the start of a list, and nowhere else" wit
 
 test "a table that's rewritten while it's printed gives only the start of one listing"
     with scenarios {
-  before = packed.pack(List.filled_by(16, i => 100_000 * i), 100)
-  after = packed.pack(List.filled_by(each(8, 16, 24), i => 200_000 * i), 100)
+  before = packed.pack(List.filled_by(16, i => 100_000 * i), Rate.whole(100))
+  after = packed.pack(List.filled_by(each(8, 16, 24), i => 200_000 * i), Rate.whole(100))
   operation = each(1..=70)
   with_sizes(Sizes { held_table: 0, table_piece: 8, listing_block: 32 }, () => {
     write_file("show.cue", before)
@@ -415,8 +476,9 @@ test "a table that's rewritten while it's printed gives only the start of one li
 
 test "a short table that's rewritten while it's read is printed as the old one or the new"
     with scenarios {
-  before = packed.pack(List.filled_by(16, i => 100_000 * i), 100)
-  after = packed.pack(List.filled_by(each(8, 16, 24), i => 200_000 * i), each(100, 10_000))
+  before = packed.pack(List.filled_by(16, i => 100_000 * i), Rate.whole(100))
+  after =
+    packed.pack(List.filled_by(each(8, 16, 24), i => 200_000 * i), Rate.whole(each(100, 10_000)))
   operation = each(1..=12)
   with_tool(() => {
     write_file("show.cue", before)

@@ -1,12 +1,14 @@
 // A packed cue table:
 //
-//   4 bytes    "CUE" and the format's version, which is 2
-//   a varint   the rate, in ticks per second
+//   4 bytes    "CUE" and the format's version, which is 2 for a whole rate and otherwise 3
+//   a varint   the rate in ticks per second, or in version 3 its numerator
 //   a varint   the number of cues
+//   a varint   in version 3 only, the rate's denominator
 //   the body   one delta for each cue, as deltas.stet describes
 //   4 bytes    the CRC-32 of all that's before them, lowest byte first
 //
-// Version 1, which has no checksum, is still read.
+// Version 1, which has no checksum, is still read. The denominator comes after the count so that a
+// version 3 table can't pass for version 1: the count stays, and there are too many deltas for it.
 //
 // `pack` and `unpack` here are the plain versions, which hold a whole table. The commands work in
 // pieces. Both are proved to follow `encoding` and `ticks_of`, and the tests compare the two.
@@ -16,12 +18,14 @@ import crc
 import leb128
 import ./bulk
 import ./deltas
-import ./ticks { Micros, Rate, Tick, is_within_half_a_tick, nearest_ticks }
+import ./rates { Rate, WholeRate }
+import ./ticks { Micros, Tick, is_within_half_a_tick, nearest_ticks }
 
 const version_1: [u8; 4] = ['C', 'U', 'E', 1]
 const version_2: [u8; 4] = ['C', 'U', 'E', 2]
+const version_3: [u8; 4] = ['C', 'U', 'E', 3]
 
-pub const max_header_size = version_2.size + 2 * leb128.max_size
+pub const max_header_size = version_3.size + 3 * leb128.max_size
 pub const checksum_size = 4
 
 pub data Header { rate: Rate, count: u64, size: Size, has_checksum: Bool }
@@ -39,7 +43,7 @@ pub type Damage =
 Damage is Shown {
   fn text(self) -> LogLine {
     match self {
-      :not_a_table => "this isn't a packed cue table of version 1 or 2"
+      :not_a_table => "this isn't a packed cue table of version 1, 2 or 3"
       :bad_header => "the header is cut short, or its rate or count is impossible"
       :missing_checksum => "the table is cut short, and has no room for its checksum"
       :wrong_checksum => "the checksum doesn't match, so the table is damaged or cut short"
@@ -53,7 +57,12 @@ Damage is Shown {
 pub spec fn header_encoding(rate: Rate, count: Int) -> [u8] {
   require count >= 0
 
-  "CUE" + [2] + leb128.encoding(rate) + leb128.encoding(count)
+  numbers = leb128.encoding(rate.numerator) + leb128.encoding(count)
+  if rate.denominator == 1 {
+    "CUE" + [2] + numbers
+  } else {
+    "CUE" + [3] + numbers + leb128.encoding(rate.denominator)
+  }
 }
 
 pub spec fn with_checksum(bytes: [u8]) -> [u8] { bytes + crc.crc32_of(0, bytes).le_bytes() }
@@ -64,7 +73,7 @@ pub spec fn encoding(rate: Rate, ticks: [Tick]) -> [u8] {
 }
 
 // The bytes that `pack` wrote before there was a checksum.
-pub spec fn version_1_encoding(rate: Rate, ticks: [Tick]) -> [u8] {
+pub spec fn version_1_encoding(rate: WholeRate, ticks: [Tick]) -> [u8] {
   "CUE" + [1] + leb128.encoding(rate) + leb128.encoding(ticks.size) + deltas.encoding(ticks, 0)
 }
 
@@ -72,12 +81,20 @@ pub spec fn version_1_encoding(rate: Rate, ticks: [Tick]) -> [u8] {
 pub spec fn header_of(bytes: [u8]) -> Header? {
   claim if result is some(header) { header.size <= min(bytes.size, max_header_size) }
 
-  if not bytes.starts_with("CUE" + [1]) and not bytes.starts_with("CUE" + [2]) { return none }
+  if bytes.size < 4 or not bytes.starts_with("CUE") or not 1 <= bytes[3] <= 3 { return none }
   (rate, rate_size) = (leb128.first(bytes[4..]), leb128.end(bytes[4..], 0))
   rest = bytes[4 + rate_size..]
   (count, count_size) = (leb128.first(rest), leb128.end(rest, 0))
   if rate_size == 0 or count_size == 0 or not 1 <= rate <= 1_000_000 { return none }
-  Header { rate: Int(rate), count, size: 4 + rate_size + count_size, has_checksum: bytes[3] == 2 }
+  size = 4 + rate_size + count_size
+  if bytes[3] != 3 {
+    return Header { rate: Rate.whole(Int(rate)), count, size, has_checksum: bytes[3] == 2 }
+  }
+
+  (denominator, denominator_size) = (leb128.first(bytes[size..]), leb128.end(bytes[size..], 0))
+  if denominator_size == 0 or not 2 <= denominator <= rate { return none }
+  fraction = try Rate.fractional(Int(rate), Int(denominator))
+  Header { rate: fraction, count, size: size + denominator_size, has_checksum: true }
 }
 
 // The bytes between the header and any checksum, or none if the checksum is missing or wrong.
@@ -109,9 +126,10 @@ pub fn header_bytes(rate: Rate, count: Size) -> List<u8> {
   claim result == header_encoding(rate, count)
 
   var out = List<u8>()
-  out.extend(version_2)
-  leb128.put(edit out, u64(rate))
+  out.extend(if rate.is_whole() { version_2 } else { version_3 })
+  leb128.put(edit out, u64(rate.numerator))
   leb128.put(edit out, u64(count))
+  if not rate.is_whole() { leb128.put(edit out, u64(rate.denominator)) }
   out
 }
 
@@ -144,12 +162,20 @@ pub fn read_header(bytes: [u8]) -> Header fails Damage {
   claim succeeds == (header_of(bytes) is not none)
   claim if succeeds { header_of(bytes) == some(result) }
 
-  has_checksum = bytes.starts_with(version_2)
+  has_denominator = bytes.starts_with(version_3)
+  has_checksum = has_denominator or bytes.starts_with(version_2)
   if not has_checksum and not bytes.starts_with(version_1) { fail :not_a_table }
   var at = version_2.size
-  stated_rate = leb128.read(bytes, edit at) else fail :bad_header
-  rate = Rate.of(stated_rate) else fail :bad_header
+  stated_numerator = leb128.read(bytes, edit at) else fail :bad_header
+  numerator = WholeRate.of(stated_numerator) else fail :bad_header
   count = leb128.read(bytes, edit at) else fail :bad_header
+  if not has_denominator {
+    return Header { rate: Rate.whole(numerator), count, size: at, has_checksum }
+  }
+
+  stated_denominator = leb128.read(bytes, edit at) else fail :bad_header
+  denominator = WholeRate.of(stated_denominator) else fail :bad_header
+  rate = Rate.fractional(numerator, denominator) else fail :bad_header
   Header { rate, count, size: at, has_checksum }
 }
 
@@ -185,17 +211,18 @@ pub proof fn table_reads_back(rate: Rate, ticks: [Tick]) {
 }
 
 // So does one that was packed before there was a checksum.
-pub proof fn version_1_table_reads_back(rate: Rate, ticks: [Tick]) {
+pub proof fn version_1_table_reads_back(rate: WholeRate, ticks: [Tick]) {
   require ticks.size <= Size.largest(), every i in 1..ticks.size { ticks[i - 1] <= ticks[i] }
   claim ticks_of(version_1_encoding(rate, ticks)) == some(ticks)
-  claim header_of(version_1_encoding(rate, ticks))?.rate == some(rate)
+  claim header_of(version_1_encoding(rate, ticks))?.rate == some(Rate.whole(rate))
 
   deltas.decoding_undoes_encoding(ticks, 0)
 }
 
-// A version 2 table with any one byte changed is refused, whoever wrote it.
+// A version 2 or 3 table with any one byte changed is refused, whoever wrote it.
 pub proof fn changed_table_is_refused(table: [u8], at: Int, byte: u8) {
-  require table.starts_with("CUE" + [2]), ticks_of(table) is not none
+  require table.starts_with("CUE" + [2]) or table.starts_with("CUE" + [3])
+  require ticks_of(table) is not none
   require 0 <= at < table.size, byte != table[at]
   claim ticks_of(table.with_item_at(at, byte)) is none
 

@@ -9,8 +9,9 @@ import ./list_file { ListFile, cues_in, cut_at, is_section }
 import ./long_list { LongList }
 import ./output { Draft, Dropped, Held, Output }
 import ./packed
+import ./rates { Rate }
 import ./section { BadLine, Progress, Section }
-import ./ticks { Rate, is_within_half_a_tick, ticks_at }
+import ./ticks { is_within_half_a_tick, ticks_at }
 
 // Whether the list has no mistake, and the table has each of its cues at the nearest tick.
 pub spec fn is_table_for(table: [u8], contents: [u8], rate: Rate) -> Bool {

@@ -18,6 +18,12 @@ pub fn Rate.whole(rate: WholeRate) -> Rate { Rate { numerator: rate, denominator
 
 pub fn Rate.is_whole(self) -> Bool { @denominator == 1 }
 
+// Returns none unless this is how a rate that isn't whole is written in lowest terms.
+pub fn Rate.fractional(numerator: WholeRate, denominator: WholeRate) -> Rate? {
+  if not 1 < denominator <= numerator or numerator.gcd(denominator) != 1 { return none }
+  Rate { numerator, denominator }
+}
+
 pub fn Rate.reduced(numerator: WholeRate, denominator: WholeRate) -> Rate {
   require denominator <= numerator
   claim result.numerator * denominator == numerator * result.denominator

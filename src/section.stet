@@ -5,7 +5,8 @@ must not panic
 import ./bulk
 import ./cue_list { CueList, Mistake, is_whole_lines, reading }
 import ./deltas
-import ./ticks { Micros, Rate, fast_nearest_ticks, nearest_tick, tick_at, ticks_at }
+import ./rates { Rate }
+import ./ticks { Micros, fast_nearest_ticks, nearest_tick, tick_at, ticks_at }
 
 // Lines are numbered from 1.
 pub data BadLine { number: Size, mistake: Mistake }

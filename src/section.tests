@@ -1,6 +1,7 @@
 import crc
 import sim
 import ./packed
+import ./rates { WholeRate }
 
 // Packs the lines in sections, and adds them to each in pieces, all of random sizes.
 fn pack_in_sections(lines: [Text], rate: Rate) -> List<u8> {
@@ -29,7 +30,12 @@ fn pack_plainly(lines: [Text], rate: Rate) -> List<u8> {
   packed.pack(cues.times, rate)
 }
 
-test "sections give the plain version's table, or its first mistake" (size: u8, rate: Rate) {
+test "sections give the plain version's table, or its first mistake" (
+  size: u8,
+  whole: WholeRate,
+  other: Rate,
+) {
+  rate = sim.one_of([Rate.whole(whole), other])
   var time = Sim.below(10.pow(Sim.below(19)))
   var lines = List.filled_by(size, _ => {
     time += Sim.below(sim.one_of([250_000, 250_000, 60_000_000]))
@@ -53,8 +59,13 @@ test "sections give the plain version's table, or its first mistake" (size: u8, 
 }
 
 test "a list of 2^56 lines is refused, and doesn't crash" {
-  var section = Section.new(100)
+  var section = Section.new(Rate.whole(100))
   section.add("# the last night\n5\n")
-  var progress = Progress { rate: 100, lines: Size.largest() - 2, is_seamless: proof_only(false) }
+  var progress = Progress {
+    rate: Rate.whole(100),
+    lines: Size.largest() - 2,
+    is_seamless: proof_only(false),
+  }
+
   expect progress.join(section) fails BadLine { mistake: :too_many_lines, .. }
 }

@@ -1,6 +1,8 @@
 // Turns a cue's start time into a controller's ticks.
 must not panic
 
+import ./rates { Rate, WholeRate }
+
 pub const micros_per_second = 1_000_000
 
 // A time since the start of the show, in microseconds.
@@ -9,15 +11,15 @@ pub type Micros = Int where it >= 0
 // A time since the start of the show, in ticks.
 pub type Tick = Int where it >= 0
 
-// Ticks per second. Times come in microseconds, so a shorter tick would hold nothing more.
-pub type Rate = Int where 1 <= it <= micros_per_second
-
 // Whether |tick / rate - time / 1,000,000| <= 1 / (2 * rate), with the fractions multiplied out.
-pub spec fn is_within_half_a_tick(tick: Int, time: Int, rate: Int) -> Bool {
-  -1_000_000 <= 2 * (tick * 1_000_000 - time * rate) <= 1_000_000
+pub spec fn is_within_half_a_tick(tick: Int, time: Int, rate: Rate) -> Bool {
+  period = 1_000_000 * rate.denominator
+  -period <= 2 * (tick * period - time * rate.numerator) <= period
 }
 
-pub spec fn tick_at(time: Micros, rate: Rate) -> Tick { (time * rate + 500_000) / 1_000_000 }
+pub spec fn tick_at(time: Micros, rate: Rate) -> Tick {
+  (time * rate.numerator + 500_000 * rate.denominator) / (1_000_000 * rate.denominator)
+}
 
 pub spec fn ticks_at(times: [Micros], rate: Rate) -> [Tick] {
   times.map(time => tick_at(time, rate))
@@ -28,9 +30,21 @@ pub fn nearest_tick(time: Micros, rate: Rate) -> Tick {
   claim is_within_half_a_tick(result, time, rate)
   claim result == tick_at(time, rate)
 
-  // Whole seconds are whole ticks. Taking them out first keeps the product from overflowing.
-  (seconds, micros) = (time / micros_per_second, time % micros_per_second)
-  seconds * rate + (micros * rate + micros_per_second / 2) / micros_per_second
+  // A whole rate's period is a constant, which is quicker to divide by.
+  if rate.is_whole() {
+    return nearest_tick_by_period(time, rate.numerator, micros_per_second)
+  }
+
+  nearest_tick_by_period(time, rate.numerator, micros_per_second * rate.denominator)
+}
+
+// There are `ticks` in each `period` of microseconds. Taking the whole periods out first keeps the
+// product from overflowing.
+inline fn nearest_tick_by_period(time: Micros, ticks: WholeRate, period: Int) -> Tick {
+  proved require ticks <= period <= micros_per_second * micros_per_second
+  claim result == (time * ticks + period / 2) / period
+
+  time / period * ticks + (time % period * ticks + period / 2) / period
 }
 
 // Each tick is rounded from its cue's running time. Rounding the gaps would let errors add up.
@@ -54,10 +68,12 @@ pub simd fn fast_nearest_ticks(times: [Micros], rate: Rate) -> List<Tick> {
   proved require times.is_sorted()
   claim same as nearest_ticks
 
+  if not rate.is_whole() { return nearest_ticks(times, rate) }
+
   // Counting from the first time's whole second keeps the products small.
   seconds = (times.first() else return []) / micros_per_second
-  (base_time, base_tick) = (seconds * micros_per_second, seconds * rate)
-  if times[times.size - 1] - base_time > float_limit / rate or base_tick > 1 << 62 {
+  (base_time, base_tick) = (seconds * micros_per_second, seconds * rate.numerator)
+  if times[times.size - 1] - base_time > float_limit / rate.numerator or base_tick > 1 << 62 {
     return nearest_ticks(times, rate)
   }
 
@@ -66,7 +82,7 @@ pub simd fn fast_nearest_ticks(times: [Micros], rate: Rate) -> List<Tick> {
   for at in 0..times.size - row_size + 1 by row_size {
     var row = [Tick(0); row_size]
     for k in 0..row_size {
-      row[k] = base_tick + round_millionths(product(times[at + k] - base_time, rate))
+      row[k] = base_tick + round_millionths(product(times[at + k] - base_time, rate.numerator))
     }
 
     ticks.extend(row)
@@ -77,7 +93,7 @@ pub simd fn fast_nearest_ticks(times: [Micros], rate: Rate) -> List<Tick> {
 }
 
 // This is proved never to wrap. A plain `*` keeps a test for overflow, which vectors don't have.
-inline fn product(time: Int, rate: Rate) -> Int {
+inline fn product(time: Int, rate: WholeRate) -> Int {
   proved require 0 <= time * rate <= float_limit
   claim result == time * rate
 
@@ -93,14 +109,18 @@ inline fn round_millionths(n: Int) -> Tick {
 }
 
 // When a tick plays, to the nearest microsecond.
-pub spec fn time_of(tick: Int, rate: Rate) -> Int { (tick * 1_000_000 + rate / 2) / rate }
+pub spec fn time_of(tick: Int, rate: Rate) -> Int {
+  (tick * 1_000_000 * rate.denominator + rate.numerator / 2) / rate.numerator
+}
 
 // A tick that was rounded up can be past any Micros.
 pub fn micros_at(tick: Tick, rate: Rate) -> i128 {
   claim result == time_of(tick, rate)
 
   // It's within half a microsecond of tick / rate seconds, and a tie goes to the later one.
-  claim -rate < 2 * (result * rate - tick * 1_000_000) <= rate
+  claim -rate.numerator
+    < 2 * (result * rate.numerator - tick * 1_000_000 * rate.denominator)
+    <= rate.numerator
 
-  (i128(tick) * micros_per_second + rate / 2) / rate
+  (i128(tick) * (micros_per_second * rate.denominator) + rate.numerator / 2) / rate.numerator
 }

@@ -22,10 +22,13 @@ spec fn Column.text(self, low: Int) -> [u8] {
   bytes_of(@high_text, @high_size) + digits(max(low, 0), @low_size)
 }
 
-spec fn Stretch.is_right(self, rate: Rate) -> Bool {
+spec fn whole_time_of(tick: Int, rate: WholeRate) -> Int { (tick * 1_000_000 + rate / 2) / rate }
+
+spec fn Stretch.is_right(self, rate: WholeRate) -> Bool {
   every offset in 0..@span {
     @tick.text(@tick_low + offset) == decimal(@first + offset)
-      and @time.text(time_of(@ticks_in + offset, rate)) == decimal(time_of(@first + offset, rate))
+      and @time.text(whole_time_of(@ticks_in + offset, rate))
+        == decimal(whole_time_of(@first + offset, rate))
   }
 }
 
