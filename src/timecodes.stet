@@ -1,0 +1,56 @@
+// Labels a tick as a frame of video, in hours, minutes, seconds and frames.
+must not panic
+
+import ./rates { Rate, video_24, video_30, video_60 }
+import ./ticks { Tick }
+
+pub type Style = non_drop | drop
+
+// A frame's number has two digits.
+const max_frames = 100
+
+// A way of counting frames. Each second has `frames` labels, but nine minutes in ten leave out
+// their first `skipped`.
+pub type Timecode { pub readonly frames: Int, pub readonly skipped: Int }
+  where 1 <= frames <= max_frames,
+    skipped == 0 or (frames == 30 and skipped == 2) or (frames == 60 and skipped == 4)
+
+// Returns none if the style doesn't suit the rate.
+pub fn Timecode.of(style: Style, rate: Rate) -> Timecode? {
+  match style {
+    :drop if rate == video_30 => Timecode { frames: 30, skipped: 2 }
+    :drop if rate == video_60 => Timecode { frames: 60, skipped: 4 }
+    :non_drop if rate == video_24 => Timecode { frames: 24, skipped: 0 }
+    :non_drop if rate == video_30 => Timecode { frames: 30, skipped: 0 }
+    :non_drop if rate == video_60 => Timecode { frames: 60, skipped: 0 }
+    :non_drop if rate.is_whole() and rate.numerator <= max_frames => Timecode {
+      frames: rate.numerator,
+      skipped: 0,
+    }
+    :drop | :non_drop => none
+  }
+}
+
+pub data Label { hours: Int, minutes: Int, seconds: Int, frames: Int }
+  where hours >= 0, 0 <= minutes < 60, 0 <= seconds < 60, 0 <= frames < max_frames
+
+pub fn Timecode.label(self, tick: Tick) -> Label {
+  // The pattern repeats every ten minutes, of which only the first has all its labels.
+  short_minute = 60 * @frames - @skipped
+  ten_minutes = 10 * short_minute + @skipped
+  (tens, rest) = (tick / ten_minutes, tick % ten_minutes)
+  minute = max(rest - @skipped, 0) / short_minute
+  frame = rest - minute * short_minute
+  Label {
+    hours: tens / 6,
+    minutes: tens % 6 * 10 + minute,
+    seconds: frame / @frames,
+    frames: frame % @frames,
+  }
+}
+
+pub fn Timecode.text(self, tick: Tick) -> Text {
+  Label { hours, minutes, seconds, frames } = @label(tick)
+  separator = if @skipped > 0 { ";" } else { ":" }
+  "{hours.zero_pad(2)}:{minutes.zero_pad(2)}:{seconds.zero_pad(2)}{separator}{frames.zero_pad(2)}"
+}
