@@ -1,14 +1,16 @@
-// Writes the lines that `unpack` prints: a tick, a tab, and when the tick plays.
+// Writes the lines that `unpack` prints: a tick, when it plays and perhaps its timecode, with tabs
+// between them.
 //
 // Neighboring lines differ only in the last eight digits of each number. So the rest is worked out
 // once for each stretch of ticks, and a line takes a few multiplications, lookups and stores.
-// That's only done at a whole rate.
+// That's only done at a whole rate, with no timecode.
 must not panic
 
 part proofs/lines
 
 import ./rates { Rate, WholeRate }
 import ./ticks { Tick, micros_at, micros_per_second, time_of }
+import ./timecodes { Timecode }
 
 const low_limit = 100_000_000
 
@@ -48,66 +50,77 @@ const growth = 4096
 // The most room that put_lines takes beyond its lines.
 pub const max_excess = growth + line_room
 
-pub spec fn heading_text(count: Int, rate: Rate) -> [u8] {
+// What a tick's line depends on.
+pub data Format { rate: Rate, timecode: Timecode? = none }
+
+pub spec fn heading_text(count: Int, format: Format) -> [u8] {
   "# "
     + decimal_with_commas(count)
     + (if count == 1 { " cue" } else { " cues" })
     + " at "
-    + decimal(rate.numerator)
-    + (if rate.denominator == 1 { [] } else { "/" + decimal(rate.denominator) })
-    + " Hz\n# tick\tmicroseconds\n"
+    + decimal(format.rate.numerator)
+    + (if format.rate.denominator == 1 { [] } else { "/" + decimal(format.rate.denominator) })
+    + " Hz\n# tick\tmicroseconds"
+    + (if format.timecode is none { "\n" } else { "\ttimecode\n" })
 }
 
-pub fn heading(count: Size, rate: Rate) -> Text {
-  claim result.bytes == heading_text(count, rate)
+pub fn heading(count: Size, format: Format) -> Text {
+  claim result.bytes == heading_text(count, format)
 
-  "# {count.with_noun("cue", "cues")} at {rate} Hz\n# tick\tmicroseconds\n"
+  third = if format.timecode is none { "" } else { "\ttimecode" }
+  "# {count.with_noun("cue", "cues")} at {format.rate} Hz\n# tick\tmicroseconds{third}\n"
 }
 
 // A tick's line.
-pub spec fn text_of(tick: Tick, rate: Rate) -> [u8] {
-  decimal(tick) + ['\t'] + decimal(time_of(tick, rate)) + ['\n']
+pub spec fn text_of(tick: Tick, format: Format) -> [u8] {
+  numbers = decimal(tick) + ['\t'] + decimal(time_of(tick, format.rate))
+  timecode = format.timecode else return numbers + ['\n']
+  numbers + ['\t'] + timecode.text_of(tick) + ['\n']
 }
 
-pub spec fn text_of_all(ticks: [Tick], rate: Rate) -> [u8] {
-  ticks.flat_map(tick => text_of(tick, rate))
+pub spec fn text_of_all(ticks: [Tick], format: Format) -> [u8] {
+  ticks.flat_map(tick => text_of(tick, format))
 }
 
-pub fn line(tick: Tick, rate: Rate) -> Text {
-  claim result.bytes == text_of(tick, rate)
+pub fn line(tick: Tick, format: Format) -> Text {
+  claim result.bytes == text_of(tick, format)
 
-  "{tick}\t{micros_at(tick, rate)}\n"
+  time = micros_at(tick, format.rate)
+  timecode = format.timecode else return "{tick}\t{time}\n"
+  "{tick}\t{time}\t{timecode.text(tick)}\n"
 }
 
-pub fn plain_put_lines(edit out: List<u8>, ticks: [Tick], rate: Rate) {
-  claim out == old out + text_of_all(ticks, rate)
+pub fn plain_put_lines(edit out: List<u8>, ticks: [Tick], format: Format) {
+  claim out == old out + text_of_all(ticks, format)
 
-  for tick in ticks { out.extend(line(tick, rate)) }
+  for tick in ticks { out.extend(line(tick, format)) }
 }
 
-pub simd fn put_lines(edit out: List<u8>, ticks: [Tick], rate: Rate) {
+pub simd fn put_lines(edit out: List<u8>, ticks: [Tick], format: Format) {
   claim same as plain_put_lines
-  claim out == old out + text_of_all(ticks, rate)
+  claim out == old out + text_of_all(ticks, format)
   claim terminates
 
-  if not rate.is_whole() { return plain_put_lines(edit out, ticks, rate) }
+  if not format.rate.is_whole() or format.timecode is not none {
+    return plain_put_lines(edit out, ticks, format)
+  }
 
-  reciprocal = Reciprocal.new(rate.numerator)
+  reciprocal = Reciprocal.new(format.rate.numerator)
   var at = 0, end = out.size
   while at < ticks.size {
     invariant 0 <= at <= ticks.size and 0 <= end <= out.size
-    invariant out[..end] == old out + text_of_all(ticks[..at], rate)
+    invariant out[..end] == old out + text_of_all(ticks[..at], format)
     decreases ticks.size - at
 
     if out.size < end + line_room { out.grow_by(growth, 0) }
-    if Stretch.starting_at(ticks[at], rate.numerator) is some(stretch) {
+    if Stretch.starting_at(ticks[at], format.rate.numerator) is some(stretch) {
       count = stretch.put_lines(edit out[end..], ticks[at..], reciprocal)
-      proof texts_join(ticks, at, count, rate)
+      proof texts_join(ticks, at, count, format)
       at += count
       end += count * (stretch.tick.size() + stretch.time.size())
     } else {
       out.truncate(end)
-      out.extend(line(ticks[at], rate))
+      out.extend(line(ticks[at], format))
       (at, end) = (at + 1, out.size)
     }
   }
@@ -148,7 +161,7 @@ inline fn Stretch.put_lines(self, edit out: [u8], ticks: [Tick], reciprocal: Rec
   proved require @is_right(reciprocal.rate)
   spec line_size = @tick.size() + @time.size()
   claim result <= ticks.size and result * line_size <= out.size
-  claim out[..result * line_size] == text_of_all(ticks[..result], Rate.whole(reciprocal.rate))
+  claim out[..result * line_size] == text_of_all(ticks[..result], whole_format(reciprocal.rate))
   claim if ticks.first() == some(@first) and @span > 0 and out.size >= line_room { result > 0 }
 
   var end = 0
@@ -156,7 +169,7 @@ inline fn Stretch.put_lines(self, edit out: [u8], ticks: [Tick], reciprocal: Rec
     invariant end == i * line_size and 0 <= end <= out.size
 
     // A line's scrap lies past `end`, so it spoils none of the lines before it.
-    invariant out[..end] == text_of_all(ticks[..i], Rate.whole(reciprocal.rate))
+    invariant out[..end] == text_of_all(ticks[..i], whole_format(reciprocal.rate))
 
     offset = tick - @first
     if not 0 <= offset < @span or end > out.size - line_room { return i }
@@ -171,7 +184,8 @@ inline fn Stretch.put_line(self, edit out: [u8], offset: Int, reciprocal: Recipr
   proved require @ticks_in + @span <= seconds_per_high * reciprocal.rate
   proved require @is_right(reciprocal.rate), 0 <= offset < @span, out.size == line_room
   proved require @first + offset <= Int.max_value()
-  claim out[..@tick.size() + @time.size()] == text_of(@first + offset, Rate.whole(reciprocal.rate))
+  claim out[..@tick.size() + @time.size()]
+    == text_of(@first + offset, whole_format(reciprocal.rate))
 
   @tick.put(edit out, @tick_low + offset, '\t')
   @time.put(edit out[@tick.size()..], reciprocal.micros_at(@ticks_in + offset), '\n')

@@ -2,12 +2,12 @@ import sim
 
 fn lines_of(ticks: [Tick], rate: Rate) -> List<u8> {
   var out = List<u8>()
-  put_lines(edit out, ticks, rate)
+  put_lines(edit out, ticks, Format { rate })
   out
 }
 
 fn expect_plain_lines(ticks: [Tick], rate: Rate) {
-  expect lines_of(ticks, rate) == ticks.flat_map(tick => line(tick, rate).into_bytes())
+  expect lines_of(ticks, rate) == ticks.flat_map(tick => line(tick, Format { rate }).into_bytes())
 }
 
 test "lines, worked by hand" {

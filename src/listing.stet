@@ -7,12 +7,12 @@ import cores
 import io
 import leb128
 import ./deltas
-import ./lines { text_of, text_of_all }
+import ./lines { Format, text_of, text_of_all }
 import ./packed { Header }
-import ./rates { Rate }
 import ./scan
 import ./table_file { Layout, TableFile }
 import ./ticks { Tick }
+import ./timecodes { Timecode }
 
 // Only one core can write at a time, and three more are enough to keep the writes coming.
 const max_cores = 4
@@ -32,12 +32,12 @@ fn Printer.print(edit self, text: [u8]) {
   @printed = proof_only(@printed + text)
 }
 
-pub spec fn listing_of(ticks: [Tick], rate: Rate) -> [u8] {
-  lines.heading_text(ticks.size, rate) + text_of_all(ticks, rate)
+pub spec fn listing_of(ticks: [Tick], format: Format) -> [u8] {
+  lines.heading_text(ticks.size, format) + text_of_all(ticks, format)
 }
 
 // The table has to have passed its check, which gives the layout.
-pub fn print(table: TableFile, layout: Layout, block_size: Size) -> Printer {
+pub fn print(table: TableFile, layout: Layout, timecode: Timecode?, block_size: Size) -> Printer {
   require block_size > 0, layout.header.count <= Size.largest(), layout.end <= table.size
   claim never uses files except [files.read]
   claim never uses Stdout except [Printer.print]
@@ -46,19 +46,19 @@ pub fn print(table: TableFile, layout: Layout, block_size: Size) -> Printer {
         and table.holds(bytes)
         and layout.is_of(bytes)
         and packed.ticks_of(bytes) is some(ticks) {
-      result.printed == listing_of(ticks, layout.header.rate)
+      result.printed == listing_of(ticks, Format { rate: layout.header.rate, timecode })
     }
   }
 
   cores.at_most(if layout.header.count < min_cues_for_cores { 1 } else { max_cores })
-  print_blocks(table, layout.end, Cutter.new(layout.header, block_size)).0
+  print_blocks(table, layout.end, Cutter.new(layout.header, timecode, block_size)).0
 }
 
 // The claims have the form of the fold's invariants, which can't be written in it.
 fn print_blocks(table: TableFile, end: Size, take first: Cutter) -> (Printer, Cutter) {
   proved require first.given.size == 0, end <= table.size
   claim if succeeds {
-    result.1.rate == first.rate and result.1.block_size == first.block_size
+    result.1.format == first.format and result.1.block_size == first.block_size
   }
 
   claim if succeeds { result.0.printed == result.1.given }
@@ -74,13 +74,13 @@ fn print_blocks(table: TableFile, end: Size, take first: Cutter) -> (Printer, Cu
     }
   }
 
-  (rate, block_size) = (first.rate, first.block_size)
+  (format, block_size) = (first.format, first.block_size)
   cores.fold_stream(
     first,
     (edit cutter) => cutter.next_block(table, end),
     :in_order,
     Printer {},
-    block => block.text(rate, block_size),
+    block => block.text(format, block_size),
     (edit printer, text) => printer.print(text),
   )
 }
@@ -89,19 +89,19 @@ fn print_blocks(table: TableFile, end: Size, take first: Cutter) -> (Printer, Cu
 type Block { lead: List<u8> = [], ticks: List<Tick> = [] }
 
 // This can run past the block's size, and the next block then leads with the excess.
-spec fn Block.whole_text(self, rate: Rate) -> [u8] { @lead + text_of_all(@ticks, rate) }
+spec fn Block.whole_text(self, format: Format) -> [u8] { @lead + text_of_all(@ticks, format) }
 
-spec fn Block.own_text(self, rate: Rate, block_size: Size) -> [u8] {
-  @whole_text(rate)[..min(@whole_text(rate).size, block_size)]
+spec fn Block.own_text(self, format: Format, block_size: Size) -> [u8] {
+  @whole_text(format)[..min(@whole_text(format).size, block_size)]
 }
 
-fn Block.text(self, rate: Rate, block_size: Size) -> List<u8> {
-  claim result == @own_text(rate, block_size)
+fn Block.text(self, format: Format, block_size: Size) -> List<u8> {
+  claim result == @own_text(format, block_size)
 
   var text = List<u8>()
   text.reserve(block_size + lines.max_excess)
   text.extend(@lead)
-  lines.put_lines(edit text, @ticks, rate)
+  lines.put_lines(edit text, @ticks, format)
   text.truncate(block_size)
   text
 }
@@ -153,7 +153,7 @@ spec fn Decoder.follows(self, ticks: [Tick]) -> Bool {
 
 // Deals a table's ticks out to blocks. `given` is the text of the blocks so far.
 type Cutter {
-  rate: Rate,
+  format: Format,
   block_size: Size,
   next: Block,
   decoder: Decoder,
@@ -163,22 +163,23 @@ type Cutter {
 
 // The text that's still to come, if the table is these bytes up to where its deltas end.
 spec fn Cutter.rest(self, bytes: [u8]) -> [u8]? {
-  @next.lead + text_of_all(@next.ticks + try @decoder.rest(bytes), @rate)
+  @next.lead + text_of_all(@next.ticks + try @decoder.rest(bytes), @format)
 }
 
-fn Cutter.new(header: Header, block_size: Size) -> Cutter {
+fn Cutter.new(header: Header, timecode: Timecode?, block_size: Size) -> Cutter {
   require block_size > 0, header.count <= Size.largest()
 
-  heading = lines.heading(Size(header.count), header.rate)
+  format = Format { rate: header.rate, timecode }
+  heading = lines.heading(Size(header.count), format)
   next = Block { lead: heading.into_bytes() }
-  Cutter { rate: header.rate, block_size, next, decoder: Decoder { at: header.size } }
+  Cutter { format, block_size, next, decoder: Decoder { at: header.size } }
 }
 
 fn Cutter.next_block(edit self, table: TableFile, end: Size) -> Block? {
   proved require end <= table.size
-  claim @rate == old @rate and @block_size == old @block_size
+  claim @format == old @format and @block_size == old @block_size
   claim if succeeds {
-    @given == old @given + (result?.own_text(@rate, @block_size) else [])
+    @given == old @given + (result?.own_text(@format, @block_size) else [])
   }
 
   // No text is lost or repeated between two blocks, and they go on to the end.
@@ -186,7 +187,7 @@ fn Cutter.next_block(edit self, table: TableFile, end: Size) -> Block? {
     if succeeds and table.holds(bytes) and (old self).rest(bytes[..end]) is some(before) {
       @rest(bytes[..end]) is some(after)
         and if result is some(block) {
-          before == block.own_text(@rate, @block_size) + after
+          before == block.own_text(@format, @block_size) + after
         } else {
           before.size == 0 and after.size == 0
         }
@@ -195,14 +196,14 @@ fn Cutter.next_block(edit self, table: TableFile, end: Size) -> Block? {
 
   var block = replace(edit @next, Block {})
   (count, room) =
-    fill(edit block.ticks, edit @decoder, table, end, @rate, @block_size - block.lead.size)
+    fill(edit block.ticks, edit @decoder, table, end, @format, @block_size - block.lead.size)
   if room == @block_size { return none }
   spec ticks = block.ticks
   @next.ticks = block.ticks.split_off(count)
   if room < 0 {
     cut = if block.ticks.last() is some(tick) {
-      proof lines.texts_join(block.ticks, count - 1, 1, @rate)
-      lines.line(tick, @rate).into_bytes()
+      proof lines.texts_join(block.ticks, count - 1, 1, @format)
+      lines.line(tick, @format).into_bytes()
     } else {
       block.lead
     }
@@ -210,18 +211,18 @@ fn Cutter.next_block(edit self, table: TableFile, end: Size) -> Block? {
     @next.lead = cut.last_items(-room).list()
   }
 
-  prove block.own_text(@rate, @block_size) + @next.lead == block.whole_text(@rate)
+  prove block.own_text(@format, @block_size) + @next.lead == block.whole_text(@format)
   prove every bytes: List<u8> {
     if table.holds(bytes) and @decoder.rest(bytes[..end]) is some(rest) {
-      text_of_all(ticks + rest, @rate)
-        == text_of_all(block.ticks, @rate) + text_of_all(@next.ticks + rest, @rate)
+      text_of_all(ticks + rest, @format)
+        == text_of_all(block.ticks, @format) + text_of_all(@next.ticks + rest, @format)
     }
   } by {
     rest = @decoder.rest(bytes.first_items(end)) else []
     prove ticks + rest == block.ticks + (@next.ticks + rest)
   }
 
-  @given = proof_only(@given + block.own_text(@rate, @block_size))
+  @given = proof_only(@given + block.own_text(@format, @block_size))
   block
 }
 
@@ -232,7 +233,7 @@ fn fill(
   edit decoder: Decoder,
   table: TableFile,
   end: Size,
-  rate: Rate,
+  format: Format,
   space: Int,
 ) -> (Size, Int) {
   proved require decoder.follows(ticks), end <= table.size, space <= Size.largest()
@@ -240,8 +241,8 @@ fn fill(
   claim if succeeds {
     (count, room) = result
     count <= ticks.size
-      and room == space - text_of_all(ticks[..count], rate).size
-      and (count == 0 or -room < text_of(ticks[count - 1], rate).size)
+      and room == space - text_of_all(ticks[..count], format).size
+      and (count == 0 or -room < text_of(ticks[count - 1], format).size)
       and (room <= 0 or (count == ticks.size and decoder.at >= end))
       and (count == 0 or room < space)
   }
@@ -256,12 +257,12 @@ fn fill(
   while room > 0 {
     invariant decoder.follows(ticks) and 0 <= count <= ticks.size
 
-    size = line_size(ticks.get(count) else decoder.last_tick, rate)
+    size = line_size(ticks.get(count) else decoder.last_tick, format)
     wanted = room.ceil_div(size)
     if count < ticks.size {
-      alike = count_lines_of_size(ticks[count..].first_items(wanted), rate, size)
-      proof lines.run_has_one_size(ticks[count..][..alike], rate)
-      proof lines.texts_join(ticks, count, alike, rate)
+      alike = count_lines_of_size(ticks[count..].first_items(wanted), format, size)
+      proof lines.run_has_one_size(ticks[count..][..alike], format)
+      proof lines.texts_join(ticks, count, alike, format)
       count += alike
       room -= alike * size
     } else if decoder.at < end {
@@ -274,17 +275,17 @@ fn fill(
   (count, room)
 }
 
-fn line_size(tick: Tick, rate: Rate) -> Size {
-  claim result == text_of(tick, rate).size and result > 0
+fn line_size(tick: Tick, format: Format) -> Size {
+  claim result == text_of(tick, format).size and result > 0
 
-  lines.line(tick, rate).size
+  lines.line(tick, format).size
 }
 
 // Lines only get longer, and seldom do.
-fn count_lines_of_size(ticks: [Tick], rate: Rate, size: Size) -> Size {
-  proved require ticks.size > 0, text_of(ticks[0], rate).size == size
-  claim 1 <= result <= ticks.size and text_of(ticks[result - 1], rate).size == size
+fn count_lines_of_size(ticks: [Tick], format: Format, size: Size) -> Size {
+  proved require ticks.size > 0, text_of(ticks[0], format).size == size
+  claim 1 <= result <= ticks.size and text_of(ticks[result - 1], format).size == size
 
-  if line_size(ticks[ticks.size - 1], rate) == size { return ticks.size }
-  ticks.partition_point(tick => line_size(tick, rate) == size)
+  if line_size(ticks[ticks.size - 1], format) == size { return ticks.size }
+  ticks.partition_point(tick => line_size(tick, format) == size)
 }

@@ -5,22 +5,28 @@ must be proved
 import cli
 import io
 import ./bench
+import ./lines { Format }
 import ./listing
 import ./packed
 import ./packing
 import ./rates { Rate }
 import ./section { BadLine }
 import ./table_file { TableFile, file_holds }
+import ./timecodes { Style, Timecode }
 
 // Packs cue tables for playback controllers.
 type Command =
-  | pack(cues: cli.File, PackOptions)  // pack a list of start times in microseconds
-  | unpack(file: cli.File)             // print a packed table's ticks, and when each plays
-  | bench(BenchOptions)                // time the plain encoder against the bulk one
+  | pack(cues: cli.File, PackOptions)      // pack a list of start times in microseconds
+  | unpack(file: cli.File, UnpackOptions)  // print a packed table's ticks, and when each plays
+  | bench(BenchOptions)                    // time the plain encoder against the bulk one
 
 data PackOptions {
   rate: Rate,     // the controller's ticks per second, such as 25, 25/2 or 29.97
   out: cli.File,  // where to write the packed table
+}
+
+data UnpackOptions {
+  timecode: Style?,  // add each tick's timecode, in the style non-drop or drop
 }
 
 data BenchOptions {
@@ -29,6 +35,7 @@ data BenchOptions {
 
 Command is cli.Cli
 PackOptions is cli.Cli { rate as "-r --rate RATE", out as "-o --out FILE" }
+UnpackOptions is cli.Cli { timecode as "--timecode STYLE" }
 BenchOptions is cli.Cli { long_gaps as "--long-gaps PERCENT" }
 
 type PieceSize = Size where it > 0
@@ -65,13 +72,13 @@ fn pack(input: Path, rate: Rate, output: Path, sizes: Sizes) -> u8 {
   0
 }
 
-fn unpack(input: Path, sizes: Sizes) -> u8 {
+fn unpack(input: Path, style: Style?, sizes: Sizes) -> u8 {
   claim never panics
   claim never uses files except [files.read]
   claim never uses Stdout except [listing.print]
 
   // Nothing is printed from a damaged table, and no other table is called damaged.
-  claim before listing.print(_, _, _) {
+  claim before listing.print(_, _, _, _) {
     every bytes: List<u8> {
       if file_holds(input, bytes) { packed.ticks_of(bytes) is not none }
     }
@@ -79,7 +86,14 @@ fn unpack(input: Path, sizes: Sizes) -> u8 {
 
   claim every bytes: List<u8> {
     if succeeds and file_holds(input, bytes) {
-      result == if packed.ticks_of(bytes) is none { 1 } else { 0 }
+      result == if packed.ticks_of(bytes) is none { 1 } else if suits(style, bytes) { 0 } else { 2 }
+    }
+  }
+
+  // Nor is anything printed in a style that doesn't suit the table.
+  claim before listing.print(_, _, _, _) {
+    every bytes: List<u8> {
+      if file_holds(input, bytes) { suits(style, bytes) }
     }
   }
 
@@ -90,13 +104,16 @@ fn unpack(input: Path, sizes: Sizes) -> u8 {
     every bytes: List<u8> {
       if file_holds(input, bytes) and packed.header_of(bytes) is some(header) {
         packed.ticks_of(bytes) is some(ticks)
-          and printer.printed == listing.listing_of(ticks, header.rate)
+          and printer.printed == listing.listing_of(ticks, Format {
+            rate: header.rate,
+            timecode: timecode_for(style, header.rate),
+          })
       }
     }
   }
 
   // A table is listed with a warning just when it's of version 1.
-  claim before listing.print(_, _, _) {
+  claim before listing.print(_, _, _, _) {
     every bytes: List<u8> {
       if file_holds(input, bytes) {
         (warn_of_no_checksum called) == bytes.starts_with("CUE" + [1])
@@ -109,10 +126,24 @@ fn unpack(input: Path, sizes: Sizes) -> u8 {
     return io.report(1, "cuepack: {damage}")
   }
 
+  rate = layout.header.rate
+  timecode = timecode_for(style, rate)
+  if style is some(asked) and timecode is none {
+    return io.report(2, "cuepack: {asked} timecode doesn't suit a table at {rate} Hz")
+  }
+
   // The warning comes first, since a reader that leaves early ends the program.
   if not layout.header.has_checksum { warn_of_no_checksum() }
-  _ = listing.print(table, layout, sizes.listing_block)
+  _ = listing.print(table, layout, timecode, sizes.listing_block)
   0
+}
+
+fn timecode_for(style: Style?, rate: Rate) -> Timecode? { Timecode.of(try style, rate) }
+
+// Whether the table can be listed in this style, or with no timecode if it's none.
+spec fn suits(style: Style?, table: [u8]) -> Bool {
+  style is none
+    or (packed.header_of(table) is some(header) and timecode_for(style, header.rate) is not none)
 }
 
 fn warn_of_no_checksum() {
@@ -128,7 +159,7 @@ fn run_bench(long_gaps: bench.Percent) -> u8 {
 fn run(command: Command, sizes: Sizes) -> u8 {
   match command {
     :pack(cues, options) => pack(cues.path(), options.rate, options.out.path(), sizes)
-    :unpack(file) => unpack(file.path(), sizes)
+    :unpack(file, options) => unpack(file.path(), options.timecode, sizes)
     :bench(options) => run_bench(options.long_gaps)
   }
 }

@@ -97,6 +97,76 @@ test "a video rate is packed exactly, and listed with no warning" with scenarios
   })
 }
 
+fn timecode_listing(rate: Str, lines: [Text]) -> CommandResult {
+  heading = "# {lines.size} cues at {rate} Hz\n# tick\tmicroseconds\ttimecode\n"
+  CommandResult { stdout: heading + lines.map(line => "{line}\n").join("") }
+}
+
+test "a video table is listed in either style of timecode" with scenarios {
+  with_tool(() => {
+    write_file("show.txt", video_show)
+    expect run_command("pack show.txt --rate 29.97 --out show.cue") == CommandResult {}
+    expect run_command("unpack show.cue --timecode drop") == timecode_listing("30000/1001", [
+      "0\t0\t00:00:00;00",
+      "1\t33367\t00:00:00;01",
+      "2\t66733\t00:00:00;02",
+      "1799\t60026633\t00:00:59;29",
+      "1800\t60060000\t00:01:00;02",
+      "17982\t599999400\t00:10:00;00",
+      "107892\t3599996400\t01:00:00;00",
+    ])
+
+    expect run_command("unpack show.cue --timecode non-drop") == timecode_listing("30000/1001", [
+      "0\t0\t00:00:00:00",
+      "1\t33367\t00:00:00:01",
+      "2\t66733\t00:00:00:02",
+      "1799\t60026633\t00:00:59:29",
+      "1800\t60060000\t00:01:00:00",
+      "17982\t599999400\t00:09:59:12",
+      "107892\t3599996400\t00:59:56:12",
+    ])
+  })
+}
+
+test "a whole rate is listed in non-drop timecode, and not in drop" with scenarios {
+  with_tool(() => {
+    write_file("show.txt", "19999\n20000\n90061480000\n")
+    expect run_command("pack show.txt --rate 50/2 --out show.cue") == CommandResult {}
+    expect run_command("unpack show.cue --timecode non-drop") == timecode_listing("25", [
+      "0\t0\t00:00:00:00",
+      "1\t40000\t00:00:00:01",
+      "2251537\t90061480000\t25:01:01:12",
+    ])
+
+    expect run_command("unpack show.cue --timecode drop") == unsuited(:drop, "25")
+  })
+}
+
+fn unsuited(style: Style, rate: Str) -> CommandResult {
+  stderr = "cuepack: {style} timecode doesn't suit a table at {rate} Hz\n"
+  CommandResult { exit_code: 2, stderr }
+}
+
+test "a style is refused even if there are no cues, but damage comes first" with scenarios {
+  with_tool(() => {
+    table = packed.pack([], Rate.reduced(25, 2))
+    write_file("show.cue", table)
+    expect run_command("unpack show.cue --timecode non-drop") == unsuited(:non_drop, "25/2")
+    write_file("show.cue", table + [0])
+    expect run_command("unpack show.cue --timecode non-drop")
+      == refusal("the checksum doesn't match, so the table is damaged or cut short")
+  })
+}
+
+test "an unknown style exits with 2" with scenarios {
+  with_tool(() => {
+    write_file("show.cue", version_3_show)
+    result =
+      run_command("unpack show.cue --timecode {each("smpte", "nondrop", "non_drop", "DROP")}")
+    expect result.exit_code == 2 and result.stdout == ""
+  })
+}
+
 test "a fraction that reduces to a whole rate packs to version 2" with scenarios {
   with_tool(() => {
     expect run_command("pack show.txt --rate 200/2 --out show.cue") == CommandResult {}
@@ -172,14 +242,25 @@ fn any_times(count: Size) -> List<Micros> {
 const warning =
   "cuepack: warning: this version 1 table has no checksum, so damage may go unnoticed\n"
 
-fn plain_unpack(bytes: [u8]) -> CommandResult {
+fn plain_unpack(bytes: [u8], style: Style? = none) -> CommandResult {
   unpacked = packed.unpack(bytes) catch damage {
     return CommandResult { exit_code: 1, stderr: "cuepack: {damage}\n" }
   }
 
+  timecode = if style is some(asked) {
+    some(Timecode.of(asked, unpacked.rate) else return unsuited(asked, "{unpacked.rate}"))
+  } else {
+    none
+  }
+
   var stdout = "# {unpacked.ticks.size.with_noun("cue", "cues")} at {unpacked.rate} Hz\n"
-  stdout.add("# tick\tmicroseconds\n")
-  for tick in unpacked.ticks { stdout.add("{tick}\t{micros_at(tick, unpacked.rate)}\n") }
+  stdout.add("# tick\tmicroseconds{if style is none { "" } else { "\ttimecode" }}\n")
+  for tick in unpacked.ticks {
+    stdout.add("{tick}\t{micros_at(tick, unpacked.rate)}")
+    if timecode is some(labels) { stdout.add("\t{labels.text(tick)}") }
+    stdout.add("\n")
+  }
+
   CommandResult { stdout, stderr: if unpacked.has_checksum { "" } else { warning } }
 }
 
@@ -207,6 +288,8 @@ test "unpack agrees with the plain version, on whole and damaged tables" (count:
   with_sizes(any_sizes(), () => {
     write_file("show.cue", bytes)
     expect run_command("unpack show.cue") == plain_unpack(bytes)
+    style = sim.one_of(Style.all)
+    expect run_command("unpack show.cue --timecode {style}") == plain_unpack(bytes, style)
   })
 }
 

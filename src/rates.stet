@@ -51,7 +51,7 @@ pub Rate is Shown {
 }
 
 pub Rate is FromText {
-  misfit = "must be 23.976, 29.97, 59.94, or a whole number or a fraction from 1 to 1000000"
+  misfit = "must be 23.976, 29.97, 59.94, a whole N or a fraction N/D, with 1 <= D <= N <= 1000000"
 
   fn read(text: Str) -> Rate? {
     if text == "23.976" { return video_24 }

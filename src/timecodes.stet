@@ -4,7 +4,21 @@ must not panic
 import ./rates { Rate, video_24, video_30, video_60 }
 import ./ticks { Tick }
 
-pub type Style = non_drop | drop
+pub table Style | spelling: Str {
+  non_drop      | "non-drop"
+  drop          | "drop"
+}
+
+pub Style is Shown {
+  fn text(self) -> Text { @spelling }
+}
+
+// As a plain choice, the command line would take "non_drop" too.
+pub Style is FromText {
+  misfit = "must be non-drop or drop"
+
+  fn read(text: Str) -> Style? { Style.all.first_where(style => style.spelling == text) }
+}
 
 // A frame's number has two digits.
 const max_frames = 100
@@ -49,7 +63,20 @@ pub fn Timecode.label(self, tick: Tick) -> Label {
   }
 }
 
+pub spec fn Timecode.text_of(self, tick: Tick) -> [u8] {
+  label = @label(tick)
+  zero_padded(label.hours, 2)
+    + ":"
+    + zero_padded(label.minutes, 2)
+    + ":"
+    + zero_padded(label.seconds, 2)
+    + (if @skipped > 0 { ";" } else { ":" })
+    + zero_padded(label.frames, 2)
+}
+
 pub fn Timecode.text(self, tick: Tick) -> Text {
+  claim result.bytes == @text_of(tick)
+
   Label { hours, minutes, seconds, frames } = @label(tick)
   separator = if @skipped > 0 { ";" } else { ":" }
   "{hours.zero_pad(2)}:{minutes.zero_pad(2)}:{seconds.zero_pad(2)}{separator}{frames.zero_pad(2)}"

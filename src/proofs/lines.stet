@@ -22,6 +22,8 @@ spec fn Column.text(self, low: Int) -> [u8] {
   bytes_of(@high_text, @high_size) + digits(max(low, 0), @low_size)
 }
 
+spec fn whole_format(rate: WholeRate) -> Format { Format { rate: Rate.whole(rate) } }
+
 spec fn whole_time_of(tick: Int, rate: WholeRate) -> Int { (tick * 1_000_000 + rate / 2) / rate }
 
 spec fn Stretch.is_right(self, rate: WholeRate) -> Bool {
@@ -61,36 +63,36 @@ proof fn shift_drops_bytes(word: u64, count: Int) {
   claim bytes_of(word >> (64 - 8 * count), count) == bytes_of(word, 8)[8 - count..]
 }
 
-pub proof fn texts_join(ticks: [Tick], at: Int, count: Int, rate: Rate) {
+pub proof fn texts_join(ticks: [Tick], at: Int, count: Int, format: Format) {
   require at >= 0, count >= 0, at + count <= ticks.size
-  claim text_of_all(ticks[..at + count], rate)
-    == text_of_all(ticks[..at], rate) + text_of_all(ticks[at..][..count], rate)
+  claim text_of_all(ticks[..at + count], format)
+    == text_of_all(ticks[..at], format) + text_of_all(ticks[at..][..count], format)
 }
 
 // Lines only get longer. So if a run's first and last have the same size, they all do.
-pub proof fn run_has_one_size(ticks: [Tick], rate: Rate) {
+pub proof fn run_has_one_size(ticks: [Tick], format: Format) {
   require ticks.size > 0, every i in 1..ticks.size { ticks[i - 1] <= ticks[i] }
 
-  spec size = text_of(ticks[0], rate).size
+  spec size = text_of(ticks[0], format).size
 
-  require text_of(ticks[ticks.size - 1], rate).size == size
+  require text_of(ticks[ticks.size - 1], format).size == size
   decreases ticks.size
 
-  claim text_of_all(ticks, rate).size == ticks.size * size
+  claim text_of_all(ticks, format).size == ticks.size * size
 
   if ticks.size > 1 {
-    lines_grow(ticks[0], ticks[1], rate)
-    lines_grow(ticks[1], ticks[ticks.size - 1], rate)
-    run_has_one_size(ticks[1..], rate)
+    lines_grow(ticks[0], ticks[1], format)
+    lines_grow(ticks[1], ticks[ticks.size - 1], format)
+    run_has_one_size(ticks[1..], format)
   }
 }
 
-proof fn lines_grow(a: Tick, b: Tick, rate: Rate) {
+proof fn lines_grow(a: Tick, b: Tick, format: Format) {
   require a <= b
-  claim text_of(a, rate).size <= text_of(b, rate).size
+  claim text_of(a, format).size <= text_of(b, format).size
 
   decimals_grow(a, b)
-  decimals_grow(time_of(a, rate), time_of(b, rate))
+  decimals_grow(time_of(a, format.rate), time_of(b, format.rate))
 }
 
 proof fn decimals_grow(a: Int, b: Int) {
