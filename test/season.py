@@ -23,12 +23,33 @@ def with_checksum(table):
 def model_table(ticks, rate):
     deltas = (tick - previous for previous, tick in zip([0] + ticks, ticks))
     body = b"".join(bytes([delta]) if delta < 255 else b"\xff" + varint(delta) for delta in deltas)
-    return with_checksum(b"CUE\x02" + varint(rate) + varint(len(ticks)) + body)
+    numbers = varint(rate.numerator) + varint(len(ticks))
+    if rate.denominator == 1:
+        return with_checksum(b"CUE\x02" + numbers + body)
+    return with_checksum(b"CUE\x03" + numbers + varint(rate.denominator) + body)
 
 
-def model_listing(ticks, rate):
-    lines = (f"{tick}\t{(tick * 1_000_000 + rate // 2) // rate}\n" for tick in ticks)
-    return f"# {len(ticks):,} cues at {rate} Hz\n# tick\tmicroseconds\n" + "".join(lines)
+def nearest(numerator, denominator):
+    return (2 * numerator + denominator) // (2 * denominator)
+
+
+def model_listing(ticks, rate, label=None):
+    def line(tick):
+        time = nearest(tick * 1_000_000 * rate.denominator, rate.numerator)
+        return f"{tick}\t{time}\t{label(tick)}\n" if label else f"{tick}\t{time}\n"
+
+    columns = "tick\tmicroseconds\ttimecode" if label else "tick\tmicroseconds"
+    return f"# {len(ticks):,} cues at {rate} Hz\n# {columns}\n" + "".join(map(line, ticks))
+
+
+def model_labels(frames, skipped):
+    """Returns a function from a tick to its timecode, which looks in a list of an hour's labels."""
+    hour = [
+        f"{minute:02}:{second:02}{';' if skipped else ':'}{frame:02}"
+        for minute in range(60) for second in range(60) for frame in range(frames)
+        if second > 0 or frame >= skipped or minute in (0, 10, 20, 30, 40, 50)
+    ]
+    return lambda tick: f"{tick // len(hour):02}:{hour[tick % len(hour)]}"
 
 
 def run(*args, **options):
@@ -36,12 +57,13 @@ def run(*args, **options):
     return result.returncode, result.stdout, result.stderr
 
 
-def unpack(table):
+def unpack(table, *options):
     """Unpacks the table from a file, a link and a pipe, which have to agree."""
     with open("copy.cue", "wb") as file:
         file.write(table)
-    result = run("unpack", "copy.cue")
-    assert result == run("unpack", "link.cue") == run("unpack", "/dev/stdin", input=table)
+    result = run("unpack", "copy.cue", *options)
+    assert result == run("unpack", "link.cue", *options)
+    assert result == run("unpack", "/dev/stdin", *options, input=table)
     return result
 
 
@@ -60,14 +82,15 @@ text = "".join(f"{heading}{time}{end}" for heading, time, end in zip(headings, t
 with open("season.txt", "wb") as file:
     file.write(text)
 
-for rate in [30, 1000, 999_999]:
+for rate in [Fraction(1_000_000, 999_999), 30, 1000, 999_999]:
     subprocess.run([PROGRAM, "pack", "season.txt", "-r", str(rate), "-o", "season.cue"], check=True)
     listing = subprocess.check_output([PROGRAM, "unpack", "season.cue"], text=True)
     ticks = [int(line.split()[0]) for line in listing.splitlines() if not line.startswith("#")]
 
     assert len(ticks) == len(times), f"{len(ticks)} cues came back at {rate} Hz"
-    worst = max(abs(tick * 1_000_000 - time * rate) for tick, time in zip(ticks, times))
-    assert Fraction(worst, 1_000_000) <= Fraction(1, 2), f"a cue is over half a tick out at {rate} Hz"
+    period = 1_000_000 * rate.denominator
+    worst = max(abs(tick * period - time * rate.numerator) for tick, time in zip(ticks, times))
+    assert Fraction(worst, period) <= Fraction(1, 2), f"a cue is over half a tick out at {rate} Hz"
     with open("season.cue", "rb") as file:
         table = file.read()
     assert table == model_table(ticks, rate), f"the bytes differ at {rate} Hz"
@@ -82,6 +105,19 @@ assert unpack(table) == (0, listing.encode(), b"")
 version_1 = b"CUE\x01" + table[4:-4]
 warning = b"cuepack: warning: this version 1 table has no checksum, so damage may go unnoticed\n"
 assert unpack(version_1) == (0, listing.encode(), warning)
+
+# A video rate takes the same paths, and its timecodes run to thousands of hours.
+video = Fraction(60_000, 1001)
+video_ticks = [nearest(time * 60_000, 1001 * 1_000_000) for time in times]
+video_table = model_table(video_ticks, video)
+options = ["-r", "59.94", "-o", "/dev/stdout"]
+assert run("pack", "season.txt", *options) == (0, video_table, b"")
+assert run("pack", "/dev/stdin", *options, input=text) == (0, video_table, b"")
+for style, skipped in [("non-drop", 0), ("drop", 4)]:
+    expected = model_listing(video_ticks, video, model_labels(60, skipped))
+    assert unpack(video_table, "--timecode", style) == (0, expected.encode(), b"")
+for version in [b"\x01", b"\x02"]:
+    assert unpack(b"CUE" + version + video_table[4:])[:2] == (1, b"")
 
 # Trouble at the very end still leaves the old table, and prints no cues.
 with open("season.txt", "ab") as file:
