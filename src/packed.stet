@@ -19,6 +19,7 @@ import leb128
 import ./bulk
 import ./deltas
 import ./rates { Rate, WholeRate }
+import ./scan
 import ./ticks { Micros, Tick, is_within_half_a_tick, nearest_ticks }
 
 const version_1: [u8; 4] = ['C', 'U', 'E', 1]
@@ -232,8 +233,16 @@ pub proof fn changed_table_is_refused(table: [u8], at: Int, byte: u8) {
     // It now passes for version 1, but the checksum is read as more deltas than the count allows.
     if header_of(table) is some(header) {
       prove changed[4..] == table[4..]
-      prove changed[header.size..] == table[header.size..end] + table[end..]
-      deltas.decodings_join(table[header.size..end], table[end..], 0)
+      if table[3] == 2 {
+        prove changed[header.size..] == table[header.size..end] + table[end..]
+        deltas.decodings_join(table[header.size..end], table[end..], 0)
+      } else if header_of(changed) is some(short) {
+        // So is the denominator, even if one of its bytes is the escape.
+        (denominator, body) = (table[short.size..header.size], table[header.size..end])
+        prove changed[short.size..] == denominator + (body + table[end..])
+        prove changed[short.size..] == table[short.size..]
+        scan.varint_adds_deltas(denominator, body, table[end..])
+      }
     }
   } else if at < end {
     // The stored checksum stays, and the one that's worked out changes. Past `end`, it's the
@@ -266,6 +275,8 @@ pub proof fn header_is_at_start(bytes: [u8]) {
     at = 4 + leb128.end(bytes[4..], 0)
     deltas.varint_survives(bytes[4..], start.size - 4)
     deltas.varint_survives(bytes[at..], start.size - at)
+    next = at + leb128.end(bytes[at..], 0)
+    if bytes[3] == 3 { deltas.varint_survives(bytes[next..], start.size - next) }
   }
 }
 
@@ -277,4 +288,5 @@ pub proof fn header_stays(a: [u8], b: [u8]) {
   at = 4 + leb128.end(a[4..], 0)
   deltas.varint_stays(a[4..], b)
   deltas.varint_stays(a[at..], b)
+  if a[3] == 3 { deltas.varint_stays(a[at + leb128.end(a[at..], 0)..], b) }
 }

@@ -81,3 +81,11 @@ pub fn Timecode.text(self, tick: Tick) -> Text {
   separator = if @skipped > 0 { ";" } else { ":" }
   "{hours.zero_pad(2)}:{minutes.zero_pad(2)}:{seconds.zero_pad(2)}{separator}{frames.zero_pad(2)}"
 }
+
+// All the other numbers have two digits.
+pub proof fn only_hours_grow(timecode: Timecode, a: Tick, b: Tick) {
+  require a <= b
+  claim timecode.label(a).hours <= timecode.label(b).hours
+  claim timecode.text_of(a).size == max(decimal(timecode.label(a).hours).size, 2) + 9
+  claim timecode.text_of(b).size == max(decimal(timecode.label(b).hours).size, 2) + 9
+}

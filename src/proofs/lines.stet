@@ -93,6 +93,10 @@ proof fn lines_grow(a: Tick, b: Tick, format: Format) {
 
   decimals_grow(a, b)
   decimals_grow(time_of(a, format.rate), time_of(b, format.rate))
+  if format.timecode is some(timecode) {
+    timecodes.only_hours_grow(timecode, a, b)
+    decimals_grow(timecode.label(a).hours, timecode.label(b).hours)
+  }
 }
 
 proof fn decimals_grow(a: Int, b: Int) {

@@ -103,6 +103,39 @@ proof fn varint_ends_at_low_byte(bytes: [u8], from: Int) {
   if bytes[from] >= 128 { varint_ends_at_low_byte(bytes, from + 1) }
 }
 
+// If a varint is taken for deltas, it adds at least one, and swallows none of those that follow.
+pub proof fn varint_adds_deltas(varint: [u8], body: [u8], more: [u8]) {
+  spec bytes = varint + (body + more)
+
+  require varint.size > 0, leb128.end(bytes, 0) == varint.size
+
+  claim if decoding(body, 0) is some(ticks) and decoding(bytes, 0) is some(all) {
+    all.size > ticks.size
+  }
+
+  if decoding(bytes, 0) is not none {
+    varint_ends_at_low_byte(bytes, 0)
+    cut_splits_no_delta(bytes, varint.size, varint.size, 0)
+    prove bytes[..varint.size] == varint
+    deltas.decodings_join(varint, body + more, 0)
+    if decoding(varint, 0) is some(first) { no_delta_is_lost(body, more, 0, first.last() else 0) }
+  }
+}
+
+// Whatever follows them, and whichever tick they count from, whole deltas are each a cue.
+proof fn no_delta_is_lost(body: [u8], more: [u8], previous: Int, other: Int) {
+  decreases body.size
+  claim if decoding(body, previous) is some(ticks) and decoding(body + more, other) is some(all) {
+    all.size >= ticks.size
+  }
+
+  if first_size(body) > 0 {
+    deltas.first_delta_stays(body, more)
+    delta = first_delta(body)
+    no_delta_is_lost(body[first_size(body)..], more, previous + delta, other + delta)
+  }
+}
+
 // Deltas that are damaged after the tick 0 are damaged after any other.
 pub proof fn damage_stays(a: [u8], b: [u8]) {
   claim if decoding(a, 0) is not none and decoding(b, 0) is none { decoding(a + b, 0) is none }
