@@ -20,6 +20,11 @@ pub fn Rate.is_whole(self) -> Bool { @denominator == 1 }
 
 // Returns none unless this is how a rate that isn't whole is written in lowest terms.
 pub fn Rate.fractional(numerator: WholeRate, denominator: WholeRate) -> Rate? {
+  claim (result is not none) == (2 <= denominator <= numerator and numerator.gcd(denominator) == 1)
+  claim if result is some(rate) {
+    rate.numerator == numerator and rate.denominator == denominator
+  }
+
   if not 1 < denominator <= numerator or numerator.gcd(denominator) != 1 { return none }
   Rate { numerator, denominator }
 }

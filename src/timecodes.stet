@@ -48,7 +48,29 @@ pub fn Timecode.of(style: Style, rate: Rate) -> Timecode? {
 pub data Label { hours: Int, minutes: Int, seconds: Int, frames: Int }
   where hours >= 0, 0 <= minutes < 60, 0 <= seconds < 60, 0 <= frames < max_frames
 
+// A label's place among all labels, skipped or not, counting from 0.
+spec fn Timecode.place_of(self, label: Label) -> Int {
+  ((label.hours * 60 + label.minutes) * 60 + label.seconds) * @frames + label.frames
+}
+
+spec fn Timecode.is_skipped(self, place: Int) -> Bool {
+  (frame, second, minute) = (place % @frames, place / @frames % 60, place / @frames / 60 % 60)
+  frame < @skipped and second == 0 and minute is not 0 | 10 | 20 | 30 | 40 | 50
+}
+
+// How many labels that aren't skipped come before this place.
+spec fn Timecode.count_before(self, place: Int) -> Int {
+  decreases max(place, 0)
+
+  if place <= 0 { return 0 }
+  @count_before(place - 1) + if @is_skipped(place - 1) { 0 } else { 1 }
+}
+
 pub fn Timecode.label(self, tick: Tick) -> Label {
+  // It's a label that isn't skipped, with exactly `tick` such labels before it.
+  claim result.frames < @frames and not @is_skipped(@place_of(result))
+  claim @count_before(@place_of(result)) == tick by { counting_adds_up(self, @place_of(result)) }
+
   // The pattern repeats every ten minutes, of which only the first has all its labels.
   short_minute = 60 * @frames - @skipped
   ten_minutes = 10 * short_minute + @skipped
@@ -80,6 +102,32 @@ pub fn Timecode.text(self, tick: Tick) -> Text {
   Label { hours, minutes, seconds, frames } = @label(tick)
   separator = if @skipped > 0 { ";" } else { ":" }
   "{hours.zero_pad(2)}:{minutes.zero_pad(2)}:{seconds.zero_pad(2)}{separator}{frames.zero_pad(2)}"
+}
+
+// The count is the place, less the labels that each short minute has skipped so far.
+proof fn counting_adds_up(timecode: Timecode, place: Int) {
+  require place >= 0
+  decreases place
+
+  spec minute = place / (60 * timecode.frames)
+  spec in_earlier_minutes = timecode.skipped * (minute - (minute + 9) / 10)
+  spec in_this_minute = if minute % 10 == 0 {
+    0
+  } else {
+    min(place % (60 * timecode.frames), timecode.skipped)
+  }
+
+  claim timecode.count_before(place) == place - in_earlier_minutes - in_this_minute by {
+    cases timecode.skipped
+  }
+
+  if place > 0 { counting_adds_up(timecode, place - 1) }
+}
+
+// A later cue has a later label, so no label names two ticks.
+pub proof fn labels_keep_order(timecode: Timecode, a: Tick, b: Tick) {
+  require a < b
+  claim timecode.place_of(timecode.label(a)) < timecode.place_of(timecode.label(b))
 }
 
 // All the other numbers have two digits.
