@@ -44,9 +44,7 @@ proof fn no_divisor_is_left(a: WholeRate, b: WholeRate) {
   claim (a / divisor).gcd(b / divisor) == 1
 
   left = (a / divisor).gcd(b / divisor)
-  prove a == a / divisor / left * (divisor * left) and b == b / divisor / left * (divisor * left)
   prove a % (divisor * left) == 0 and b % (divisor * left) == 0
-  prove divisor % (divisor * left) == 0
 }
 
 pub Rate is Shown {

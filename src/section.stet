@@ -57,6 +57,10 @@ pub fn Section.add(edit self, text: [u8]) {
     return
   }
 
+  // These let the proof below work on lists, and not on how their text was read.
+  prove reading(@text, 0).times == before + added
+  prove @cues.times == before[max(before.size - 1, 0)..] + added
+
   // The list starts with the last cue that's been packed, whose own delta is left out.
   ticks = fast_nearest_ticks(@cues.times, @rate)
   packed_tick = ticks.first() else return
@@ -67,6 +71,7 @@ pub fn Section.add(edit self, text: [u8]) {
   @deltas.extend(bytes[deltas.encode([packed_tick]).size..])
   @count = max(@count, 1) + ticks.size - 1
   @cues.keep_only_last()
+  prove @cues.times == (before + added)[before.size + added.size - 1..]
 }
 
 // Adds the lines to the list, and notes where its first cue is.

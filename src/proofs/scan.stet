@@ -116,7 +116,6 @@ pub proof fn varint_adds_deltas(varint: [u8], body: [u8], more: [u8]) {
   if decoding(bytes, 0) is not none {
     varint_ends_at_low_byte(bytes, 0)
     cut_splits_no_delta(bytes, varint.size, varint.size, 0)
-    prove bytes[..varint.size] == varint
     deltas.decodings_join(varint, body + more, 0)
     if decoding(varint, 0) is some(first) { no_delta_is_lost(body, more, 0, first.last() else 0) }
   }
