@@ -18,16 +18,50 @@ That packs to 15 bytes, and prints each cue's tick and when that tick plays:
 
 A cue list has one start time on each line, in order, from 0 to 2^63 - 1. Blank lines are skipped,
 and `#` starts a comment, which isn't packed. A UTF-8 byte order mark is skipped at the very start of
-the list, and nowhere else. The rate is from 1 to 1,000,000 ticks a second. The exit code is 1 for a
-mistake in a list or a damaged table, and 2 for a wrong argument, a file that can't be read or
-written, or one that another program writes into while it's being read. Standard output counts as a
-file, but if its reader has gone, as after `| head`, the program ends quietly by SIGPIPE.
+the list, and nowhere else. The exit code is 1 for a mistake in a list or a damaged table, and 2 for
+a wrong argument, a file that can't be read or written, or one that another program writes into while
+it's being read. Standard output counts as a file, but if its reader has gone, as after `| head`, the
+program ends quietly by SIGPIPE.
+
+## Rates
+
+`--rate` is in ticks a second, and takes one of these. Any other decimal is refused, so write 12.5 as
+a fraction.
+
+- A whole number from 1 to 1,000,000.
+- A fraction of two such numbers, the first no smaller than the second, such as `25/2`. It's reduced
+  to lowest terms, so `50/2` is just `25`.
+- A video rate: `23.976`, `29.97` or `59.94`, spelled just so. They mean 24000/1001, 30000/1001 and
+  60000/1001.
+
+## Timecode
+
+    tmp/cuepack pack tmp/show.txt --rate 29.97 --out tmp/show.cue
+    tmp/cuepack unpack tmp/show.cue --timecode drop
+
+That adds a third column, to a table of any version:
+
+    # 3 cues at 30000/1001 Hz
+    # tick	microseconds	timecode
+    0	0	00:00:00;00
+    45	1501500	00:00:01;15
+    270	9009000	00:00:09;00
+
+One tick is one frame, and tick 0 has the first label. Hours have at least two digits, and never wrap
+around.
+
+- `non-drop` gives `HH:MM:SS:FF`. It's for whole rates up to 100, which have that many frames to a
+  second, and for the three video rates, which count 24, 30 and 60.
+- `drop` gives `HH:MM:SS;FF`, and is only for 29.97 and 59.94. It skips frame labels 00 and 01 (00 to
+  03 at 59.94) in the first second of every minute, except minutes 00, 10, 20, 30, 40 and 50. Only
+  labels are skipped, never ticks.
+
+A style that doesn't suit the table's rate gives exit code 2 and no listing, even if there are no
+cues. A damaged table gives exit code 1, whichever style is asked for.
 
 ## Limits
 
 - A cue that starts before the one above it is a mistake, and the list is refused. It isn't sorted.
-- The rate is a whole number, so 29.97 is refused. Packing at 30 for such a controller would drift
-  by 3.6 s an hour.
 - **A pipe whose writer dies packs as a shorter show.** A cue list doesn't mark its end, so `pack`
   takes what came for the whole list, replaces the old table and exits with 0. To be safe, write the
   list to a file, and pack that once its writer has succeeded.
@@ -40,15 +74,19 @@ file, but if its reader has gone, as after `| head`, the program ends quietly by
 
 | Bytes | Meaning |
 |-|-|
-| `43 55 45 02` | "CUE", and version 2 |
-| a varint | the rate, in ticks per second |
+| `43 55 45` | "CUE" |
+| `02` or `03` | the version: 2 for a whole rate, and 3 for any other |
+| a varint | the rate in ticks per second, or in version 3 its numerator, from 1 to 1,000,000 |
 | a varint | the number of cues |
+| in version 3 only, a varint | the rate's denominator |
 | for each cue, `00` to `fe` | its delta in ticks from the cue before, or from 0 for the first |
 | or `ff` and a varint | the escape, and a delta of 255 or more |
 | the last 4 bytes | the checksum: the CRC-32 of every byte before them, from the `43` on, lowest byte first |
 
 A varint is unsigned LEB128: seven bits to a byte, lowest first, with the top bit set if another
-byte follows.
+byte follows. It has at most 10 bytes, and fits in 64 bits. A cue's tick is the sum of the deltas up
+to its own, which is at most 2^63 - 1. It plays at tick × denominator / numerator seconds, where the
+denominator is 1 unless the table gives one.
 
 The CRC-32 is that of gzip and zip. Its polynomial is `04c11db7`, and it takes each byte's lowest bit
 first, so the code uses that reversed. In unsigned 32-bit numbers:
@@ -59,19 +97,22 @@ first, so the code uses that reversed. In unsigned 32-bit numbers:
         8 times: crc = (crc >> 1) xor (0xedb88320 if crc's lowest bit was set, else 0)
     crc = crc xor 0xffffffff
 
-That gives `cbf43926` for the text `123456789`. It gives `c279781b` for the example above, whose table
-is `43 55 45 02 64 03 00 96 ff ee 05 1b 78 79 c2`. A list with no cues, at 100 Hz, packs to
+That gives `cbf43926` for the text `123456789`. It gives `c279781b` for the first example above, whose
+table is `43 55 45 02 64 03 00 96 ff ee 05 1b 78 79 c2`. At 29.97, the same list packs to
+`43 55 45 03 b0 ea 01 03 e9 07 00 2d e1 6d 0d 60 d2`. A list with no cues, at 100 Hz, packs to
 `43 55 45 02 64 00 18 4b 22 66`.
 
 A table is damaged if its checksum is wrong. A right one excuses nothing: the rate has to be in
-range, and exactly the stated number of deltas has to fill the space up to the checksum. `unpack`
-prints no cues from a damaged table. The checksum catches accidents, and not forgery.
+range, and exactly the stated number of deltas has to fill the space up to the checksum. In version 3,
+the denominator has to be at least 2, be less than the numerator and have no factor in common with
+it, so 25/1, 60/2 and 6/4 are damage. `unpack` prints no cues from a damaged table. The checksum
+catches accidents, and not forgery.
 
-`pack` always writes version 2. Version 1 has `01` for its fourth byte and ends after its last delta,
-so a changed byte can shift later cues without being noticed. `unpack` still lists it, with a warning
-on standard error that it has no checksum. Any other version is refused. A controller that reads both
-has to refuse bytes after a version 1 table's last delta, or a `02` that's damaged into `01` would
-turn its check off.
+`pack` no longer writes version 1, which is like version 2 but has `01` for its fourth byte and ends
+after its last delta, so a changed byte can shift later cues without being noticed. `unpack` still
+lists it, with a warning on standard error that it has no checksum. Any other version is refused. A
+controller that reads version 1 too has to refuse bytes after such a table's last delta, or a `02` or
+`03` that's damaged into `01` would turn its check off.
 
 ## The bench
 
@@ -98,28 +139,36 @@ of up to 16 digits, and several times slower on indented ones, or with a blank l
 table is held in memory if either command reads from a pipe, or if `--out` is a pipe or a link.
 Each line of a list is held whole, so a file with no line feeds takes its own size in memory.
 
+Fractional rates and timecodes take plainer code, and no more memory. On 50 million cues at 29.97,
+`pack` took 0.26 s. With the listing thrown away, `unpack` took 1 s, or 2 s with timecodes, against
+0.2 s at a whole rate.
+
 ## What's proved
 
-These are about the code that the commands run. They hold for every rate, every file of up to 2^48
-bytes and every way of cutting it into pieces, unless memory runs out. All but the last two suppose
-that the file doesn't change while it's read.
+These are about the code that the commands run. They hold for every rate, whole or not, every file
+of up to 2^48 bytes and every way of cutting it into pieces, unless memory runs out. All but the last
+two suppose that the file doesn't change while it's read.
 
 - **Reading a list.** A time is read as it's written, whatever spaces or comment go with it, and no
   digit before a `#` is ignored. No line is lost or read twice where two pieces meet.
 - **Packing.** `pack` saves a table only if the list has no mistake. That table has the rate and
   every cue, in order, each within half a tick of its time. A delta up to 254 takes one byte, and
   every larger one is written with the escape. It ends with the CRC-32 of all before it.
-- **Unpacking.** Such a table gives back its rate and the same ticks in the same order, and so
-  does its version 1 form. If `unpack` exits with 0, its listing has the heading and then one line
-  for each cue, with the tick and its time to the nearest microsecond. It warns of no checksum before
-  listing a version 1 table, and not before any other.
+- **Unpacking.** Such a table gives back its exact rate and the same ticks in the same order, and so
+  does the version 1 form of one at a whole rate. If `unpack` exits with 0, its listing has the
+  heading and then one line for each cue, with the tick, its time to the nearest microsecond and any
+  timecode. It warns of no checksum before listing a version 1 table, and not before any other.
+- **Timecode.** A cue's timecode is a label that isn't skipped, with exactly as many such labels
+  before it as its tick, so no label names two ticks. Which way of counting goes with each style and
+  rate is only tested.
 - **Damage.** A table that's cut short anywhere, or has anything added to its end, is refused. So is
-  a version 2 table with a wrong checksum, or with any one byte changed to any other value. `unpack`
-  prints nothing from a table that it refuses, and calls no whole table damaged.
+  a version 2 or 3 table with a wrong checksum, or with any one byte changed to any other value, and a
+  version 3 table whose fraction `pack` wouldn't write. `unpack` prints nothing from a table that it
+  refuses, and calls no whole table damaged.
 - **The fast code** gives just what the plain code does, for reading lines, rounding, encoding,
   tallying a table's deltas and writing a listing's lines.
-- **No input can crash** the code that packs or unpacks. That leaves out the bench, and the lines of
-  main.stet that read the command line and report a file's error.
+- **No input can crash** the code that packs or unpacks. That leaves out the bench, and the lines
+  that read the command line and report a file's error.
 - **No input can hang** the code that works on a piece once it's been read: packing its lines,
   tallying or decoding its deltas, and writing a listing's lines.
 
@@ -139,15 +188,17 @@ The proofs stop in these places.
 ## What's only tested
 
 - The wording of errors, which mistake or damage is named, and the number of its line or cue.
-- That the warning for version 1 reaches standard error, and that a whole version 2 table puts nothing
-  there.
+- That the warning for version 1 reaches standard error, and that a whole version 2 or 3 table puts
+  nothing there.
 - That a mistake in the list keeps the old output file, and that a kill, a power cut or a failing
   disk leaves either the old file or the whole new one.
 - That a list or a table that shrinks, grows or is rewritten while it's read is refused, except that
   a table of up to 1 MiB is read again. That's checked at run time, by the file's size and
   modification time.
 - That output which can't be written gives exit code 2.
-- The command line, and runs that use the same files at the same time.
+- The command line, including which rate a `--rate` spells, and runs that use the same files at the
+  same time.
+- Which rates each style of timecode suits, and how many labels it then counts and skips.
 - That the built program's bytes and listing match a separate model of the format, on a million cues.
 - That ordinary lines take the fast reader's path, and the bench's tables and the form of its rows.
   Nothing checks that each of its columns times the encoder that it's named for.
