@@ -57,7 +57,7 @@ around.
   labels are skipped, never ticks.
 
 A style that doesn't suit the table's rate gives exit code 2 and no listing, even if there are no
-cues. A damaged table gives exit code 1, whichever style is asked for.
+cues. A damaged table gives exit code 1 instead.
 
 ## Limits
 
@@ -103,16 +103,16 @@ table is `43 55 45 02 64 03 00 96 ff ee 05 1b 78 79 c2`. At 29.97, the same list
 `43 55 45 02 64 00 18 4b 22 66`.
 
 A table is damaged if its checksum is wrong. A right one excuses nothing: the rate has to be in
-range, and exactly the stated number of deltas has to fill the space up to the checksum. In version 3,
-the denominator has to be at least 2, be less than the numerator and have no factor in common with
-it, so 25/1, 60/2 and 6/4 are damage. `unpack` prints no cues from a damaged table. The checksum
-catches accidents, and not forgery.
+range, and exactly the stated number of deltas has to fill the space up to the checksum. In version
+3, the denominator has to be at least 2, be less than the numerator and have no factor in common
+with it, so 25/1, 60/2 and 6/4 are damage. `unpack` prints no cues from a damaged table. The
+checksum catches accidents, and not forgery.
 
 `pack` no longer writes version 1, which is like version 2 but has `01` for its fourth byte and ends
 after its last delta, so a changed byte can shift later cues without being noticed. `unpack` still
 lists it, with a warning on standard error that it has no checksum. Any other version is refused. A
-controller that reads version 1 too has to refuse bytes after such a table's last delta, or a `02` or
-`03` that's damaged into `01` would turn its check off.
+controller that reads version 1 too has to refuse bytes after such a table's last delta, or a `02`
+or `03` that's damaged into `01` would turn its check off.
 
 ## The bench
 
@@ -162,9 +162,9 @@ two suppose that the file doesn't change while it's read.
   before it as its tick, so no label names two ticks. Which way of counting goes with each style and
   rate is only tested.
 - **Damage.** A table that's cut short anywhere, or has anything added to its end, is refused. So is
-  a version 2 or 3 table with a wrong checksum, or with any one byte changed to any other value, and a
-  version 3 table whose fraction `pack` wouldn't write. `unpack` prints nothing from a table that it
-  refuses, and calls no whole table damaged.
+  a version 2 or 3 table with a wrong checksum, or with any one byte changed to any other value, and
+  a version 3 table whose fraction `pack` wouldn't write. `unpack` prints nothing from a table that
+  it refuses, and calls no whole table damaged.
 - **The fast code** gives just what the plain code does, for reading lines, rounding, encoding,
   tallying a table's deltas and writing a listing's lines.
 - **No input can crash** the code that packs or unpacks. That leaves out the bench, and the lines

@@ -124,7 +124,7 @@ proof fn counting_adds_up(timecode: Timecode, place: Int) {
   if place > 0 { counting_adds_up(timecode, place - 1) }
 }
 
-// A later cue has a later label, so no label names two ticks.
+// A later tick has a later label, so no label names two ticks.
 pub proof fn labels_keep_order(timecode: Timecode, a: Tick, b: Tick) {
   require a < b
   claim timecode.place_of(timecode.label(a)) < timecode.place_of(timecode.label(b))
