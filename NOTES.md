@@ -1,10 +1,16 @@
 # Notes
 
 ## Open questions
-None.
+- **Should a delay that isn't a whole number of ticks keep the table's gaps?** The ticket says that
+  the delay goes into the first delta and the gaps stay as they are, but that can break rule 1. At
+  100 Hz, cues at 0 and 4,000 both have tick 0. Delayed by 4,000, the first is still at tick 0, and
+  the second would play 0.8 of a tick early. So rule 1 is kept: each cue is rounded from the time
+  that it's due, and a gap can then differ by one tick. A delay of whole ticks changes only the
+  first delta. To always keep the gaps, other delays would have to be refused, or rule 1 loosened.
 
 ## Rules that must always hold
-1. At any rate, every cue plays within half a tick of its true time, however long the show.
+1. At any rate, every cue plays within half a tick of its true time, however long the show. That's
+   the time when it's due: its listed time plus any delay.
 2. Every table that `pack` writes is accepted, and gives back its exact rate and the ticks that were
    packed: all of them, in the same order. So does every version 1 table that it wrote before.
 3. The fast encoder writes exactly the bytes that the plain encoder does.
@@ -15,14 +21,19 @@ None.
    table and prints no cues.
 8. A timecode names its cue's tick and no other: it's a label that isn't skipped, with exactly that
    many such labels before it.
+9. A delay never loses, adds or reorders a cue.
+10. With no delay, or a delay of 0, `pack` writes the same bytes as it did before it had `--delay`,
+    and is as fast.
 
 ## Other rules
-- A time that's exactly halfway between two ticks goes to the later one.
+- A cue that's due exactly halfway between two ticks goes to the later one.
 - A fraction's two numbers have to be in range as they're written, so `2000000/2` is refused. They
   are plain digits, though a whole rate may have a `+` before it.
 - A video rate is known by its value, so `60000/2002` has the same timecodes as `29.97`.
 - Cues may share a time, or round to the same tick. Each is kept, with a delta of 0.
-- A list with no cues is valid, and packs to just a header and a checksum.
+- A list with no cues is valid, and packs to just a header and a checksum, whatever the delay.
+- The limit of 2^63 - 1 microseconds is on when a cue is due, and not on when its tick plays. A list
+  that's delayed past it and also has a mistake may be refused for either.
 - `pack` refuses an `--out` that is the cue list itself, or the terminal or socket that the list
   comes from. It replaces any other file without asking.
 - A `pack` that's interrupted can leave a hidden draft beside `--out`. The next one removes it.
