@@ -3,8 +3,8 @@ must not panic
 
 import io
 import ./cue_list
-import ./rates { Rate }
 import ./section { Section }
+import ./ticks { Timing }
 
 const byte_order_mark: [u8; 3] = [0xef, 0xbb, 0xbf]
 
@@ -63,27 +63,27 @@ pub fn ListFile.open(path: Path) -> ListFile {
 }
 
 // This doesn't go by the file's size, which is 0 for some that the system makes as they're read.
-pub fn ListFile.only_section(self, rate: Rate) -> Section {
+pub fn ListFile.only_section(self, timing: Timing) -> Section {
   claim never uses files except [files.read]
-  claim if succeeds { result.rate == rate }
+  claim if succeeds { result.timing == timing }
   claim every contents: List<u8> {
     if succeeds and @holds(contents) { is_section(result, contents, 0, Size.largest()) }
   }
 
-  @unless_changed(() => read_section(@file.reader(), rate, 0, Size.largest()))
+  @unless_changed(() => read_section(@file.reader(), timing, 0, Size.largest()))
 }
 
 // Packs the lines that start in start..end.
-pub fn ListFile.section(self, rate: Rate, start: Size, end: Int) -> Section {
+pub fn ListFile.section(self, timing: Timing, start: Size, end: Int) -> Section {
   require start < end, start <= @size
   claim never uses files except [files.read]
-  claim if succeeds { result.rate == rate }
+  claim if succeeds { result.timing == timing }
   claim every contents: List<u8> {
     if succeeds and @holds(contents) { is_section(result, contents, start, end) }
   }
 
   from = max(start - 1, 0)
-  @unless_changed(() => read_section(@file.reader(from, @size - from), rate, start, end))
+  @unless_changed(() => read_section(@file.reader(from, @size - from), timing, start, end))
 }
 
 // Fails if the file has been written to by the time it's read. So all the sections come from one
@@ -103,30 +103,30 @@ fn ListFile.check_unchanged(self) {
 }
 
 // Packs all of a pipe or a device.
-pub fn read_stream(path: Path, rate: Rate) -> Section {
-  claim if succeeds { result.rate == rate }
+pub fn read_stream(path: Path, timing: Timing) -> Section {
+  claim if succeeds { result.timing == timing }
   claim every contents: List<u8> {
     if succeeds and io.holds(path.display(), contents) {
       is_section(result, contents, 0, Size.largest())
     }
   }
 
-  read_section(io.reader(path), rate, 0, Size.largest())
+  read_section(io.reader(path), timing, 0, Size.largest())
 }
 
 // Packs the lines that start in start..end, a piece at a time, while each is still in the cache.
-fn read_section(take reader: io.Reader, rate: Rate, start: Size, end: Int) -> Section {
+fn read_section(take reader: io.Reader, timing: Timing, start: Size, end: Int) -> Section {
   proved require start < end, reader.position() == max(start - 1, 0)
-  claim if succeeds { result.rate == rate }
+  claim if succeeds { result.timing == timing }
   claim every contents: List<u8> {
     if succeeds and reads(reader, contents) { is_section(result, contents, start, end) }
   }
 
   spec opened = reader
-  var section = Section.new(rate), searched = 0
+  var section = Section.new(timing), searched = 0
   if start > 0 and not skip_line(edit reader, end) { return section }
   while reader.position() < end and section.mistake is none {
-    invariant reader.name == opened.name and reader.end == opened.end and section.rate == rate
+    invariant reader.name == opened.name and reader.end == opened.end and section.timing == timing
     invariant 0 <= searched <= reader.buffered().size
     invariant section.text.size <= reader.position() and cue_list.is_whole_lines(section.text)
     invariant reader.position() >= end or not reader.buffered()[..searched].has('\n')

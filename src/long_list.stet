@@ -6,18 +6,17 @@ import ./cue_list
 import ./deltas
 import ./list_file { ListFile, cues_in, cut_at, is_section }
 import ./output { Output }
-import ./rates { Rate }
-import ./section { BadLine, Progress, Section }
-import ./ticks { ticks_at }
+import ./section { BadLine, Progress, Section, TooLate }
+import ./ticks { Timing, is_any_too_late, ticks_at }
 
 // A list that has more than one section.
-pub data LongList { file: ListFile, rate: Rate, section_size: Size }
+pub data LongList { file: ListFile, timing: Timing, section_size: Size }
   where 0 < section_size < file.size
 
 // Takes the whole list to be as dense as its middle.
 pub fn LongList.estimate_count(self) -> Size {
   (middle, sample_size) = (@file.size / 2, min(@section_size, 1 << 16))
-  count = @file.section(@rate, middle, middle + sample_size).count
+  count = @file.section(@timing, middle, middle + sample_size).count
   Size(min(i128(count) * (@file.size / sample_size), @file.size))
 }
 
@@ -27,8 +26,9 @@ pub fn LongList.pack<T: Output + Owned>(self, take out: T) -> (Size, T) {
     if succeeds and @file.holds(contents) {
       found = cues_in(contents)
       found.mistake is none
+        and not is_any_too_late(found.times, @timing)
         and result.0 == found.times.size
-        and result.1.written() == out.written() + deltas.encoding(ticks_at(found.times, @rate), 0)
+        and result.1.written() == out.written() + deltas.encoding(ticks_at(found.times, @timing), 0)
     }
   }
 
@@ -41,7 +41,8 @@ pub fn LongList.pack<T: Output + Owned>(self, take out: T) -> (Size, T) {
 fn LongList.join_sections<T: Output + Owned>(self, take out: T) -> Joiner<T> {
   claim if succeeds { result.sections.count == @file.size.ceil_div(@section_size) }
   claim if succeeds {
-    result.progress.rate == @rate and result.out.written() == out.written() + result.progress.deltas
+    result.progress.timing == @timing
+      and result.out.written() == out.written() + result.progress.deltas
   }
 
   claim every contents: List<u8> {
@@ -55,8 +56,8 @@ fn LongList.join_sections<T: Output + Owned>(self, take out: T) -> Joiner<T> {
   cores.fold(
     numbers,
     :in_order,
-    Joiner { progress: Progress.new(@rate), out },
-    i => @file.section(@rate, i * @section_size, (i + 1) * @section_size),
+    Joiner { progress: Progress.new(@timing), out },
+    i => @file.section(@timing, i * @section_size, (i + 1) * @section_size),
     (edit joiner, section) => joiner.add(section, size),
   )
 }
@@ -79,7 +80,7 @@ spec fn has_joined(progress: Progress, contents: [u8], count: Int, size: Int) ->
 fn Joiner.add<T: Output>(edit self, section: Section, size: ProofOnly<Size>) {
   spec count = old @sections.count
   claim if succeeds {
-    @sections.count == count + 1 and @progress.rate == old @progress.rate
+    @sections.count == count + 1 and @progress.timing == old @progress.timing
   }
 
   claim if succeeds {
@@ -90,10 +91,11 @@ fn Joiner.add<T: Output>(edit self, section: Section, size: ProofOnly<Size>) {
 
   claim every contents: List<u8> {
     if has_joined(old @progress, contents, count, size)
-        and section.rate == old @progress.rate
+        and section.timing == old @progress.timing
         and is_section(section, contents, count * size, (count + 1) * size) {
       (not succeeds or has_joined(@progress, contents, count + 1, size))
         and (not (fails BadLine) or cues_in(contents).mistake is not none)
+        and (not (fails TooLate) or is_any_too_late(cues_in(contents).times, old @progress.timing))
     }
   } by {
     next_section_follows(old @progress, section, contents, count, size)
@@ -119,6 +121,7 @@ proof fn next_section_follows(
   claim cue_list.is_whole_lines(progress.text) or section.text.size == 0
   claim text == contents[cut_at(contents, 0)..to]
   claim if cue_list.reading(text, 0).mistake is not none { cues_in(contents).mistake is not none }
+  claim cue_list.reading(text, 0).times.is_prefix_of(cues_in(contents).times)
 
   cue_list.readings_join(text, contents[to..], 0)
 }

@@ -10,8 +10,9 @@ import ./listing
 import ./packed
 import ./packing
 import ./rates { Rate }
-import ./section { BadLine }
+import ./section { BadLine, TooLate }
 import ./table_file { TableFile, file_holds }
+import ./ticks { Micros, Timing }
 import ./timecodes { Style, Timecode }
 
 // Packs cue tables for playback controllers.
@@ -21,8 +22,9 @@ type Command =
   | bench(BenchOptions)                    // time the plain encoder against the bulk one
 
 data PackOptions {
-  rate: Rate,     // the controller's ticks per second, such as 25, 25/2 or 29.97
-  out: cli.File,  // where to write the packed table
+  rate: Rate,         // the controller's ticks per second, such as 25, 25/2 or 29.97
+  out: cli.File,      // where to write the packed table
+  delay: Micros = 0,  // make each cue due this long after its listed time
 }
 
 data UnpackOptions {
@@ -34,7 +36,11 @@ data BenchOptions {
 }
 
 Command is cli.Cli
-PackOptions is cli.Cli { rate as "-r --rate RATE", out as "-o --out FILE" }
+
+PackOptions is cli.Cli {
+  rate as "-r --rate RATE", out as "-o --out FILE", delay as "--delay MICROSECONDS"
+}
+
 UnpackOptions is cli.Cli { timecode as "--timecode STYLE" }
 BenchOptions is cli.Cli { long_gaps as "--long-gaps PERCENT" }
 
@@ -48,25 +54,31 @@ data Sizes {
   listing_block: PieceSize = 1 << 19,  // what one write prints
 }
 
-fn pack(input: Path, rate: Rate, output: Path, sizes: Sizes) -> u8 {
+fn pack(input: Path, timing: Timing, output: Path, sizes: Sizes) -> u8 {
   claim never panics
   claim never uses files except [files.read, packing.pack]
-  claim before packing.pack(from, at_rate, to) {
+  claim before packing.pack(from, timed, to) {
     from == input
-      and at_rate == rate
+      and timed == timing
       and to == output
       and io.is_same_file(input, output) returned false
   }
 
   claim if succeeds and result == 0 { packing.pack returned _ }
-  claim if succeeds and result == 1 { packing.pack failed BadLine(_) }
+  claim if succeeds and result == 1 {
+    packing.pack failed BadLine(_) or packing.pack failed TooLate(_)
+  }
 
   if io.is_same_file(input, output) {
     return cli.report(cli.invalid("cuepack", "--out would overwrite the cue list"))
   }
 
-  packing.pack(input, rate, output, sizes.list_section) catch BadLine(bad) {
-    return io.report(1, "cuepack: line {bad.number}: {bad.mistake.message}")
+  packing.pack(input, timing, output, sizes.list_section) catch e {
+    return match e {
+      BadLine(bad) => io.report(1, "cuepack: line {bad.number}: {bad.mistake.message}")
+      TooLate(_) => io.report(1, "cuepack: the delay makes a cue due after 2^63 - 1 microseconds")
+      io.Error(error) => fail error
+    }
   }
 
   0
@@ -158,7 +170,10 @@ fn run_bench(long_gaps: bench.Percent) -> u8 {
 
 fn run(command: Command, sizes: Sizes) -> u8 {
   match command {
-    :pack(cues, options) => pack(cues.path(), options.rate, options.out.path(), sizes)
+    :pack(cues, options) => {
+      timing = Timing { rate: options.rate, delay: options.delay }
+      pack(cues.path(), timing, options.out.path(), sizes)
+    }
     :unpack(file, options) => unpack(file.path(), options.timecode, sizes)
     :bench(options) => run_bench(options.long_gaps)
   }

@@ -10,7 +10,7 @@ import crc
 import io
 import ./cue_list { CueList, Mistake }
 import ./deltas
-import ./ticks { Micros, micros_at }
+import ./ticks { micros_at }
 
 const show = "# Act 1\r\n0\r\n1504000  # house to half\r\n9000000"
 
@@ -171,6 +171,77 @@ test "a fraction that reduces to a whole rate packs to version 2" with scenarios
   with_tool(() => {
     expect run_command("pack show.txt --rate 200/2 --out show.cue") == CommandResult {}
     expect read_file_bytes("show.cue") == packed_show
+  })
+}
+
+test "a delay of whole ticks changes only the first delta" with scenarios {
+  with_tool(() => {
+    expect run_command("pack show.txt --rate 100 --out show.cue --delay 2000000")
+      == CommandResult {}
+    var table = concat(["CUE", [2, 100, 3, 0xc8, 0x96, 0xff, 0xee, 0x05]])
+    table.put_le32(crc.crc32(0, table))
+    expect read_file_bytes("show.cue") == table
+    expect run_command("unpack show.cue") == CommandResult {
+      stdout: "# 3 cues at 100 Hz\n# tick\tmicroseconds\n200\t2000000\n350\t3500000\n1100\t11000000\n",
+    }
+  })
+}
+
+test "a show can be delayed to start at 01:00:00;00" with scenarios {
+  with_tool(() => {
+    expect run_command("pack show.txt -r 29.97 -o show.cue --delay 3599996400") == CommandResult {}
+    expect run_command("unpack show.cue --timecode drop") == timecode_listing("30000/1001", [
+      "107892\t3599996400\t01:00:00;00",
+      "107937\t3601497900\t01:00:01;15",
+      "108162\t3609005400\t01:00:09;00",
+    ])
+  })
+}
+
+test "a delay of 0 changes nothing, and nor does any delay of no cues" with scenarios {
+  with_tool(() => {
+    expect run_command("pack show.txt -r 100 -o show.cue --delay 0") == CommandResult {}
+    expect read_file_bytes("show.cue") == packed_show
+
+    write_file("show.txt", each("", "# no cues yet\n"))
+    delay = each(2_000_000, Int.max_value())
+    expect run_command("pack show.txt -r 100 -o show.cue --delay {delay}") == CommandResult {}
+    expect read_file_bytes("show.cue") == concat(["CUE", [2, 100, 0, 0x18, 0x4b, 0x22, 0x66]])
+  })
+}
+
+const too_late = "the delay makes a cue due after 2^63 - 1 microseconds"
+
+test "a cue can be due at 2^63 - 1 microseconds, and no later" with scenarios {
+  with_sizes(Sizes { list_section: each(2, 1000) }, () => {
+    write_file("late.txt", "0\n9223372036853775807\n")
+    write_file("old.cue", "old")
+    for options in ["-r 100 --delay 2000000", "-r 1000000 --delay 1000001"] {
+      for output in ["old.cue", "no/such.cue", "/dev/stdout"] {
+        expect run_command("pack late.txt {options} -o {output}") == refusal(too_late)
+      }
+    }
+
+    expect read_file("old.cue") == "old"
+    expect run_command("pack late.txt -r 1000000 -o late.cue --delay 1000000") == CommandResult {}
+    expect run_command("unpack late.cue") == CommandResult {
+      stdout: """
+        # 2 cues at 1000000 Hz
+        # tick\tmicroseconds
+        1000000\t1000000
+        9223372036854775807\t9223372036854775807
+
+        """,
+    }
+  })
+}
+
+test "a delay that's negative, too large or not whole exits with 2" with scenarios {
+  with_tool(() => {
+    delay = each("-1", "9223372036854775808", "1.5", "1.0", "1e6", "2s")
+    result = run_command("pack show.txt -r 100 -o old.cue --delay {delay}")
+    expect result.exit_code == 2 and result.stdout == "" and result.stderr.contains("--delay")
+    expect read_file("old.cue") == "old"
   })
 }
 

@@ -20,7 +20,7 @@ import ./bulk
 import ./deltas
 import ./rates { Rate, WholeRate }
 import ./scan
-import ./ticks { Micros, Tick, is_within_half_a_tick, nearest_ticks }
+import ./ticks { Micros, Tick, Timing, is_within_half_a_tick, nearest_ticks }
 
 const version_1: [u8; 4] = ['C', 'U', 'E', 1]
 const version_2: [u8; 4] = ['C', 'U', 'E', 2]
@@ -115,10 +115,10 @@ pub spec fn ticks_of(bytes: [u8]) -> List<Tick>? {
 
 pub fn pack(times: [Micros], rate: Rate) -> List<u8> {
   proved require times.is_sorted()
-  claim result == encoding(rate, nearest_ticks(times, rate))
+  claim result == encoding(rate, nearest_ticks(times, Timing { rate }))
 
   var out = header_bytes(rate, times.size)
-  out.append(bulk.encode(nearest_ticks(times, rate)))
+  out.append(bulk.encode(nearest_ticks(times, Timing { rate })))
   out.put_le32(crc.crc32(0, out))
   out
 }
@@ -196,7 +196,7 @@ pub fn every_cue_comes_back_on_time(times: [Micros], rate: Rate) -> ProofOnly<Bo
   unpacked = unpack(pack(times, rate))
   proof_only(
     unpacked.rate == rate
-      and unpacked.ticks == nearest_ticks(times, rate)
+      and unpacked.ticks == nearest_ticks(times, Timing { rate })
       and unpacked.ticks.size == times.size
       and every i, tick in unpacked.ticks { is_within_half_a_tick(tick, times[i], rate) },
   )

@@ -10,26 +10,32 @@ import ./long_list { LongList }
 import ./output { Draft, Dropped, Held, Output }
 import ./packed
 import ./rates { Rate }
-import ./section { BadLine, Progress, Section }
-import ./ticks { is_within_half_a_tick, ticks_at }
+import ./section { BadLine, Progress, Section, TooLate }
+import ./ticks { Timing, is_any_too_late, is_within_half_a_tick, ticks_at }
 
-// Whether the list has no mistake, and the table has each of its cues at the nearest tick.
-pub spec fn is_table_for(table: [u8], contents: [u8], rate: Rate) -> Bool {
+// Whether the list has no mistake and no cue that's too late, and the table has each of its cues at
+// the tick that's nearest to when it's due.
+pub spec fn is_table_for(table: [u8], contents: [u8], timing: Timing) -> Bool {
   found = cues_in(contents)
-  found.mistake is none and table == packed.encoding(rate, ticks_at(found.times, rate))
+  found.mistake is none
+    and not is_any_too_late(found.times, timing)
+    and table == packed.encoding(timing.rate, ticks_at(found.times, timing))
 }
 
 // From end to end: `pack` saves such a table, and `unpack` prints its `ticks_of`. No cue is lost,
 // added, reordered or moved by more than half a tick, and neither a part of the table nor one with
 // a changed byte passes for a show.
-pub proof fn every_cue_plays_on_time(contents: List<u8>, rate: Rate, table: [u8]) {
-  require contents.size <= Size.largest(), is_table_for(table, contents, rate)
+pub proof fn every_cue_plays_on_time(contents: List<u8>, timing: Timing, table: [u8]) {
+  require contents.size <= Size.largest(), is_table_for(table, contents, timing)
 
   spec times = cues_in(contents).times
-  claim packed.header_of(table)?.rate == some(rate)
+  claim packed.header_of(table)?.rate == some(timing.rate)
   claim packed.ticks_of(table) is some(ticks)
     and ticks.size == times.size
-    and every i, tick in ticks { is_within_half_a_tick(tick, times[i], rate) }
+    and every i, tick in ticks {
+      is_within_half_a_tick(tick, times[i] + timing.delay, timing.rate)
+    }
+
   claim every size in 0..table.size { packed.ticks_of(table[..size]) is none } by {
     packed.cut_table_is_refused(table[..size], table[size..])
   }
@@ -42,10 +48,10 @@ pub proof fn every_cue_plays_on_time(contents: List<u8>, rate: Rate, table: [u8]
     if byte != table[at] { packed.changed_table_is_refused(table, at, byte) }
   }
 
-  packed.table_reads_back(rate, ticks_at(times, rate))
+  packed.table_reads_back(timing.rate, ticks_at(times, timing))
 }
 
-pub fn pack(input: Path, rate: Rate, output: Path, section_size: Size) {
+pub fn pack(input: Path, timing: Timing, output: Path, section_size: Size) {
   require section_size > 0
   claim never uses files except [files.read, save_parts, save_with_guess]
 
@@ -53,20 +59,27 @@ pub fn pack(input: Path, rate: Rate, output: Path, section_size: Size) {
   claim before save_parts(path, header, first_deltas, other_deltas, checksum) {
     table = header + first_deltas + other_deltas + checksum
     path == output and every contents: List<u8> {
-      if io.holds(input.display(), contents) { is_table_for(table, contents, rate) }
+      if io.holds(input.display(), contents) { is_table_for(table, contents, timing) }
     }
   }
 
   claim every fill_draft returned draft {
     every contents: List<u8> {
-      if io.holds(input.display(), contents) { is_table_for(draft.written(), contents, rate) }
+      if io.holds(input.display(), contents) { is_table_for(draft.written(), contents, timing) }
     }
   }
 
-  // A list that's read as one section is only refused for a mistake that it has.
+  // A list that's read as one section is only refused for a mistake that it has, or for a cue that
+  // really is too late.
   claim every contents: List<u8> {
     if fails BadLine and LongList.pack never called and io.holds(input.display(), contents) {
       cues_in(contents).mistake is not none
+    }
+  }
+
+  claim every contents: List<u8> {
+    if fails TooLate and LongList.pack never called and io.holds(input.display(), contents) {
+      is_any_too_late(cues_in(contents).times, timing)
     }
   }
 
@@ -75,31 +88,32 @@ pub fn pack(input: Path, rate: Rate, output: Path, section_size: Size) {
   }
 
   if io.stat(input)?.kind != some(:file) {
-    return save_section(output, list_file.read_stream(input, rate))
+    return save_section(output, list_file.read_stream(input, timing))
   }
 
   file = ListFile.open(input)
-  if file.size <= section_size { return save_section(output, file.only_section(rate)) }
-  list = LongList { file, rate, section_size }
+  if file.size <= section_size { return save_section(output, file.only_section(timing)) }
+  list = LongList { file, timing, section_size }
   if can_be_drafted(output) { return save_while_packing(list, output) }
   (count, held) = list.pack(Held {})
-  save(output, rate, count, [], held.bytes)
+  save(output, timing.rate, count, [], held.bytes)
 }
 
 // Saves a list that was read as one section.
 fn save_section(output: Path, section: Section) {
   claim every contents: List<u8> {
-    if fails BadLine and is_section(section, contents, 0, Size.largest()) {
-      cues_in(contents).mistake is not none
+    if is_section(section, contents, 0, Size.largest()) {
+      (not (fails BadLine) or cues_in(contents).mistake is not none)
+        and (not (fails TooLate) or is_any_too_late(cues_in(contents).times, section.timing))
     }
   } by {
     rest = contents[cut_at(contents, 0) + section.text.size..]
     cue_list.readings_join(section.text, rest, 0)
   }
 
-  var progress = Progress.new(section.rate)
+  var progress = Progress.new(section.timing)
   first_delta = progress.join(section)
-  save(output, section.rate, progress.count, first_delta, section.deltas)
+  save(output, section.timing.rate, progress.count, first_delta, section.deltas)
 }
 
 fn save(output: Path, rate: Rate, count: Size, first_deltas: [u8], other_deltas: [u8]) {
@@ -142,6 +156,7 @@ fn save_while_packing(list: LongList, output: Path) {
           continue
         }
         BadLine(bad_line) => fail bad_line
+        TooLate(too_late) => fail too_late
         io.Error(error) => {
           // A mistake in the list is reported ahead of any trouble with the output.
           _ = list.pack(Dropped {})
@@ -173,16 +188,16 @@ fn fill_draft(list: LongList, take empty: Draft, guess: Size) -> Draft {
   proved require empty.written().size == 0
   claim every contents: List<u8> {
     if succeeds and list.file.holds(contents) {
-      is_table_for(result.written(), contents, list.rate)
+      is_table_for(result.written(), contents, list.timing)
     }
   }
 
   var draft = empty
-  guessed_header = packed.header_bytes(list.rate, guess)
+  guessed_header = packed.header_bytes(list.timing.rate, guess)
   draft.add(guessed_header)
   (count, filled) = list.pack(draft)
   draft = filled
-  header = packed.header_bytes(list.rate, count)
+  header = packed.header_bytes(list.timing.rate, count)
   if header.size != guessed_header.size { fail WrongGuess { count } }
   draft.overwrite_start(guessed_header, header)
   draft.add(draft.checksum.le_bytes())

@@ -5,17 +5,22 @@ must not panic
 import ./bulk
 import ./cue_list { CueList, Mistake, is_whole_lines, reading }
 import ./deltas
-import ./rates { Rate }
-import ./ticks { Micros, fast_nearest_ticks, nearest_tick, tick_at, ticks_at }
+import ./ticks {
+  Micros, Timing, due_tick, fast_nearest_ticks, is_any_too_late, nearest_tick, ticks_at,
+}
 
 // Lines are numbered from 1.
 pub data BadLine { number: Size, mistake: Mistake }
 
+// The delay would make a cue due after 2^63 - 1 microseconds.
+pub data TooLate {}
+
 data FirstCue { line: Size, time: Micros }
 
-// `deltas` has those of all the cues but the first. A section ends at its first mistake.
+// `deltas` has those of all the cues but the first, unless one is too late. A section ends at its
+// first mistake.
 pub type Section {
-  pub readonly rate: Rate,
+  pub readonly timing: Timing,
   cues: CueList,
   pub readonly count: Size = 0,
   first: FirstCue? = none,
@@ -30,22 +35,22 @@ pub type Section {
     times = reading(@text, 0).times
     @count == times.size
       and @cues.times == times[max(times.size - 1, 0)..]
-      and @deltas == later_deltas(times, @rate)
+      and (is_any_too_late(times, @timing) or @deltas == later_deltas(times, @timing))
   }
 
 // The deltas of all the cues but the first.
-spec fn later_deltas(times: [Micros], rate: Rate) -> [u8] {
+spec fn later_deltas(times: [Micros], timing: Timing) -> [u8] {
   first = times.first() else return []
-  deltas.encoding(ticks_at(times[1..], rate), tick_at(first, rate))
+  deltas.encoding(ticks_at(times[1..], timing), due_tick(first, timing))
 }
 
-pub fn Section.new(rate: Rate) -> Section { Section { rate, cues: CueList.new() } }
+pub fn Section.new(timing: Timing) -> Section { Section { timing, cues: CueList.new() } }
 
 // Adds whole lines, of which only the list's last needn't have an ending.
 pub fn Section.add(edit self, text: [u8]) {
   require @mistake is none, @cues.lines + text.size <= Size.largest()
   proved require is_whole_lines(@text) or text.size == 0
-  claim @text == old @text + text and @rate == old @rate
+  claim @text == old @text + text and @timing == old @timing
   claim terminates
 
   spec before = reading(@text, 0).times
@@ -61,15 +66,19 @@ pub fn Section.add(edit self, text: [u8]) {
   prove reading(@text, 0).times == before + added
   prove @cues.times == before[max(before.size - 1, 0)..] + added
 
-  // The list starts with the last cue that's been packed, whose own delta is left out.
-  ticks = fast_nearest_ticks(@cues.times, @rate)
-  packed_tick = ticks.first() else return
-  bytes = bulk.encode(ticks)
-  prove ticks == ticks_at(@cues.times, @rate) and ticks[1..] == ticks_at(@cues.times[1..], @rate)
-  prove bytes == deltas.delta_encoding(packed_tick) + later_deltas(@cues.times, @rate)
-  proof later_deltas_join(before, added, @rate)
-  @deltas.extend(bytes[deltas.encode([packed_tick]).size..])
-  @count = max(@count, 1) + ticks.size - 1
+  last = @cues.times.last() else return
+  if not @timing.is_too_late(last) {
+    // The list starts with the last cue that's been packed, whose own delta is left out.
+    ticks = fast_nearest_ticks(@cues.times, @timing)
+    bytes = bulk.encode(ticks)
+    prove ticks == ticks_at(@cues.times, @timing)
+      and ticks[1..] == ticks_at(@cues.times[1..], @timing)
+    prove bytes == deltas.delta_encoding(ticks[0]) + later_deltas(@cues.times, @timing)
+    proof later_deltas_join(before, added, @timing)
+    @deltas.extend(bytes[deltas.encode([ticks[0]]).size..])
+  }
+
+  @count = max(@count, 1) + @cues.times.size - 1
   @cues.keep_only_last()
   prove @cues.times == (before + added)[before.size + added.size - 1..]
 }
@@ -97,25 +106,25 @@ fn read_lines(edit cues: CueList, edit first: FirstCue?, text: [u8]) fails Mista
 }
 
 // More cues' deltas can be worked out from just the last cue before them.
-proof fn later_deltas_join(a: [Micros], b: [Micros], rate: Rate) {
-  claim later_deltas(a + b, rate)
-    == later_deltas(a, rate) + later_deltas(a[max(a.size - 1, 0)..] + b, rate)
+proof fn later_deltas_join(a: [Micros], b: [Micros], timing: Timing) {
+  claim later_deltas(a + b, timing)
+    == later_deltas(a, timing) + later_deltas(a[max(a.size - 1, 0)..] + b, timing)
 
   if a.first() is some(first) {
-    prove ticks_at((a + b)[1..], rate) == ticks_at(a[1..], rate) + ticks_at(b, rate)
-    deltas.encodings_join(ticks_at(a[1..], rate), ticks_at(b, rate), tick_at(first, rate))
+    prove ticks_at((a + b)[1..], timing) == ticks_at(a[1..], timing) + ticks_at(b, timing)
+    deltas.encodings_join(ticks_at(a[1..], timing), ticks_at(b, timing), due_tick(first, timing))
   }
 }
 
 // What the sections so far add up to. Its proof-only fields aren't kept when the program runs.
 pub type Progress {
-  pub readonly rate: Rate,
+  pub readonly timing: Timing,
   pub readonly count: Size = 0,
   lines: Size = 0,
   last_time: Micros = 0,
   pub readonly text: ProofOnly<List<u8>> = proof_only([]),
   pub readonly deltas: ProofOnly<List<u8>> = proof_only([]),
-  pub readonly is_seamless: ProofOnly<Bool> = proof_only(true),  // cut between lines, at one rate
+  pub readonly is_seamless: ProofOnly<Bool> = proof_only(true),  // cut between lines, timed alike
 }
   claim @count <= @lines
 
@@ -123,21 +132,22 @@ pub type Progress {
   claim if @is_seamless {
     found = reading(@text, 0)
     found.mistake is none
+      and not is_any_too_late(found.times, @timing)
       and @lines == found.lines
       and @count == found.times.size
       and @last_time == (found.times.last() else 0)
-      and @deltas == deltas.encoding(ticks_at(found.times, @rate), 0)
+      and @deltas == deltas.encoding(ticks_at(found.times, @timing), 0)
   }
 
-pub fn Progress.new(rate: Rate) -> Progress { Progress { rate } }
+pub fn Progress.new(timing: Timing) -> Progress { Progress { timing } }
 
 // Moves past the next section, and returns the delta that goes before its others.
-pub fn Progress.join(edit self, section: Section) -> List<u8> fails BadLine {
+pub fn Progress.join(edit self, section: Section) -> List<u8> fails BadLine | TooLate {
   spec text = old @text + section.text
   spec is_seamless = old @is_seamless
-    and section.rate == old @rate
+    and section.timing == old @timing
     and (is_whole_lines(old @text) or section.text.size == 0)
-  claim @rate == old @rate
+  claim @timing == old @timing
   claim if succeeds {
     @text == text
       and @is_seamless == is_seamless
@@ -145,14 +155,16 @@ pub fn Progress.join(edit self, section: Section) -> List<u8> fails BadLine {
   }
 
   // No right list is refused.
-  claim if fails and is_seamless and text.size < Size.largest() {
+  claim if fails BadLine and is_seamless and text.size < Size.largest() {
     reading(text, 0).mistake is not none
   }
+
+  claim if fails TooLate and is_seamless { is_any_too_late(reading(text, 0).times, old @timing) }
 
   proof if is_seamless {
     cue_list.readings_join(@text, section.text, 0)
     cue_list.only_first_cue_looks_back(section.text, @last_time)
-    deltas_join(reading(@text, 0).times, reading(section.text, 0).times, @rate)
+    deltas_join(reading(@text, 0).times, reading(section.text, 0).times, @timing)
   }
 
   lines = @lines + section.cues.lines
@@ -160,22 +172,27 @@ pub fn Progress.join(edit self, section: Section) -> List<u8> fails BadLine {
     fail BadLine { number: Size.largest(), mistake: :too_many_lines }
   }
 
-  var bytes = List<u8>()
-  if section.first is some(first) {
-    if first.time < @last_time {
-      fail BadLine { number: @lines + first.line, mistake: :out_of_order }
-    }
-
-    delta = nearest_tick(first.time, @rate) - nearest_tick(@last_time, @rate)
-    deltas.put_delta(edit bytes, u64(delta))
+  if section.first is some(first) and first.time < @last_time {
+    fail BadLine { number: @lines + first.line, mistake: :out_of_order }
   }
 
   if section.mistake is some(mistake) { fail BadLine { number: lines + 1, mistake } }
+  last_time = section.cues.times.last() else @last_time
+  if @timing.is_too_late(last_time) { fail TooLate {} }
+
+  var bytes = List<u8>()
+  if section.first is some(first) {
+    // The list's first delta counts from tick 0, so it takes in the delay.
+    Timing { rate, delay } = @timing
+    previous = if @count == 0 { 0 } else { nearest_tick(@last_time + delay, rate) }
+    deltas.put_delta(edit bytes, u64(nearest_tick(first.time + delay, rate) - previous))
+  }
+
   self = Progress {
-    rate: @rate,
+    timing: @timing,
     count: @count + section.count,
     lines,
-    last_time: section.cues.times.last() else @last_time,
+    last_time,
     text: proof_only(text),
     deltas: proof_only(@deltas + bytes + section.deltas),
     is_seamless: proof_only(is_seamless),
@@ -185,15 +202,16 @@ pub fn Progress.join(edit self, section: Section) -> List<u8> fails BadLine {
 }
 
 // Where two sections meet, the delta is from the last cue of one to the first of the next.
-proof fn deltas_join(a: [Micros], b: [Micros], rate: Rate) {
+proof fn deltas_join(a: [Micros], b: [Micros], timing: Timing) {
+  spec previous = if a.last() is some(last) { due_tick(last, timing) } else { 0 }
   claim if b.first() is some(first) {
-    deltas.encoding(ticks_at(a + b, rate), 0)
-      == deltas.encoding(ticks_at(a, rate), 0)
-        + deltas.delta_encoding(tick_at(first, rate) - tick_at(a.last() else 0, rate))
-        + later_deltas(b, rate)
+    deltas.encoding(ticks_at(a + b, timing), 0)
+      == deltas.encoding(ticks_at(a, timing), 0)
+        + deltas.delta_encoding(due_tick(first, timing) - previous)
+        + later_deltas(b, timing)
   }
 
-  prove b.size == 0 or ticks_at(b, rate)[1..] == ticks_at(b[1..], rate)
+  prove b.size == 0 or ticks_at(b, timing)[1..] == ticks_at(b[1..], timing)
 
-  deltas.encodings_join(ticks_at(a, rate), ticks_at(b, rate), 0)
+  deltas.encodings_join(ticks_at(a, timing), ticks_at(b, timing), 0)
 }

@@ -1,13 +1,13 @@
 import crc
 import sim
 import ./packed
-import ./rates { WholeRate }
+import ./rates { Rate, WholeRate }
 
 // Packs the lines in sections, and adds them to each in pieces, all of random sizes.
 fn pack_in_sections(lines: [Text], rate: Rate) -> List<u8> {
-  var progress = Progress.new(rate), body = List<u8>()
+  var progress = Progress.new(Timing { rate }), body = List<u8>()
   for section_lines in lines.chunks(1 + Sim.below(lines.size + 1)) {
-    var section = Section.new(rate)
+    var section = Section.new(Timing { rate })
     for piece in section_lines.chunks(1 + Sim.below(section_lines.size)) {
       if section.mistake is none { section.add(piece.join("")) }
     }
@@ -47,7 +47,7 @@ test "sections give the plain version's table, or its first mistake" (
   }
 
   bytes = pack_plainly(lines, rate) catch bad_line {
-    _ = pack_in_sections(lines, rate) catch found {
+    _ = pack_in_sections(lines, rate) catch BadLine(found) {
       expect found == bad_line
       return
     }
@@ -59,13 +59,10 @@ test "sections give the plain version's table, or its first mistake" (
 }
 
 test "a list of 2^56 lines is refused, and doesn't crash" {
-  var section = Section.new(Rate.whole(100))
+  timing = Timing { rate: Rate.whole(100) }
+  var section = Section.new(timing)
   section.add("# the last night\n5\n")
-  var progress = Progress {
-    rate: Rate.whole(100),
-    lines: Size.largest() - 2,
-    is_seamless: proof_only(false),
-  }
+  var progress = Progress { timing, lines: Size.largest() - 2, is_seamless: proof_only(false) }
 
   expect progress.join(section) fails BadLine { mistake: :too_many_lines, .. }
 }

@@ -11,6 +11,16 @@ pub type Micros = Int where it >= 0
 // A time since the start of the show, in ticks.
 pub type Tick = Int where it >= 0
 
+// How a list's times become ticks. Each cue is due `delay` after its listed time.
+pub data Timing { rate: Rate, delay: Micros = 0 }
+
+// Whether a cue that's listed at this time would be due after the latest time that there is.
+pub fn Timing.is_too_late(self, time: Micros) -> Bool { time > Int.max_value() - @delay }
+
+pub spec fn is_any_too_late(times: [Micros], timing: Timing) -> Bool {
+  any time in times { time + timing.delay > Int.max_value() }
+}
+
 // Whether |tick / rate - time / 1,000,000| <= 1 / (2 * rate), with the fractions multiplied out.
 pub spec fn is_within_half_a_tick(tick: Int, time: Int, rate: Rate) -> Bool {
   period = 1_000_000 * rate.denominator
@@ -21,8 +31,12 @@ pub spec fn tick_at(time: Micros, rate: Rate) -> Tick {
   (time * rate.numerator + 500_000 * rate.denominator) / (1_000_000 * rate.denominator)
 }
 
-pub spec fn ticks_at(times: [Micros], rate: Rate) -> [Tick] {
-  times.map(time => tick_at(time, rate))
+pub spec fn due_tick(time: Micros, timing: Timing) -> Tick {
+  tick_at(time + timing.delay, timing.rate)
+}
+
+pub spec fn ticks_at(times: [Micros], timing: Timing) -> [Tick] {
+  times.map(time => due_tick(time, timing))
 }
 
 // A time that's halfway between two ticks goes to the later one.
@@ -47,15 +61,19 @@ inline fn nearest_tick_by_period(time: Micros, ticks: WholeRate, period: Int) ->
   time / period * ticks + (time % period * ticks + period / 2) / period
 }
 
-// Each tick is rounded from its cue's running time. Rounding the gaps would let errors add up.
-pub fn nearest_ticks(times: [Micros], rate: Rate) -> List<Tick> {
-  claim result.size == times.size and result == ticks_at(times, rate)
-  claim every i in 0..times.size { is_within_half_a_tick(result[i], times[i], rate) }
+// Each tick is rounded from the time when its cue is due. Rounding the gaps, or the delay by
+// itself, would let errors add up.
+pub fn nearest_ticks(times: [Micros], timing: Timing) -> List<Tick> {
+  proved require not is_any_too_late(times, timing)
+  claim result.size == times.size and result == ticks_at(times, timing)
+  claim every i in 0..times.size {
+    is_within_half_a_tick(result[i], times[i] + timing.delay, timing.rate)
+  }
 
   // Rounding never makes a cue overtake another.
   claim if times.is_sorted() { result.is_sorted() }
 
-  times.map(time => nearest_tick(time, rate))
+  times.map(time => nearest_tick(time + timing.delay, timing.rate))
 }
 
 // Vectors can't divide integers, so the fast version rounds with floats. They hold a time times the
@@ -64,17 +82,19 @@ const float_limit = 1 << 50
 const max_float_ticks = float_limit / micros_per_second + 1
 const row_size = 16
 
-pub simd fn fast_nearest_ticks(times: [Micros], rate: Rate) -> List<Tick> {
-  proved require times.is_sorted()
+pub simd fn fast_nearest_ticks(times: [Micros], timing: Timing) -> List<Tick> {
+  proved require times.is_sorted(), not is_any_too_late(times, timing)
   claim same as nearest_ticks
 
-  if not rate.is_whole() { return nearest_ticks(times, rate) }
+  (rate, delay) = (timing.rate, timing.delay)
+  if not rate.is_whole() { return nearest_ticks(times, timing) }
 
-  // Counting from the first time's whole second keeps the products small.
-  seconds = (times.first() else return []) / micros_per_second
-  (base_time, base_tick) = (seconds * micros_per_second, seconds * rate.numerator)
+  // Counting from the whole second in which the first cue is due keeps the products small.
+  // `base_time` is that second on the list's clock, so the loop needn't add the delay.
+  seconds = ((times.first() else return []) + delay) / micros_per_second
+  (base_time, base_tick) = (seconds * micros_per_second - delay, seconds * rate.numerator)
   if times[times.size - 1] - base_time > float_limit / rate.numerator or base_tick > 1 << 62 {
-    return nearest_ticks(times, rate)
+    return nearest_ticks(times, timing)
   }
 
   var ticks = List<Tick>()
@@ -88,7 +108,7 @@ pub simd fn fast_nearest_ticks(times: [Micros], rate: Rate) -> List<Tick> {
     ticks.extend(row)
   }
 
-  for time in times[ticks.size..] { ticks.push(nearest_tick(time, rate)) }
+  for time in times[ticks.size..] { ticks.push(nearest_tick(time + delay, rate)) }
   ticks
 }
 
