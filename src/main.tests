@@ -210,7 +210,7 @@ test "a delay of 0 changes nothing, and nor does any delay of no cues" with scen
   })
 }
 
-const too_late = "the delay makes a cue due after 2^63 - 1 microseconds"
+const too_late: LogLine = "the delay makes a cue due after 2^63 - 1 microseconds"
 
 test "a cue can be due at 2^63 - 1 microseconds, and no later" with scenarios {
   with_sizes(Sizes { list_section: each(2, 1000) }, () => {
@@ -218,7 +218,7 @@ test "a cue can be due at 2^63 - 1 microseconds, and no later" with scenarios {
     write_file("old.cue", "old")
     for options in ["-r 100 --delay 2000000", "-r 1000000 --delay 1000001"] {
       for output in ["old.cue", "no/such.cue", "/dev/stdout"] {
-        expect run_command("pack late.txt {options} -o {output}") == refusal(too_late)
+        expect run_command("pack late.txt {options} -o {output}") == refusal("{too_late}")
       }
     }
 
@@ -445,8 +445,9 @@ test "a long table that's being replaced is read as the old one or the new" with
   })
 }
 
-// Packs show.txt line by line, as the first version of the command did.
-fn plain_pack(rate: Rate) -> u8 {
+// Packs show.txt line by line, as the first version of the command did. The delay is added to each
+// time, as a crew would by hand.
+fn plain_pack(rate: Rate, delay: Micros) -> u8 {
   var cues = CueList.new(), line_number = 0
   io.reader("show.txt").each_line(line => {
     line_number += 1
@@ -455,7 +456,12 @@ fn plain_pack(rate: Rate) -> u8 {
     return io.report(1, "cuepack: line {line_number}: {mistake.message}")
   }
 
-  io.save("show.cue", packed.pack(cues.times, rate))
+  var due_times = List<Micros>()
+  for time in cues.times {
+    due_times.push(time.checked_add(delay) else return io.report(1, "cuepack: {too_late}"))
+  }
+
+  io.save("show.cue", packed.pack(due_times, rate))
   0
 }
 
@@ -484,11 +490,11 @@ fn any_cue_list(count: Size) -> List<u8> {
 fn outcome_of(
   program: concurrent fn() -> u8,
   text: [u8],
-  rate: Rate,
+  options: Str,
 ) -> (CommandResult, List<u8>?) {
   var outcome: (CommandResult, List<u8>?) = (CommandResult {}, none)
   scenarios.run(program, autostart: false, files: [("show.txt", text), ("show.cue", "old")], () => {
-    outcome = (run_command("pack show.txt -r {rate} -o show.cue"), read_file_bytes("show.cue"))
+    outcome = (run_command("pack show.txt {options} -o show.cue"), read_file_bytes("show.cue"))
   })
 
   outcome
@@ -496,8 +502,31 @@ fn outcome_of(
 
 test "pack agrees with the plain version, on right and wrong lists" (count: u8) with scenarios {
   (text, rate, sizes) = (any_cue_list(count), any_rate(), any_sizes())
-  expect outcome_of(() => main_with(sizes), text, rate)
-    == outcome_of(() => plain_pack(rate) catch _ { 2 }, text, rate)
+  expect outcome_of(() => main_with(sizes), text, "-r {rate}")
+    == outcome_of(() => plain_pack(rate, 0) catch _ { 2 }, text, "-r {rate}")
+}
+
+test "pack agrees with the plain version on delayed lists" (count: u8) with scenarios {
+  (times, rate, sizes) = (any_times(count), any_rate(), any_sizes())
+
+  // The second kind makes some cue due at the latest time, so that any after it are too late.
+  delay = Micros(sim.one_of([
+    Sim.below(10.pow(Sim.below(19))),
+    Int.max_value() - (times.get(Sim.below(2 * times.size + 1)) else times.last() else 0),
+  ]))
+
+  (text, options) = (list_of(times), "-r {rate} --delay {delay}")
+  expect outcome_of(() => main_with(sizes), text, options)
+    == outcome_of(() => plain_pack(rate, delay) catch _ { 2 }, text, options)
+}
+
+test "a delay hides no mistake, and is added once if a list opens with comments" (count: u8)
+    with scenarios {
+  text = concat(["# pre-show\n".repeat(Sim.below(4)), any_cue_list(count)])
+  (rate, sizes, delay) = (any_rate(), any_sizes(), Micros(Sim.below(4_000_000_000)))
+  options = "-r {rate} --delay {delay}"
+  expect outcome_of(() => main_with(sizes), text, options)
+    == outcome_of(() => plain_pack(rate, delay) catch _ { 2 }, text, options)
 }
 
 fn with_tiny_sections(scene: fn()) {

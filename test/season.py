@@ -119,6 +119,30 @@ for style, skipped in [("non-drop", 0), ("drop", 4)]:
 for version in [b"\x01", b"\x02"]:
     assert unpack(b"CUE" + version + video_table[4:])[:2] == (1, b"")
 
+# A delay that isn't a whole number of ticks, at each kind of rate and by each path.
+os.symlink("delayed.cue", "delayed_link.cue")
+latest = 2**63 - 1 - times[-1]
+for rate, delay in [(1000, 3_600_000_499), (video, 3_600_000_000), (1_000_000, latest)]:
+    period = 1_000_000 * rate.denominator
+    delayed = model_table([nearest((time + delay) * rate.numerator, period) for time in times], rate)
+    options = ["-r", str(rate), "--delay", str(delay), "-o"]
+    assert run("pack", "season.txt", *options, "/dev/stdout") == (0, delayed, b"")
+    assert run("pack", "/dev/stdin", *options, "/dev/stdout", input=text) == (0, delayed, b"")
+    for output in ["delayed.cue", "delayed_link.cue"]:
+        open("delayed.cue", "wb").close()
+        assert run("pack", "season.txt", *options, output) == (0, b"", b"")
+        with open("delayed.cue", "rb") as file:
+            assert file.read() == delayed, f"the delayed bytes differ at {rate} Hz"
+
+# One more microsecond makes just the last cue too late.
+too_late = b"cuepack: the delay makes a cue due after 2^63 - 1 microseconds\n"
+for output in ["delayed.cue", "delayed_link.cue", "/dev/stdout"]:
+    options = ["-r", "30", "--delay", str(latest + 1), "-o", output]
+    assert run("pack", "season.txt", *options) == (1, b"", too_late)
+    assert run("pack", "/dev/stdin", *options, input=text) == (1, b"", too_late)
+with open("delayed.cue", "rb") as file:
+    assert file.read() == delayed
+
 # Trouble at the very end still leaves the old table, and prints no cues.
 with open("season.txt", "ab") as file:
     file.write(b"5\n")
