@@ -114,6 +114,19 @@ pub proof fn readings_join(a: [u8], b: [u8], previous: Int) {
   }
 }
 
+// No cue starts after the last one.
+pub proof fn last_cue_is_latest(text: [u8], previous: Int) {
+  decreases text.size
+
+  spec times = reading(text, previous).times
+  claim every time in times { previous <= time <= times[times.size - 1] }
+
+  if text.size > 0 {
+    first = line_reading(first_line(text), previous)
+    last_cue_is_latest(text[first_line_size(text)..], first.times.last() else previous)
+  }
+}
+
 // The cue above the text matters only if the text's first cue starts before it.
 pub proof fn only_first_cue_looks_back(text: [u8], previous: Int) {
   require previous >= 0

@@ -167,6 +167,7 @@ pub fn Progress.join(edit self, section: Section) -> List<u8> fails BadLine | To
     deltas_join(reading(@text, 0).times, reading(section.text, 0).times, @timing)
   }
 
+  proof cue_list.last_cue_is_latest(section.text, 0)
   lines = @lines + section.cues.lines
   if lines >= Size.largest() {
     fail BadLine { number: Size.largest(), mistake: :too_many_lines }

@@ -31,8 +31,9 @@ pub spec fn tick_at(time: Micros, rate: Rate) -> Tick {
   (time * rate.numerator + 500_000 * rate.denominator) / (1_000_000 * rate.denominator)
 }
 
+// A cue that's too late is never packed, and has a tick here only so that every time has one.
 pub spec fn due_tick(time: Micros, timing: Timing) -> Tick {
-  tick_at(time + timing.delay, timing.rate)
+  tick_at(min(time + timing.delay, Int.max_value()), timing.rate)
 }
 
 pub spec fn ticks_at(times: [Micros], timing: Timing) -> [Tick] {
@@ -100,8 +101,12 @@ pub simd fn fast_nearest_ticks(times: [Micros], timing: Timing) -> List<Tick> {
   var ticks = List<Tick>()
   ticks.reserve(times.size)
   for at in 0..times.size - row_size + 1 by row_size {
+    invariant ticks.size == at and every i, tick in ticks { tick == due_tick(times[i], timing) }
+
     var row = [Tick(0); row_size]
     for k in 0..row_size {
+      invariant every j in 0..k { row[j] == due_tick(times[at + j], timing) }
+
       row[k] = base_tick + round_millionths(product(times[at + k] - base_time, rate.numerator))
     }
 
