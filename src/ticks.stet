@@ -77,6 +77,31 @@ pub fn nearest_ticks(times: [Micros], timing: Timing) -> List<Tick> {
   times.map(time => nearest_tick(time + timing.delay, timing.rate))
 }
 
+// A delay changes no gap between cues by more than a tick, and none at all if it's whole ticks.
+pub proof fn delay_keeps_the_gaps(times: [Micros], timing: Timing, i: Int) {
+  require not is_any_too_late(times, timing), 1 <= i < times.size
+
+  spec listed = ticks_at(times, Timing { rate: timing.rate, delay: 0 })
+  spec delayed = ticks_at(times, timing)
+  spec change = (delayed[i] - delayed[i - 1]) - (listed[i] - listed[i - 1])
+  claim -1 <= change <= 1
+  claim if timing.delay * timing.rate.numerator % (1_000_000 * timing.rate.denominator) == 0 {
+    change == 0
+  }
+
+  (ticks, period) = (timing.rate.numerator, 1_000_000 * timing.rate.denominator)
+  quotients_add(times[i - 1] * ticks + period / 2, timing.delay * ticks, period)
+  quotients_add(times[i] * ticks + period / 2, timing.delay * ticks, period)
+}
+
+// Only the two remainders together can carry one more.
+proof fn quotients_add(a: Int, b: Int, divisor: Int) {
+  require a >= 0, b >= 0, divisor > 0
+
+  spec carry = (a + b) / divisor - a / divisor - b / divisor
+  claim carry == 0 or (carry == 1 and b % divisor != 0)
+}
+
 // Vectors can't divide integers, so the fast version rounds with floats. They hold a time times the
 // rate exactly up to this, and dividing that can't move it past a whole number.
 const float_limit = 1 << 50
