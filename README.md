@@ -18,10 +18,10 @@ That packs to 15 bytes, and prints each cue's tick and when that tick plays:
 
 A cue list has one start time on each line, in order, from 0 to 2^63 - 1. Blank lines are skipped,
 and `#` starts a comment, which isn't packed. A UTF-8 byte order mark is skipped at the very start of
-the list, and nowhere else. The exit code is 1 for a mistake in a list or a damaged table, and 2 for
-a wrong argument, a file that can't be read or written, or one that another program writes into while
-it's being read. Standard output counts as a file, but if its reader has gone, as after `| head`, the
-program ends quietly by SIGPIPE.
+the list, and nowhere else. The exit code is 1 for a mistake in a list, a cue that's delayed too far
+or a damaged table, and 2 for a wrong argument, a file that can't be read or written, or one that
+another program writes into while it's being read. Standard output counts as a file, but if its
+reader has gone, as after `| head`, the program ends quietly by SIGPIPE.
 
 ## Rates
 
@@ -58,6 +58,21 @@ around.
 
 A style that doesn't suit the table's rate gives exit code 2 and no listing, even if there are no
 cues. A damaged table gives exit code 1 instead.
+
+## Delaying a show
+
+    tmp/cuepack pack tmp/show.txt --rate 100 --out tmp/show.cue --delay 2000000
+
+`--delay` is a whole number of microseconds from 0 to 2^63 - 1, and is 0 if it's left out. Each cue
+is due that long after its listed time, so this example's ticks are 200, 350 and 1100. The table
+doesn't record the delay, and `unpack` lists the delayed ticks, with their times and timecodes.
+
+- The table is the one that you'd get by adding the delay to every line. A delay that's a whole
+  number of ticks changes only the first cue's delta. Any other can also change a gap by one tick,
+  because each cue goes to the tick that's nearest to when it's due.
+- If a cue would be due after 2^63 - 1 microseconds, `pack` exits with 1 and keeps the old table.
+- To start at timecode 01:00:00:00, use 3600000000 at a whole rate, and 3603600000 at a video rate.
+  For 01:00:00;00 in drop timecode, use 3599996400.
 
 ## Limits
 
@@ -139,21 +154,26 @@ of up to 16 digits, and several times slower on indented ones, or with a blank l
 table is held in memory if either command reads from a pipe, or if `--out` is a pipe or a link.
 Each line of a list is held whole, so a file with no line feeds takes its own size in memory.
 
+A delay takes no more memory, and about the same time.
+
 Fractional rates and timecodes take plainer code, and no more memory. On 50 million cues at 29.97,
 `pack` took 0.26 s. With the listing thrown away, `unpack` took 1 s, or 2 s with timecodes, against
 0.2 s at a whole rate.
 
 ## What's proved
 
-These are about the code that the commands run. They hold for every rate, whole or not, every file
-of up to 2^48 bytes and every way of cutting it into pieces, unless memory runs out. All but the last
-two suppose that the file doesn't change while it's read.
+These are about the code that the commands run. They hold for every rate, whole or not, every
+delay, every file of up to 2^48 bytes and every way of cutting it into pieces, unless memory runs
+out. All but the last two suppose that the file doesn't change while it's read.
 
 - **Reading a list.** A time is read as it's written, whatever spaces or comment go with it, and no
   digit before a `#` is ignored. No line is lost or read twice where two pieces meet.
-- **Packing.** `pack` saves a table only if the list has no mistake. That table has the rate and
-  every cue, in order, each within half a tick of its time. A delta up to 254 takes one byte, and
-  every larger one is written with the escape. It ends with the CRC-32 of all before it.
+- **Packing.** `pack` saves a table only if the list has no mistake, and no cue that's due after
+  2^63 - 1 microseconds. That table has the rate and every cue, in order, each within half a tick of
+  its listed time plus the delay. A delta up to 254 takes one byte, and every larger one is written
+  with the escape. It ends with the CRC-32 of all before it.
+- **Delay.** A delay that's a whole number of ticks changes no gap between cues, and any other
+  changes none by more than one tick.
 - **Unpacking.** Such a table gives back its exact rate and the same ticks in the same order, and so
   does the version 1 form of one at a whole rate. If `unpack` exits with 0, its listing has the
   heading and then one line for each cue, with the tick, its time to the nearest microsecond and any
@@ -180,24 +200,25 @@ The proofs stop in these places.
 - **At the CRC.** They rely on Stet's library for the CRC-32 of a run of bytes. That it's the same as
   zlib's is tested.
 - **At the cores.** They trust Stet's library to join the cores' work in order.
-- **At success.** A list of up to 4 MiB, or one from a pipe, is proved to be called mistaken only if
-  it is. For a longer file, that's proved of each join of two sections, and only tested of the whole
-  run. That the loops that fetch the pieces finish, and that the commands exit with 2 only for a
-  real reason, is only tested.
+- **At success.** A list of up to 4 MiB, or one from a pipe, is proved to be called mistaken, or
+  delayed too far, only if it is. For a longer file, that's proved of each join of two sections, and
+  only tested of the whole run. That the loops that fetch the pieces finish, and that the commands
+  exit with 2 only for a real reason, is only tested.
 
 ## What's only tested
 
 - The wording of errors, which mistake or damage is named, and the number of its line or cue.
 - That the warning for version 1 reaches standard error, and that a whole version 2 or 3 table puts
   nothing there.
-- That a mistake in the list keeps the old output file, and that a kill, a power cut or a failing
-  disk leaves either the old file or the whole new one.
+- That a mistake in the list, or too long a delay, keeps the old output file, and that a kill, a
+  power cut or a failing disk leaves either the old file or the whole new one.
 - That a list or a table that shrinks, grows or is rewritten while it's read is refused, except that
   a table of up to 1 MiB is read again. That's checked at run time, by the file's size and
   modification time.
 - That output which can't be written gives exit code 2.
-- The command line, including which rate a `--rate` spells, and runs that use the same files at the
-  same time.
+- The command line, including which rate a `--rate` spells and which delay a `--delay` does, and
+  runs that use the same files at the same time.
+- That with no delay, or a delay of 0, tables have the bytes that they had before there was one.
 - Which rates each style of timecode suits, and how many labels it then counts and skips.
 - That the built program's bytes and listing match a separate model of the format, on a million cues.
 - That ordinary lines take the fast reader's path, and the bench's tables and the form of its rows.
