@@ -162,50 +162,56 @@ Fractional rates and timecodes take plainer code, and no more memory. On 50 mill
 
 ## What's proved
 
-These are about the code that the commands run. They hold for every rate, whole or not, every
-delay, every file of up to 2^48 bytes and every way of cutting it into pieces, unless memory runs
-out. All but the last two suppose that the file doesn't change while it's read.
+These rules are proved of the code that the commands run, for every rate, every delay and every file
+of up to 2^48 bytes, unless memory runs out. All but the last two suppose that no other program
+writes into the file while it's read. Such a write isn't always noticed: see [Limits](#limits).
 
 - **Reading a list.** A time is read as it's written, whatever spaces or comment go with it, and no
-  digit before a `#` is ignored. No line is lost or read twice where two pieces meet.
+  digit before a `#` is ignored. A long list is read in pieces, and no line is lost or read twice
+  where two meet.
 - **Packing.** `pack` saves a table only if the list has no mistake, and no cue that's due after
-  2^63 - 1 microseconds. That table has the rate and every cue, in order, each within half a tick of
+  2^63 - 1 microseconds. The table has the rate and every cue, in order, each within half a tick of
   its listed time plus the delay. A delta up to 254 takes one byte, and every larger one is written
-  with the escape. It ends with the CRC-32 of all before it.
+  with the escape. The table ends with the CRC-32 of all before it.
 - **Delay.** A delay that's a whole number of ticks changes no gap between cues, and any other
   changes none by more than one tick.
-- **Unpacking.** Such a table gives back its exact rate and the same ticks in the same order, and so
-  does the version 1 form of one at a whole rate. If `unpack` exits with 0, its listing has the
-  heading and then one line for each cue, with the tick, its time to the nearest microsecond and any
-  timecode. It warns of no checksum before listing a version 1 table, and not before any other.
-- **Timecode.** A cue's timecode is a label that isn't skipped, with exactly as many such labels
-  before it as its tick, so no label names two ticks. Which way of counting goes with each style and
-  rate is only tested.
+- **Unpacking.** A table that `pack` saved gives back its exact rate and the same ticks in the same
+  order, and so does an undamaged one that it saved as version 1. A finished listing has the heading
+  and then one line for each cue, with the tick, its time to the nearest microsecond and any
+  timecode. The warning that there's no checksum comes before every version 1 listing, and no other.
+- **Timecode.** A cue's timecode is never a skipped label, and counting the labels before it,
+  without the skipped ones, gives its tick. So no two ticks share a timecode. That each style and
+  rate has the right number of frames and of skipped labels is only tested.
 - **Damage.** A table that's cut short anywhere, or has anything added to its end, is refused. So is
   a version 2 or 3 table with a wrong checksum, or with any one byte changed to any other value, and
-  a version 3 table whose fraction `pack` wouldn't write. `unpack` prints nothing from a table that
-  it refuses, and calls no whole table damaged.
+  a version 3 table whose fraction `pack` wouldn't write. `unpack` prints nothing from a damaged
+  table, and never calls a sound one damaged.
 - **The fast code** gives just what the plain code does, for reading lines, rounding, encoding,
-  tallying a table's deltas and writing a listing's lines.
+  checking a table's deltas and writing a listing's lines.
 - **No input can crash** the code that packs or unpacks. That leaves out the bench, and the lines
   that read the command line and report a file's error.
-- **No input can hang** the code that works on a piece once it's been read: packing its lines,
-  tallying or decoding its deltas, and writing a listing's lines.
+- **No input can hang** the work on a piece of a file once it's been read: packing its lines,
+  checking or decoding its deltas, and writing a listing's lines. That the commands get through all
+  the pieces and finish is only tested.
 
-The proofs stop in these places.
+The proofs leave out these things.
 
-- **At the output.** They follow the bytes to the few lines that hand them to the system:
-  `save_parts` and `save_with_guess` in packing.stet, `Draft` in output.stet, and `Printer` in
-  listing.stet. That the file or standard output then has those bytes and no others is only tested.
-- **At the CRC.** They rely on Stet's library for the CRC-32 of a run of bytes. That it's the same as
-  zlib's is tested.
-- **At the cores.** They trust Stet's library to join the cores' work in order.
-- **At success.** A list of up to 4 MiB, or one from a pipe, is proved to be called mistaken, or
-  delayed too far, only if it is. For a longer file, that's proved of each join of two sections, and
-  only tested of the whole run. That the loops that fetch the pieces finish, and that the commands
-  exit with 2 only for a real reason, is only tested.
+- **The command line and the exit code.** It's only tested that the files, rate, delay and style
+  that you give are the ones that are used. It's also only tested that a file which can't be read or
+  written gives exit code 2, and never 0, and that nothing gives 2 without a real reason.
+- **The last step of writing.** The proofs follow the bytes to the few lines that hand them to the
+  system: `save_parts` and `save_with_guess` in packing.stet, `Draft` in output.stet, and `Printer`
+  in listing.stet. That the file or standard output then has those bytes and no others is only
+  tested.
+- **That a good long list is accepted.** A list from a pipe, or in a file of up to 4 MiB, is proved
+  to be refused for a mistake or for its delay only when there's cause. For a longer file, that's
+  only tested.
+- **Stet's library.** The proofs trust it to read files, to work out a CRC-32 and to join the cores'
+  work in order. That its CRC-32 is the same as zlib's is tested.
 
 ## What's only tested
+
+Besides the gaps that are named above:
 
 - The wording of errors, which mistake or damage is named, and the number of its line or cue.
 - That the warning for version 1 reaches standard error, and that a whole version 2 or 3 table puts
@@ -214,12 +220,10 @@ The proofs stop in these places.
   power cut or a failing disk leaves either the old file or the whole new one.
 - That a list or a table that shrinks, grows or is rewritten while it's read is refused, except that
   a table of up to 1 MiB is read again. That's checked at run time, by the file's size and
-  modification time.
-- That output which can't be written gives exit code 2.
-- The command line, including which rate a `--rate` spells and which delay a `--delay` does, and
-  runs that use the same files at the same time.
+  modification time, so it can miss a write that had begun before the file was opened.
+- Runs that use the same files at the same time.
 - That with no delay, or a delay of 0, tables have the bytes that they had before there was one.
-- Which rates each style of timecode suits, and how many labels it then counts and skips.
+- Which rates each style of timecode suits.
 - That the built program's bytes and listing match a separate model of the format, on a million cues.
 - That ordinary lines take the fast reader's path, and the bench's tables and the form of its rows.
   Nothing checks that each of its columns times the encoder that it's named for.
