@@ -67,3 +67,47 @@ listed wrong ticks with exit code 0, despite the checksum. NOTES.md's question o
 - Lists and tables that were cut, added to, rewritten or replaced while in use. Signals, six packs at
   once, a full device, a limit on file size, a terminal, and slow or non-blocking pipes.
 - 50 million cues, 2^28 cues, a 1 GB line and the bench. Time and memory were about as README.md says.
+
+## 2027-01-07, again, at 9eb8b43
+
+No new bug. The code hasn't changed since the review above, so its three bugs and its questions stand.
+
+### For the owner to decide
+
+- **Should a NUL byte in a comment be refused, as a lone CR is?** A crash or a broken copy can leave a
+  block of zeros in a file. If that starts in a comment, the comment swallows the cues that were there.
+
+      seq -f '%.0f000000  # house lights to half' 1 1000 > show.txt
+      dd if=/dev/zero of=show.txt bs=4096 seek=1 count=1 conv=notrunc
+      tmp/main pack show.txt --rate 100 --out show.cue
+
+  That exits with 0 and no message, and the table has 879 of the 1,000 cues. Four of the list's eight
+  whole blocks do the same, and the others give exit code 1. It's within the rules, since a comment may
+  hold anything but a CR. A form feed, a vertical tab or U+0085 that ends a comment hides cues too.
+- **Should `pack` refuse a terminal or a serial port that would change the table's bytes?** In its
+  default mode, a terminal turns each `0a` into `0d 0a`. With `--out` naming one, README.md's first list
+  at 10 Hz arrived as `43 55 45 02 0d 0a 03 …`, and `pack` exited with 0. `unpack` refuses those bytes for
+  their checksum, and in raw mode a 2 MB table arrived whole. This was a pseudo-terminal, and not a port.
+- **Should a socket on standard input be read?** Both commands refuse it as `/dev/stdin` with exit code
+  2, as `cat /dev/stdin` does, and the old table is kept. But NOTES.md speaks of the "socket that the list
+  comes from", as if one could.
+- **Should README.md give exit code 102?** It's what you get when memory runs out or a thread can't be
+  started, and from `unpack` on a long table with a limit of 12 open files. Where a thread was refused, the
+  message blamed memory, the old table was kept and a draft was left.
+
+### What was tried
+
+- 12,000 hand-made tables of all three versions, with right checksums, against a model of README.md's
+  format. They had over-wide and overflowing numbers, wrong counts, and damage where two pieces meet.
+- Over 2^32 cues, in an 8.6 GB list and a 4.3 GB table, by file, pipe and link. The bytes agreed, and
+  the checksum, the count of listed lines and a late mistake's line number were right.
+- About 1,200 runs in which system calls were made to fail, by strace. None gave a wrong table or
+  listing, or exit code 0 without the right one.
+- 6,000 runs, eight at a time, told to use 1 to 32 cores, and paused or killed at random. A quarter of
+  them had mistakes in the list. None hung, named the wrong line or left a broken table.
+- Builds of 3e594e3 and 3ad5686. The first's version 1 tables list the same today. With no delay, `pack`
+  gives the second's bytes, in the same time on 50 million cues.
+- Sixteen lists of up to 200 MB that were shaped to slow the reader. No run took over 2.3 s.
+- Named pipes, inherited descriptors, deleted files, a terminal that hangs up, dangling and looping links,
+  odd names, file times from 1901 to 2446, and a processor without AVX-512, as valgrind presents it.
+- Not tried: another user's files, and a real FAT or network disk.
