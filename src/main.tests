@@ -47,6 +47,26 @@ test "a mistake is reported with its line, and the old table is kept" with scena
   })
 }
 
+test "zeros that start in a comment are a mistake, and the old table is kept" with scenarios {
+  with_tool(() => {
+    zeros = List.filled(24, u8(0))
+    write_file("zeros.txt", concat(["0\n1504000  # house", zeros, "lights up\n12000000\n"]))
+    result = run_command("pack zeros.txt --rate 100 --out old.cue")
+    expect result.exit_code == 1 and result.stdout == ""
+    expect result.stderr.starts_with("cuepack: line 2: ") and result.stderr.contains("NUL")
+    expect read_file("old.cue") == "old"
+  })
+}
+
+test "a comment can hold control characters, and only a line feed ends it" with scenarios {
+  with_tool(() => {
+    write_file("odd.txt", "0  # caf\u{e9} \u{1}\u{7f}\u{c}1000\u{2028}2000\n4000\n")
+    expect run_command("pack odd.txt --rate 100 --out show.cue --delay 4000") == CommandResult {}
+    expect run_command("unpack show.cue")
+      == CommandResult { stdout: "# 2 cues at 100 Hz\n# tick\tmicroseconds\n0\t0\n1\t10000\n" }
+  })
+}
+
 test "pack won't overwrite its cue list" with scenarios {
   with_tool(() => {
     expect run_command("pack show.txt -r 100 -o ./show.txt").exit_code == 2
