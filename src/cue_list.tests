@@ -68,6 +68,21 @@ test "any one wrong byte, at each place in a block" {
   }
 }
 
+test "a comment can hold any byte but a NUL or a CR, at each place in a block" {
+  byte = u8(each(0..256))
+  lines = List.filled_by(12, i => "{1000 + i} #{"-".repeat(64)}-\n")
+  for at in 6..70 {
+    var text = copy lines.join("").bytes
+    text[5 * lines[0].size + at] = byte
+    (times, line_count, mistake) = outcome(text, true)
+    if byte is 0 | '\r' {
+      expect mistake is not none and line_count == 5
+    } else if byte != '\n' {
+      expect mistake is none and times == List.filled_by(12, i => Micros(1000 + i))
+    }
+  }
+}
+
 test "any list, with odd lines and mistakes" (size: u8) {
   var text = List<u8>(), time = Sim.below(10.pow(Sim.below(19)))
   (odd_one_in, longest_gap) = (sim.one_of([2, 20, 1000]), 10.pow(Sim.below(10)))

@@ -485,7 +485,7 @@ fn plain_pack(rate: Rate, delay: Micros) -> u8 {
   0
 }
 
-fn any_cue_list(count: Size) -> List<u8> {
+fn any_good_list(count: Size) -> List<u8> {
   var text = List<u8>()
   if Sim.below(4) == 0 { text.extend([0xef, 0xbb, 0xbf]) }
   for time in any_times(count) {
@@ -494,6 +494,11 @@ fn any_cue_list(count: Size) -> List<u8> {
     )
   }
 
+  text
+}
+
+fn any_cue_list(count: Size) -> List<u8> {
+  var text = any_good_list(count)
   at = Sim.below(text.size + 1)
   match Sim.below(8) {
     0 => text.truncate(at)
@@ -524,6 +529,18 @@ test "pack agrees with the plain version, on right and wrong lists" (count: u8) 
   (text, rate, sizes) = (any_cue_list(count), any_rate(), any_sizes())
   expect outcome_of(() => main_with(sizes), text, "-r {rate}")
     == outcome_of(() => plain_pack(rate, 0) catch _ { 2 }, text, "-r {rate}")
+}
+
+test "zeros in place of any part of a list are refused, at the line where they start" (count: u8)
+    with scenarios {
+  var text = any_good_list(1 + Int(count))
+  from = Sim.below(text.size)
+  text[from..=from + Sim.below(min(sim.one_of([1, 40, 4096]), text.size - from))].fill(0)
+  (sizes, line) = (any_sizes(), 1 + text[..from].count(byte => byte == '\n'))
+
+  (result, table) = outcome_of(() => main_with(sizes), text, "-r 100")
+  expect result.exit_code == 1 and table == "old".bytes
+  expect result.stderr.starts_with("cuepack: line {line}: ") and result.stderr.contains("NUL")
 }
 
 test "pack agrees with the plain version on delayed lists" (count: u8) with scenarios {

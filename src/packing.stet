@@ -51,6 +51,12 @@ pub proof fn every_cue_plays_on_time(contents: List<u8>, timing: Timing, table: 
   packed.table_reads_back(timing.rate, ticks_at(times, timing))
 }
 
+// A crash or a bad copy can put zeros in place of any part of a list. What's left is never a show.
+pub proof fn zeros_never_pass_for_a_show(contents: List<u8>, timing: Timing, table: [u8]) {
+  require contents.has(0)
+  claim not is_table_for(table, contents, timing)
+}
+
 pub fn pack(input: Path, timing: Timing, output: Path, section_size: Size) {
   require section_size > 0
   claim never uses files except [files.read, save_parts, save_with_guess]
