@@ -16,6 +16,7 @@
 3. The fast encoder writes exactly the bytes that the plain encoder does.
 4. A gap that fits in one byte takes one byte, and every other gap is written with the escape.
 5. A cue list with a mistake in it is refused, and the packed table that was there before is kept.
+   A NUL byte is a mistake wherever it is.
 6. A packed table that's cut short anywhere is refused, and never passes for a shorter show.
 7. If any one byte of a version 2 or 3 table is changed to any other value, `unpack` refuses the
    table and prints no cues.
@@ -40,7 +41,8 @@
 - If the disk fails just after the new table takes its name, `pack` keeps it but exits with 2.
 - Spaces, tabs and form feeds around a time are ignored.
 - A cue list of 2^56 lines or more is refused.
-- A cue list's lines end with LF or CR LF. A CR anywhere else is refused, even in a comment.
+- A cue list's lines end with LF or CR LF. A CR anywhere else is refused, even in a comment. A line
+  with a NUL and another mistake is refused for the NUL.
 - If another program writes into a cue list while `pack` reads it, so that it shrinks, grows or is
   rewritten, `pack` stops with exit code 2 and keeps the old table. Replacing the file doesn't
   disturb it.

@@ -15,8 +15,12 @@ pub table Mistake | message: LogLine {
   not_a_time      | "expected a start time in whole microseconds, from 0 to 2^63 - 1"
   out_of_order    | "this cue starts before the one above it"
   carriage_return | "lines have to end with LF or CR LF, and not with CR alone"
+  nul             | "this line has a NUL byte, so the list may be damaged"
   too_many_lines  | "a list has to have fewer than 2^56 lines"
 }
+
+// Where these have taken the place of line feeds, a comment would hide the cues after it.
+const cue_hiders = ascii_set("\0\r")
 
 pub fn CueList.new() -> CueList { CueList { times: [] } }
 
@@ -31,8 +35,9 @@ pub fn CueList.add_line(edit self, line: [u8]) fails Mistake {
   claim if fails mistake { found.mistake == some(mistake) } else { found.mistake is none }
   claim never panics
 
-  // In a file with such line endings, the first comment would hide every cue after it.
-  if line.has('\r') { fail :carriage_return }
+  if line.find_in(cue_hiders) is not none {
+    fail if line.has(0) { Mistake.nul } else { Mistake.carriage_return }
+  }
 
   digits = line.cut('#').0.trim()
   if digits.is_empty() { return }

@@ -69,18 +69,15 @@ test "any one wrong byte, at each place in a block" {
 }
 
 test "a comment can hold any byte but a NUL or a CR, at each place in a block" {
-  byte = u8(each(0..256))
-  lines = List.filled_by(12, i => "{1000 + i} #{"-".repeat(64)}-\n")
-  for at in 6..70 {
-    var text = copy lines.join("").bytes
-    text[5 * lines[0].size + at] = byte
-    (times, line_count, mistake) = outcome(text, true)
-    if byte is 0 | '\r' {
-      expect mistake is not none and line_count == 5
-    } else if byte != '\n' {
-      expect mistake is none and times == List.filled_by(12, i => Micros(1000 + i))
-    }
-  }
+  shift = each(0..block_size)
+  before = "{"1000\n".repeat(5)}1001 #{"-".repeat(shift)}"
+  after = "-\n{"1002\n".repeat(40)}"
+  others = List.filled_by(256, byte => u8(byte)).filter(byte => byte is not 0 | '\r' | '\n')
+  times = List<Micros>.filled(5, 1000)
+  expect outcome(concat([before, others, after]), true)
+    == (times + [1001] + List.filled(40, 1002), 46, none)
+  expect outcome(concat([before, [0], after]), true) == (times, 5, :nul)
+  expect outcome(concat([before, "\r", after]), true) == (times, 5, :carriage_return)
 }
 
 test "any list, with odd lines and mistakes" (size: u8) {

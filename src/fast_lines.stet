@@ -108,6 +108,7 @@ inline fn gather(text: [u8], start: Size, width: Width, edit gathered: Gathered)
     feeds = masks.bitmask_x64(k => block[k] == '\n')
     returns = masks.bitmask_x64(k => block[k] == '\r')
     spaces = masks.bitmask_x64(k => (block[k] == ' ') | (block[k] == '\t'))
+    nuls = masks.bitmask_x64(k => block[k] == 0)
     stops = feeds | returns | masks.bitmask_x64(k => block[k] == '#')
 
     time_ends = shifted(feeds, feeds_before, width + 1)
@@ -118,7 +119,7 @@ inline fn gather(text: [u8], start: Size, width: Width, edit gathered: Gathered)
     more_after_time = after_time & ~spaces & ~stops
     no_time_at_start = shifted(feeds, feeds_before, 1) & (stops | spaces)
     lone_returns = shifted(returns, returns_before, 1) & ~feeds
-    doubts = more_after_time | no_time_at_start | lone_returns
+    doubts = more_after_time | no_time_at_start | lone_returns | nuls
     prove every k in 0..64 {
       has_bit(doubts, k) == is_doubtful(text, start, width, at + k)
     }

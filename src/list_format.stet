@@ -35,6 +35,7 @@ spec fn first_line(text: [u8]) -> [u8] {
 spec fn line_reading(line: [u8], previous: Int) -> Reading {
   claim result.times.size <= result.lines <= 1 and every time in result.times { time >= previous }
 
+  if line.has(0) { return Reading { mistake: :nul } }
   if line.has('\r') { return Reading { mistake: :carriage_return } }
   digits = line[..line.find_or_end('#')].trim()
   if digits.size == 0 { return Reading { lines: 1 } }
@@ -66,7 +67,7 @@ pub proof fn written_time_is_read(
   spec time = value_of_digits(digits, 10)
 
   require are_spaces(indent), are_spaces(gap), digits.size > 0, are_digits(digits)
-  require comment.size == 0 or comment[0] == '#', not comment.has('\r')
+  require comment.size == 0 or comment[0] == '#', not comment.has('\r'), not comment.has(0)
   require previous <= time <= Int.max_value()
 
   claim line_reading(indent + digits + gap + comment, previous)
@@ -96,6 +97,18 @@ proof fn only_spaces_are_trimmed(text: [u8], start: Int, from: Int, end: Int) {
   require 0 <= start <= text.size, 0 <= from <= end <= text.size
   claim every i in start..spaces_from(text, start) { text[i] <= ' ' }
   claim every i in spaces_back(text, from, end)..end { text[i] <= ' ' }
+}
+
+// A NUL can't be skipped, wherever it is.
+pub proof fn nul_is_never_skipped(text: [u8], previous: Int) {
+  require text.has(0)
+  decreases text.size
+  claim reading(text, previous).mistake is not none
+
+  if not first_line(text).has(0) {
+    first = line_reading(first_line(text), previous)
+    nul_is_never_skipped(text[first_line_size(text)..], first.times.last() else previous)
+  }
 }
 
 // A list can be read in two parts, if it's cut where a line starts.

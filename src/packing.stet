@@ -55,6 +55,8 @@ pub proof fn every_cue_plays_on_time(contents: List<u8>, timing: Timing, table: 
 pub proof fn zeros_never_pass_for_a_show(contents: List<u8>, timing: Timing, table: [u8]) {
   require contents.has(0)
   claim not is_table_for(table, contents, timing)
+
+  cue_list.nul_is_never_skipped(contents[cut_at(contents, 0)..], 0)
 }
 
 pub fn pack(input: Path, timing: Timing, output: Path, section_size: Size) {

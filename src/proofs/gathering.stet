@@ -27,6 +27,7 @@ spec fn is_doubtful(text: [u8], start: Int, width: Width, at: Int) -> Bool {
   (follows_time(text, start, width, at) and not is_space(text, at) and not is_stop(text, at))
     or (is_byte(text, start, at - 1, '\n') and (is_stop(text, at) or is_space(text, at)))
     or (is_byte(text, start, at - 1, '\r') and not is_byte(text, start, at, '\n'))
+    or is_byte(text, start, at, 0)
 }
 
 // The first line feed from `from` on, or the text's size if there's none.
