@@ -2,8 +2,8 @@
 import sim
 import tasks
 import server/scenarios {
-  CommandResult, check_all_or_nothing, check_concurrent, read_file, read_file_bytes, run_command,
-  write_file,
+  CommandResult, check_all_or_nothing, check_concurrent, main_host, read_file, read_file_bytes,
+  run_command, write_file,
 }
 
 import crc
@@ -645,6 +645,22 @@ test "a list that changes while it's packed is never packed as a mix of old and 
       expect result == CommandResult { exit_code: 2, stderr }
       expect change is not none and table == "old".bytes
     }
+  })
+}
+
+test "a list whose export has paused is refused, and the old table is kept" with scenarios {
+  with_tool(() => {
+    main_host().run_function(() => {
+      export = io.open_to_write("export.txt")
+      export.add("0\n1504000\n")
+      result = run_command("pack export.txt -r 100 -o old.cue")
+      expect result.exit_code == 2 and result.stderr.contains("open for writing")
+      expect read_file("old.cue") == "old"
+      export.add("9000000\n")
+    })
+
+    expect run_command("pack export.txt -r 100 -o old.cue") == CommandResult {}
+    expect read_file_bytes("old.cue") == packed_show
   })
 }
 
