@@ -7,6 +7,7 @@ import server/scenarios {
 }
 
 import crc
+import file_details
 import io
 import ./cue_list { CueList, Mistake }
 import ./deltas
@@ -662,6 +663,44 @@ test "a list whose export has paused is refused, and the old table is kept" with
     expect run_command("pack export.txt -r 100 -o old.cue") == CommandResult {}
     expect read_file_bytes("old.cue") == packed_show
   })
+}
+
+test "whenever an export begins, and by whatever name it's read, half of it is never packed"
+    with scenarios {
+  before: List<Micros> = List.filled_by(4, i => 1_000_000 + 100_000 * i)
+  (name, section_size) = (each("show.txt", "link", "far/link", "hard"), each(16, 1000))
+  operation = each(1..=60)
+  with_sizes(Sizes { list_section: section_size }, () => main_host().run_function(() => {
+    write_file("show.txt", list_of(before))
+    write_file("show.cue", "old")
+    io.make_folders("far")
+    file_details.make_symlink("show.txt", "link")
+    file_details.make_symlink("../link", "far/link")
+    file_details.make_hard_link("show.txt", "hard")
+    _ = tasks.sleep(1s)
+
+    // The export's file stays open until the test ends.
+    (result, export) = sim.pause_at_file_operation(
+      operation,
+      1m,
+      () => run_command("pack {name} -r 100 -o show.cue"),
+      _ => main_host().run_function(() => begin_export("1050000\n1150000\n")),
+    )
+
+    if operation == 60 { expect export is none }  // So no operation was left out.
+    if result == CommandResult {} {
+      expect read_file_bytes("show.cue") == packed.pack(before, Rate.whole(100))
+    } else {
+      expect result.exit_code == 2 and export is not none and read_file("show.cue") == "old"
+      expect result.stderr.contains("open for writing") or result.stderr.contains("has changed")
+    }
+  }))
+}
+
+fn begin_export(text: Str) -> io.File {
+  file = io.open_to_write("show.txt") catch e { panic("{e}") }
+  file.write_at(0, text) catch e { panic("{e}") }
+  file
 }
 
 test "a list that's replaced while it's packed is read as the old one or the new" with scenarios {
