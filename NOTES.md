@@ -15,8 +15,8 @@
    packed: all of them, in the same order. So does every version 1 table that it wrote before.
 3. The fast encoder writes exactly the bytes that the plain encoder does.
 4. A gap that fits in one byte takes one byte, and every other gap is written with the escape.
-5. A cue list with a mistake in it is refused, and the packed table that was there before is kept.
-   A NUL byte is a mistake wherever it is.
+5. A cue list that has a mistake, or is known to be open for writing, is refused, and the packed
+   table that was there before is kept. A NUL byte is a mistake wherever it is.
 6. A packed table that's cut short anywhere is refused, and never passes for a shorter show.
 7. If any one byte of a version 2 or 3 table is changed to any other value, `unpack` refuses the
    table and prints no cues.
@@ -43,6 +43,8 @@
 - A cue list of 2^56 lines or more is refused.
 - A cue list's lines end with LF or CR LF. A CR anywhere else is refused, even in a comment. A line
   with a NUL and another mistake is refused for the NUL.
+- A list that's open for writing is refused for that, whatever it holds. That includes a descriptor
+  which `pack` itself inherits, as after `3>> show.txt`.
 - If another program writes into a cue list while `pack` reads it, so that it shrinks, grows or is
   rewritten, `pack` stops with exit code 2 and keeps the old table. Replacing the file doesn't
   disturb it.

@@ -2,6 +2,7 @@
 must not panic
 
 import io
+import system
 import ./cue_list
 import ./section { Section }
 import ./ticks { Timing }
@@ -10,6 +11,9 @@ const byte_order_mark: [u8; 3] = [0xef, 0xbb, 0xbf]
 
 // A cue list in a regular file, with its `stat` from before any of it was read.
 pub type ListFile { file: io.File, stat: io.Stat, pub readonly size: Size }
+
+// A program has the list open for writing, so it may not be finished.
+pub data BeingWritten {}
 
 // Whether every read of the file so far has agreed with these contents.
 pub spec fn ListFile.holds(self, contents: [u8]) -> Bool {
@@ -59,7 +63,28 @@ pub fn ListFile.open(path: Path) -> ListFile {
 
   file = io.open(path)
   stat = file.stat()
+
+  // This has to come after `stat`, which only shows the writes that begin later than it.
+  if has_writer(path) { fail BeingWritten {} }
   ListFile { size: file.size(), file, stat }
+}
+
+// False if the system can't tell.
+fn has_writer(path: Path) -> Bool {
+  claim never uses files except [io.is_open_for_writing, io.real_path, io.stat_no_follow]
+
+  answer = io.is_open_for_writing(own_name(path)) catch error {
+    // A file that can be read may have no name left, or none that this user can ask about.
+    if error.reason is :missing | :not_folder | :denied | :invalid { none } else { fail error }
+  }
+
+  answer == some(true)
+}
+
+// The system can't be asked about a file by way of a link, such as /dev/stdin.
+fn own_name(path: Path) -> Path {
+  if io.stat_no_follow(path)?.kind == some(:file) { return path }
+  system.any_path(io.real_path(path))
 }
 
 // This doesn't go by the file's size, which is 0 for some that the system makes as they're read.

@@ -6,6 +6,7 @@ import cli
 import io
 import ./bench
 import ./lines { Format }
+import ./list_file { BeingWritten }
 import ./listing
 import ./packed
 import ./packing
@@ -77,6 +78,7 @@ fn pack(input: Path, timing: Timing, output: Path, sizes: Sizes) -> u8 {
     return match e {
       BadLine(bad) => io.report(1, "cuepack: line {bad.number}: {bad.mistake.message}")
       TooLate(_) => io.report(1, "cuepack: the delay makes a cue due after 2^63 - 1 microseconds")
+      BeingWritten(_) => io.report(2, "cuepack: a program still has the cue list open for writing")
       io.Error(error) => fail error
     }
   }

@@ -5,6 +5,7 @@ import subprocess
 import sys
 
 PROGRAM = os.environ["PROGRAM"]
+REFUSAL = "cuepack: a program still has the cue list open for writing\n"
 
 if sys.platform != "linux":
     with open(os.environ["SKIP_FILE"], "w") as file:
@@ -49,8 +50,7 @@ for count in [500, 500_000]:
     for mode in ["a", "r+"]:
         with open("lists/show.txt", mode):
             for name, result in pack_by_each_name():
-                message = f'cuepack: "{name}": a program still has it open for writing\n'
-                assert result == (2, message, b"old"), (name, result[:2])
+                assert result == (2, REFUSAL, b"old"), (name, result[:2])
 
     with open("lists/show.txt"):
         for name, result in pack_by_each_name():
@@ -68,3 +68,6 @@ for count in [500, 500_000]:
     with open("gone.txt") as file:
         os.remove("gone.txt")
         assert pack("/dev/stdin", stdin=file) == packed
+
+# Nor about one that it makes as it's read.
+assert pack("/proc/sys/kernel/pid_max")[:2] == (0, "")
