@@ -68,6 +68,23 @@ test "a comment can hold control characters, and only a line feed ends it" with 
   })
 }
 
+test "a list with no cues is refused, and the old table is kept" with scenarios {
+  with_tool(() => {
+    write_file("empty.txt", "")
+    write_file("notes.txt", "# act one\r\n\r\n  # not timed yet\r\n")
+    result = run_command("pack {each("empty.txt", "notes.txt --delay 2000000")} -r 100 -o old.cue")
+    expect result.exit_code == 1 and result.stdout == "" and result.stderr.contains("no cues")
+    expect read_file("old.cue") == "old"
+  })
+}
+
+test "unpack lists a table that has no cues" with scenarios {
+  with_tool(() => {
+    expect unpack_bytes(concat(["CUE", [2, 100, 0, 0x18, 0x4b, 0x22, 0x66]]))
+      == CommandResult { stdout: "# 0 cues at 100 Hz\n# tick\tmicroseconds\n" }
+  })
+}
+
 test "pack won't overwrite its cue list" with scenarios {
   with_tool(() => {
     expect run_command("pack show.txt -r 100 -o ./show.txt").exit_code == 2

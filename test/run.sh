@@ -6,6 +6,19 @@ printf '0\n1504000  # house to half\n9000000\n' > show.txt
 "$PROGRAM" pack show.txt --rate 100 --out show.cue
 printf 'CUE\002\144\003\000\226\377\356\005\033\170\171\302' | cmp - show.cue
 
+# Neither a pipe from an export that failed nor closed standard input replaces that table.
+cp show.cue kept.cue
+expect_no_cues() {
+  code=0
+  "$PROGRAM" pack /dev/stdin --rate 100 --out show.cue 2> error.txt || code=$?
+  [ "$code" = 1 ] || { echo "no input exited with $code"; exit 1; }
+  grep -q 'no cues' error.txt
+  cmp kept.cue show.cue
+}
+
+false | expect_no_cues
+expect_no_cues <&-
+
 # The times depend on the machine, so this only checks that each size gets a row of figures.
 check_bench() {
   "$PROGRAM" bench --long-gaps "$1" > bench.txt
