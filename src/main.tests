@@ -248,6 +248,7 @@ test "a delay of 0 changes nothing, and nor does any delay of no cues" with scen
   })
 }
 
+const no_cues = "the list has no cues"
 const too_late: LogLine = "the delay makes a cue due after 2^63 - 1 microseconds"
 
 test "a cue can be due at 2^63 - 1 microseconds, and no later" with scenarios {
@@ -573,6 +574,27 @@ test "pack agrees with the plain version on delayed lists" (count: u8) with scen
   (text, options) = (list_of(times), "-r {rate} --delay {delay}")
   expect outcome_of(() => main_with(sizes), text, options)
     == outcome_of(() => plain_pack(rate, delay) catch _ { 2 }, text, options)
+}
+
+test "no list without cues is packed, whatever its length, its delay or the output" (count: u8)
+    with scenarios {
+  lines = List.filled_by(count % 64, _ => sim.one_of(["\n", " \t\r\n", "# 1500\n", "  # go\r\n"]))
+  text = sim.one_of(["", "\u{feff}"]) + lines.join("") + sim.one_of(["", " ", "# 7"])
+  delay = sim.one_of([0, 2_000_000, Int.max_value()])
+  command = "pack show.txt -r {any_rate()} --delay {delay} -o"
+  with_sizes(any_sizes(), () => {
+    write_file("show.txt", text)
+    write_file("old.cue", "old")
+    for output in ["old.cue", "no/such.cue", "/dev/stdout"] {
+      expect run_command("{command} {output}") == refusal(no_cues)
+    }
+
+    // A mistake is reported instead.
+    write_file("show.txt", "{text}\ngo")
+    expect run_command("{command} old.cue")
+      == refusal("line {lines.size + 2}: {Mistake.not_a_time.message}")
+    expect read_file("old.cue") == "old"
+  })
 }
 
 test "a delay hides no mistake, and is added once if a list opens with comments" (count: u8)
