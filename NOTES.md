@@ -15,8 +15,8 @@
    packed: all of them, in the same order. So does every version 1 table that it wrote before.
 3. The fast encoder writes exactly the bytes that the plain encoder does.
 4. A gap that fits in one byte takes one byte, and every other gap is written with the escape.
-5. A cue list that has a mistake, or is known to be open for writing, is refused, and the packed
-   table that was there before is kept. A NUL byte is a mistake wherever it is.
+5. A cue list that has a mistake or no cues, or is known to be open for writing, is refused, and the
+   packed table that was there before is kept. A NUL byte is a mistake wherever it is.
 6. A packed table that's cut short anywhere is refused, and never passes for a shorter show.
 7. If any one byte of a version 2 or 3 table is changed to any other value, `unpack` refuses the
    table and prints no cues.
@@ -32,7 +32,7 @@
   are plain digits, though a whole rate may have a `+` before it.
 - A video rate is known by its value, so `60000/2002` has the same timecodes as `29.97`.
 - Cues may share a time, or round to the same tick. Each is kept, with a delta of 0.
-- A list with no cues is valid, and packs to just a header and a checksum, whatever the delay.
+- Closed standard input is read as a list with no cues, so it gives exit code 1.
 - The limit of 2^63 - 1 microseconds is on when a cue is due, and not on when its tick plays. A list
   that's delayed past it and also has a mistake may be refused for either.
 - `pack` refuses an `--out` that is the cue list itself, or the terminal or socket that the list

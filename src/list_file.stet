@@ -45,6 +45,11 @@ pub spec fn cues_in(contents: [u8]) -> cue_list.Reading {
   cue_list.reading(contents[if contents.starts_with([0xef, 0xbb, 0xbf]) { 3 } else { 0 }..], 0)
 }
 
+// Whether the list has only blank lines and comments.
+pub spec fn has_no_cues(contents: [u8]) -> Bool {
+  cues_in(contents).mistake is none and cues_in(contents).times.size == 0
+}
+
 // Whether the section has the lines that start in start..end, or else stopped after a mistake.
 pub spec fn is_section(section: Section, contents: [u8], start: Int, end: Int) -> Bool {
   from = cut_at(contents, start)

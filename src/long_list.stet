@@ -4,9 +4,9 @@ must not panic
 import cores
 import ./cue_list
 import ./deltas
-import ./list_file { ListFile, cues_in, cut_at, is_section }
+import ./list_file { ListFile, cues_in, cut_at, has_no_cues, is_section }
 import ./output { Output }
-import ./section { BadLine, Progress, Section, TooLate }
+import ./section { BadLine, NoCues, Progress, Section, TooLate }
 import ./ticks { Timing, is_any_too_late, ticks_at }
 
 // A list that has more than one section.
@@ -27,13 +27,17 @@ pub fn LongList.pack<T: Output + Owned>(self, take out: T) -> (Size, T) {
       found = cues_in(contents)
       found.mistake is none
         and not is_any_too_late(found.times, @timing)
-        and result.0 == found.times.size
+        and 0 < result.0 == found.times.size
         and result.1.written() == out.written() + deltas.encoding(ticks_at(found.times, @timing), 0)
     }
   }
 
+  claim every contents: List<u8> {
+    if fails NoCues and @file.holds(contents) { has_no_cues(contents) }
+  }
+
   Joiner { progress, out: filled, .. } = take @join_sections(out)
-  (progress.count, filled)
+  (progress.final_count(), filled)
 }
 
 // The claims have the form of the fold's invariants, which can't be written in it. A proof knows

@@ -236,19 +236,14 @@ test "a show can be delayed to start at 01:00:00;00" with scenarios {
   })
 }
 
-test "a delay of 0 changes nothing, and nor does any delay of no cues" with scenarios {
+test "a delay of 0 changes nothing" with scenarios {
   with_tool(() => {
     expect run_command("pack show.txt -r 100 -o show.cue --delay 0") == CommandResult {}
     expect read_file_bytes("show.cue") == packed_show
-
-    write_file("show.txt", each("", "# no cues yet\n"))
-    delay = each(2_000_000, Int.max_value())
-    expect run_command("pack show.txt -r 100 -o show.cue --delay {delay}") == CommandResult {}
-    expect read_file_bytes("show.cue") == concat(["CUE", [2, 100, 0, 0x18, 0x4b, 0x22, 0x66]])
   })
 }
 
-const no_cues = "the list has no cues"
+const no_cues: LogLine = "the list has no cues"
 const too_late: LogLine = "the delay makes a cue due after 2^63 - 1 microseconds"
 
 test "a cue can be due at 2^63 - 1 microseconds, and no later" with scenarios {
@@ -495,6 +490,8 @@ fn plain_pack(rate: Rate, delay: Micros) -> u8 {
     return io.report(1, "cuepack: line {line_number}: {mistake.message}")
   }
 
+  if cues.times.is_empty() { return io.report(1, "cuepack: {no_cues}") }
+
   var due_times = List<Micros>()
   for time in cues.times {
     due_times.push(time.checked_add(delay) else return io.report(1, "cuepack: {too_late}"))
@@ -586,7 +583,7 @@ test "no list without cues is packed, whatever its length, its delay or the outp
     write_file("show.txt", text)
     write_file("old.cue", "old")
     for output in ["old.cue", "no/such.cue", "/dev/stdout"] {
-      expect run_command("{command} {output}") == refusal(no_cues)
+      expect run_command("{command} {output}") == refusal("{no_cues}")
     }
 
     // A mistake is reported instead.

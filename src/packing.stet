@@ -5,12 +5,12 @@ import crc
 import file_changes
 import io
 import ./cue_list
-import ./list_file { ListFile, cues_in, cut_at, is_section }
+import ./list_file { ListFile, cues_in, cut_at, has_no_cues, is_section }
 import ./long_list { LongList }
 import ./output { Draft, Dropped, Held, Output }
 import ./packed
 import ./rates { Rate }
-import ./section { BadLine, Progress, Section, TooLate }
+import ./section { BadLine, NoCues, Progress, Section, TooLate }
 import ./ticks { Timing, is_any_too_late, is_within_half_a_tick, ticks_at }
 
 // Whether the list has a cue, no mistake and no cue that's too late, and the table has each of its
@@ -78,8 +78,8 @@ pub fn pack(input: Path, timing: Timing, output: Path, section_size: Size) {
     }
   }
 
-  // A list that's read as one section is only refused for a mistake that it has, or for a cue that
-  // really is too late.
+  // A list that's read as one section is only refused for a mistake that it has, for a cue that
+  // really is too late, or if it really has no cues.
   claim every contents: List<u8> {
     if fails BadLine and LongList.pack never called and io.holds(input.display(), contents) {
       cues_in(contents).mistake is not none
@@ -89,6 +89,12 @@ pub fn pack(input: Path, timing: Timing, output: Path, section_size: Size) {
   claim every contents: List<u8> {
     if fails TooLate and LongList.pack never called and io.holds(input.display(), contents) {
       is_any_too_late(cues_in(contents).times, timing)
+    }
+  }
+
+  claim every contents: List<u8> {
+    if fails NoCues and LongList.pack never called and io.holds(input.display(), contents) {
+      has_no_cues(contents)
     }
   }
 
@@ -114,6 +120,7 @@ fn save_section(output: Path, section: Section) {
     if is_section(section, contents, 0, Size.largest()) {
       (not (fails BadLine) or cues_in(contents).mistake is not none)
         and (not (fails TooLate) or is_any_too_late(cues_in(contents).times, section.timing))
+        and (not (fails NoCues) or has_no_cues(contents))
     }
   } by {
     rest = contents[cut_at(contents, 0) + section.text.size..]
@@ -122,7 +129,7 @@ fn save_section(output: Path, section: Section) {
 
   var progress = Progress.new(section.timing)
   first_delta = progress.join(section)
-  save(output, section.timing.rate, progress.count, first_delta, section.deltas)
+  save(output, section.timing.rate, progress.final_count(), first_delta, section.deltas)
 }
 
 fn save(output: Path, rate: Rate, count: Size, first_deltas: [u8], other_deltas: [u8]) {
@@ -166,6 +173,7 @@ fn save_while_packing(list: LongList, output: Path) {
         }
         BadLine(bad_line) => fail bad_line
         TooLate(too_late) => fail too_late
+        NoCues(no_cues) => fail no_cues
         io.Error(error) => {
           // A mistake in the list is reported ahead of any trouble with the output.
           _ = list.pack(Dropped {})

@@ -15,6 +15,9 @@ pub data BadLine { number: Size, mistake: Mistake }
 // The delay would make a cue due after 2^63 - 1 microseconds.
 pub data TooLate {}
 
+// An export that failed at once leaves such a list, so it's never taken for a show.
+pub data NoCues {}
+
 data FirstCue { line: Size, time: Micros }
 
 // `deltas` has those of all the cues but the first, unless one is too late. A section ends at its
@@ -200,6 +203,12 @@ pub fn Progress.join(edit self, section: Section) -> List<u8> fails BadLine | To
   }
 
   bytes
+}
+
+// The number of cues, once every section has been joined.
+pub fn Progress.final_count(self) -> Size fails NoCues {
+  if @count == 0 { fail NoCues {} }
+  @count
 }
 
 // Where two sections meet, the delta is from the last cue of one to the first of the next.
