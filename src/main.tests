@@ -2,12 +2,13 @@
 import sim
 import tasks
 import server/scenarios {
-  CommandResult, check_all_or_nothing, check_concurrent, main_host, read_file, read_file_bytes,
-  run_command, write_file,
+  CommandResult, HostProcess, check_all_or_nothing, check_concurrent, main_host, read_file,
+  read_file_bytes, run_command, start_command, write_file,
 }
 
 import crc
 import file_details
+import file_trees
 import io
 import ./cue_list { CueList, Mistake }
 import ./deltas
@@ -618,6 +619,43 @@ test "whatever fails while a long list is packed, the output is old or new" with
 test "two runs that pack long lists to one file leave one whole table" with scenarios {
   with_tiny_sections(() => {
     check_concurrent("pack show.txt -r 25 -o old.cue", "pack show.txt -r 30 -o old.cue")
+  })
+}
+
+fn drafts_in(folder: Path) -> List<Text> {
+  names = main_host().run_function(() => io.list_names(folder) catch e { panic("{e}") })
+  names.filter(name => file_trees.is_unfinished(name))
+}
+
+// Starts a pack, and stops it once it has a draft that it hadn't before. Returns that draft's name.
+fn start_drafting(output: Str, folder: Path) -> (HostProcess, Text) {
+  before = drafts_in(folder)
+  process = start_command("pack show.txt -r 100 -o {output}")
+  while process.exit_code() is none {
+    if drafts_in(folder).first_where(name => not before.has(name)) is some(draft) {
+      process.signal(:stop)
+      return (process, draft)
+    }
+
+    _ = tasks.sleep(100us)
+  }
+
+  panic("it made no draft")
+}
+
+fn kill_all(processes: [HostProcess]) {
+  for process in processes {
+    process.signal(:kill)
+    expect process.wait_for_exit(1s) is not none
+  }
+}
+
+test "the next pack removes the drafts of two that were interrupted together" with scenarios {
+  with_tiny_sections(() => {
+    kill_all(List.filled_by(2, _ => start_drafting("old.cue", ".").0))
+    expect drafts_in(".").size == 2
+    expect run_command("pack show.txt -r 100 -o old.cue") == CommandResult {}
+    expect drafts_in(".") == []
   })
 }
 
