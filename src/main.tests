@@ -659,6 +659,40 @@ test "the next pack removes the drafts of two that were interrupted together" wi
   })
 }
 
+test "a pack removes every abandoned draft of its table, and nothing else" (count: u8)
+    with scenarios {
+  name = sim.one_of(["a.cue", ".a", "\u{e9}".repeat(125), "a".repeat(250)])
+  with_sizes(Sizes { list_section: sim.one_of([8, 1000]) }, () => {
+    write_file("show.txt", show)
+    write_file("out/.{name.first_bytes(9)}.notes", "mine")
+    main_host().run_function(
+      () => file_details.make_symlink_below(io.Folder.open_to_edit("."), "link", "out/{name}")
+    )
+    own = ["out/{name}", "link"]
+    others: List<Text> = ["out/a.cue.old", "out/a", "out/A.cue"]
+
+    var running = List<HostProcess>(), interrupted = List<HostProcess>(), kept = List<Text>()
+    for _ in 0..count % 6 {
+      output = if Sim.below(3) > 0 { sim.one_of(own) } else { sim.one_of(others) }
+      (process, draft) = start_drafting(output, "out")
+      is_running = Sim.below(3) == 0
+      if is_running { running.push(process) } else { interrupted.push(process) }
+      if is_running or others.has(output) { kept.push(draft) }
+    }
+
+    kill_all(interrupted)
+    expect run_command("pack show.txt -r 100 -o {sim.one_of(own)}") == CommandResult {}
+    expect drafts_in("out") == kept.sorted()
+    expect read_file("out/.{name.first_bytes(9)}.notes") == "mine"
+    for process in running {
+      process.signal(:cont)
+      expect process.wait_for_exit(1m) == 0
+    }
+
+    expect read_file_bytes("out/{name}") == packed_show
+  })
+}
+
 test "the header has the right size, however bad the guess at the count" with scenarios {
   with_sizes(Sizes { list_section: 64 }, () => {
     comments = "# no cues here\n".repeat(40)
