@@ -25,6 +25,7 @@
 9. A delay never loses, adds or reorders a cue.
 10. With no delay, or a delay of 0, `pack` writes the same bytes as it did before it had `--delay`,
     and is as fast.
+11. Removing drafts never disturbs a `pack` that's running, or any file but the table's own drafts.
 
 ## Other rules
 - A cue that's due exactly halfway between two ticks goes to the later one.
@@ -37,7 +38,8 @@
   that's delayed past it and also has a mistake may be refused for either.
 - `pack` refuses an `--out` that is the cue list itself, or the terminal or socket that the list
   comes from. It replaces any other file without asking.
-- A `pack` that's interrupted can leave a hidden draft beside `--out`. The next one removes it.
+- `pack` removes its table's abandoned drafts before it reads the list, so it does that even if the
+  list is then refused. It says nothing of a draft that it can't remove.
 - If the disk fails just after the new table takes its name, `pack` keeps it but exits with 2.
 - Spaces, tabs and form feeds around a time are ignored.
 - A cue list of 2^56 lines or more is refused.

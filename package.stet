@@ -2,7 +2,7 @@ stet 55 sha384:26ddffcae810c9e652173bd82c143449b901fbec22662ef3d37be99e9c436ea6b
 
 // All that this program may access. If its code needs more, stet check says what to add.
 limits src/main.stet
-  // A list that's named as /dev/stdin can be anywhere, and has to be asked about by its own name.
+  // Besides its arguments, pack looks up the file behind /dev/stdin, and lists the folder of --out.
   may read anything
   may edit $--out
   only src/list_file may use system.any_path

@@ -5,6 +5,7 @@ must be proved
 import cli
 import io
 import ./bench
+import ./drafts
 import ./lines { Format }
 import ./list_file { BeingWritten }
 import ./listing
@@ -57,7 +58,8 @@ data Sizes {
 
 fn pack(input: Path, timing: Timing, output: Path, sizes: Sizes) -> u8 {
   claim never panics
-  claim never uses files except [files.read, packing.pack]
+  claim never uses files except [files.read, drafts.remove_abandoned, packing.pack]
+  claim before drafts.remove_abandoned(beside) { beside == output }
   claim before packing.pack(from, timed, to) {
     from == input
       and timed == timing
@@ -76,6 +78,8 @@ fn pack(input: Path, timing: Timing, output: Path, sizes: Sizes) -> u8 {
     return cli.report(cli.invalid("cuepack", "--out would overwrite the cue list"))
   }
 
+  // This comes first, since the table may need the room.
+  drafts.remove_abandoned(output)
   packing.pack(input, timing, output, sizes.list_section) catch e {
     return match e {
       BadLine(bad) => io.report(1, "cuepack: line {bad.number}: {bad.mistake.message}")

@@ -661,7 +661,7 @@ test "the next pack removes the drafts of two that were interrupted together" wi
 
 test "a pack removes every abandoned draft of its table, and nothing else" (count: u8)
     with scenarios {
-  name = sim.one_of(["a.cue", ".a", "\u{e9}".repeat(125), "a".repeat(250)])
+  name = sim.one_of(["a.cue", ".A", "\u{c9}".repeat(125), "a".repeat(250)])
   with_sizes(Sizes { list_section: sim.one_of([8, 1000]) }, () => {
     write_file("show.txt", show)
     write_file("out/.{name.first_bytes(9)}.notes", "mine")

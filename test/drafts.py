@@ -5,6 +5,7 @@ import signal
 import subprocess
 
 PROGRAM = os.environ["PROGRAM"]
+LOOKALIKE = ".show.cue.0123456789abcdef.saving~"
 started = []
 
 
@@ -42,6 +43,7 @@ def has_bytes(draft):
 
 
 os.mkdir("out")
+open(f"out/{LOOKALIKE}", "w").close()
 os.symlink("out/show.cue", "link.cue")
 with open("show.txt", "w") as file:
     file.writelines(f" {second}000000\n" for second in range(2_000_000))
@@ -57,12 +59,12 @@ try:
 
         result = subprocess.run(command(output), capture_output=True, timeout=60)
         assert (result.returncode, result.stderr) == (0, b""), result
-        assert drafts() == {running_draft, other_draft}, drafts()
+        assert drafts() == {running_draft, other_draft, LOOKALIKE}, drafts()
 
         running.send_signal(signal.SIGCONT)
         assert running.wait(timeout=60) == 0
         subprocess.run(command("out/show.cue.old"), check=True)
-        assert sorted(os.listdir("out")) == ["show.cue", "show.cue.old"]
+        assert sorted(os.listdir("out")) == [LOOKALIKE, "show.cue", "show.cue.old"]
         subprocess.run(["cmp", "out/show.cue", "out/show.cue.old"], check=True)
 finally:
     for process in started:
