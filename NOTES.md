@@ -1,12 +1,10 @@
 # Notes
 
 ## Open questions
-- **Should a delay that isn't a whole number of ticks keep the table's gaps?** The ticket says that
-  the delay goes into the first delta and the gaps stay as they are, but that can break rule 1. At
-  100 Hz, cues at 0 and 4,000 both have tick 0. Delayed by 4,000, the first is still at tick 0, and
-  the second would play 0.8 of a tick early. So rule 1 is kept: each cue is rounded from the time
-  that it's due, and a gap can then differ by one tick. A delay of whole ticks changes only the
-  first delta. To always keep the gaps, other delays would have to be refused, or rule 1 loosened.
+- **May the program keep the right to read any file?** package.stet gives it that, and not just its
+  arguments, for two jobs: to ask whether the file behind `/dev/stdin` is open for writing, and to
+  list the folder of `--out` for drafts. Narrowing it again would give up both. The right to change
+  files is still for `--out` and its own drafts alone.
 
 ## Rules that must always hold
 1. At any rate, every cue plays within half a tick of its true time, however long the show. That's
@@ -36,15 +34,13 @@
 - Closed standard input is read as a list with no cues, so it gives exit code 1.
 - The limit of 2^63 - 1 microseconds is on when a cue is due, and not on when its tick plays. A list
   that's delayed past it and also has a mistake may be refused for either.
-- `pack` refuses an `--out` that is the cue list itself, or the terminal or socket that the list
-  comes from. It replaces any other file without asking.
+- `pack` refuses an `--out` that is the terminal that the list comes from.
 - `pack` removes its table's abandoned drafts before it reads the list, so it does that even if the
   list is then refused. It says nothing of a draft that it can't remove.
 - If the disk fails just after the new table takes its name, `pack` keeps it but exits with 2.
 - Spaces, tabs and form feeds around a time are ignored.
 - A cue list of 2^56 lines or more is refused.
-- A cue list's lines end with LF or CR LF. A CR anywhere else is refused, even in a comment. A line
-  with a NUL and another mistake is refused for the NUL.
+- A line with a NUL and another mistake is refused for the NUL.
 - A list that's open for writing is refused for that, whatever it holds. That includes a descriptor
   which `pack` itself inherits, as after `3>> show.txt`.
 - If another program writes into a cue list while `pack` reads it, so that it shrinks, grows or is

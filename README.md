@@ -16,11 +16,19 @@ That packs to 15 bytes, and prints each cue's tick and when that tick plays:
     150	1500000
     900	9000000
 
-A cue list has one start time on each line, in order, from 0 to 2^63 - 1. Blank lines are skipped,
-and `#` starts a comment, which isn't packed. A UTF-8 byte order mark is skipped at the very start of
-the list, and nowhere else. The exit code is 1 for a mistake in a list, a cue that's delayed too far
-or a damaged table, and 2 for a wrong argument, a file that can't be read or written, or one that
-another program writes into while it's being read. Standard output counts as a file, but if its
+A cue list has one start time on each line, in order, from 0 to 2^63 - 1, and has at least one.
+Blank lines are skipped, and `#` starts a comment, which isn't packed. Only LF ends a line, with or
+without a CR before it, so a form feed or U+2028 doesn't end a comment. A NUL byte or any other CR
+is a mistake, even in a comment. A UTF-8 byte order mark is skipped at the very start of the list,
+and nowhere else. `--out` replaces a file even if it isn't a table, unless it's the list's own file.
+
+| Exit code | Meaning |
+|-|-|
+| 1 | a mistake in a list, a list with no cues, a cue that's delayed too far, or a damaged table |
+| 2 | a wrong argument, a file that can't be read or written, a list that a program still has open for writing, or a file that's written into while it's being read |
+| 102 | memory, threads or open files ran out |
+
+A list that's refused leaves the old table as it was. Standard output counts as a file, but if its
 reader has gone, as after `| head`, the program ends quietly by SIGPIPE.
 
 ## Rates
@@ -68,8 +76,8 @@ is due that long after its listed time, so this example's ticks are 200, 350 and
 doesn't record the delay, and `unpack` lists the delayed ticks, with their times and timecodes.
 
 - The table is the one that you'd get by adding the delay to every line. A delay that's a whole
-  number of ticks changes only the first cue's delta. Any other can also change a gap by one tick,
-  because each cue goes to the tick that's nearest to when it's due.
+  number of ticks changes only the first cue's delta. Any other may also change a gap by one tick,
+  and isn't refused, because each cue stays within half a tick of when it's due.
 - If a cue would be due after 2^63 - 1 microseconds, `pack` exits with 1 and keeps the old table.
 - To start at timecode 01:00:00:00, use 3600000000 at a whole rate, and 3603600000 at a video rate.
   For 01:00:00;00 in drop timecode, use 3599996400.
@@ -77,13 +85,31 @@ doesn't record the delay, and `unpack` lists the delayed ticks, with their times
 ## Limits
 
 - A cue that starts before the one above it is a mistake, and the list is refused. It isn't sorted.
-- **A pipe whose writer dies packs as a shorter show.** A cue list doesn't mark its end, so `pack`
-  takes what came for the whole list, replaces the old table and exits with 0. To be safe, write the
-  list to a file, and pack that once its writer has succeeded.
+- **A file that was cut short packs as a shorter show, and so does a pipe whose writer dies.** A cue
+  list doesn't mark its end, so if a cue came, `pack` takes what came for the whole list, replaces
+  the old table and exits with 0. To be safe, write the list to a file, and pack that once its writer
+  has succeeded.
+- **`pack` can't always tell that a list is still open for writing,** and then packs what's there.
+  Only Linux can tell, and only of a file on a local disk that's your own, or anyone's if you're
+  root. A link is followed, as is `/dev/stdin` after `< show.txt`, unless the file has been deleted
+  or is in a folder that you can't enter. An export that closes the file between its writes isn't
+  seen either. A pipe, or a file that's only open for reading, is never refused for this.
 - A write into a file that's being read is noticed by the file's size and modification time. One
   that keeps both may be missed, and either command can then give a mix of old and new, and exit
   with 0. That takes a writer that maps the file or puts its time back, or a disk with a coarse
   clock, such as FAT. Replacing the file is always safe.
+- A terminal or serial port has to be in raw mode to receive a table unchanged.
+- A socket on standard input isn't read.
+
+## Drafts
+
+`pack` writes a hidden draft beside the table, and renames it once it's whole. For `show.cue`, that's
+`.show.cue.HASH.saving~` or `.show.cue.HASH-N.saving~`, where HASH is 16 hex digits. An interrupted
+`pack` can leave its draft. The next `pack` to the same file removes all such drafts, and leaves
+those of packs that are still running.
+
+A draft can stay if the next `pack` may not list the folder or remove the draft, or if the disk has
+no locks. It's safe to delete one whenever no `pack` to that table is running.
 
 ## The format
 
@@ -114,8 +140,8 @@ first, so the code uses that reversed. In unsigned 32-bit numbers:
 
 That gives `cbf43926` for the text `123456789`. It gives `c279781b` for the first example above, whose
 table is `43 55 45 02 64 03 00 96 ff ee 05 1b 78 79 c2`. At 29.97, the same list packs to
-`43 55 45 03 b0 ea 01 03 e9 07 00 2d e1 6d 0d 60 d2`. A list with no cues, at 100 Hz, packs to
-`43 55 45 02 64 00 18 4b 22 66`.
+`43 55 45 03 b0 ea 01 03 e9 07 00 2d e1 6d 0d 60 d2`. `pack` no longer writes a table with no cues,
+but `unpack` still lists one, such as `43 55 45 02 64 00 18 4b 22 66`.
 
 A table is damaged if its checksum is wrong. A right one excuses nothing: the rate has to be in
 range, and exactly the stated number of deltas has to fill the space up to the checksum. In version
@@ -154,7 +180,8 @@ of up to 16 digits, and several times slower on indented ones, or with a blank l
 table is held in memory if either command reads from a pipe, or if `--out` is a pipe or a link.
 Each line of a list is held whole, so a file with no line feeds takes its own size in memory.
 
-A delay takes no more memory, and about the same time.
+A delay takes no more memory, and about the same time. Looking for drafts takes about 0.02 s for each
+100,000 files in the table's folder.
 
 Fractional rates and timecodes take plainer code, and no more memory. On 50 million cues at 29.97,
 `pack` took 0.26 s. With the listing thrown away, `unpack` took 1 s, or 2 s with timecodes, against
@@ -166,13 +193,14 @@ These rules are proved of the code that the commands run, for every rate, every 
 of up to 2^48 bytes, unless memory runs out. All but the last two suppose that no other program
 writes into the file while it's read. Such a write isn't always noticed: see [Limits](#limits).
 
-- **Reading a list.** A time is read as it's written, whatever spaces or comment go with it, and no
-  digit before a `#` is ignored. A long list is read in pieces, and no line is lost or read twice
-  where two meet.
-- **Packing.** `pack` saves a table only if the list has no mistake, and no cue that's due after
-  2^63 - 1 microseconds. The table has the rate and every cue, in order, each within half a tick of
-  its listed time plus the delay. A delta up to 254 takes one byte, and every larger one is written
-  with the escape. The table ends with the CRC-32 of all before it.
+- **Reading a list.** A time is read as it's written, whatever spaces go with it, or comment
+  without a NUL or a CR, and no digit before a `#` is ignored. A long list is read in pieces, and no
+  line is lost or read twice where two meet.
+- **Packing.** `pack` saves a table only if the list has at least one cue, no NUL byte or other
+  mistake, and no cue that's due after 2^63 - 1 microseconds. The table has the rate and every cue,
+  in order, each within half a tick of its listed time plus the delay. A delta up to 254 takes one
+  byte, and every larger one is written with the escape. The table ends with the CRC-32 of all
+  before it.
 - **Delay.** A delay that's a whole number of ticks changes no gap between cues, and any other
   changes none by more than one tick.
 - **Unpacking.** A table that `pack` saved gives back its exact rate and the same ticks in the same
@@ -204,8 +232,8 @@ The proofs leave out these things.
   in listing.stet. That the file or standard output then has those bytes and no others is only
   tested.
 - **That a good long list is accepted.** A list from a pipe, or in a file of up to 4 MiB, is proved
-  to be refused for a mistake or for its delay only when there's cause. For a longer file, that's
-  only tested.
+  to be refused for a mistake, for its delay or for having no cues only when there's cause. For a
+  longer file, that's only tested.
 - **Stet's library.** The proofs trust it to read files, to work out a CRC-32 and to join the cores'
   work in order. That its CRC-32 is the same as zlib's is tested.
 
@@ -216,11 +244,15 @@ Besides the gaps that are named above:
 - The wording of errors, which mistake or damage is named, and the number of its line or cue.
 - That the warning for version 1 reaches standard error, and that a whole version 2 or 3 table puts
   nothing there.
-- That a mistake in the list, or too long a delay, keeps the old output file, and that a kill, a
-  power cut or a failing disk leaves either the old file or the whole new one.
+- That a refused list keeps the old output file, and that a kill, a power cut or a failing disk
+  leaves either the old file or the whole new one.
+- That a list which is open for writing is refused, by whatever name it's reached, and that one which
+  isn't is packed.
 - That a list or a table that shrinks, grows or is rewritten while it's read is refused, except that
   a table of up to 1 MiB is read again. That's checked at run time, by the file's size and
-  modification time, so it can miss a write that had begun before the file was opened.
+  modification time, so `unpack` can miss a write that had begun before it opened the file. So can
+  `pack`, where it can't tell that the list is open for writing.
+- That abandoned drafts are removed, and that running packs' drafts and other files aren't.
 - Runs that use the same files at the same time.
 - That with no delay, or a delay of 0, tables have the bytes that they had before there was one.
 - Which rates each style of timecode suits.
