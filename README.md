@@ -100,6 +100,8 @@ doesn't record the delay, and `unpack` lists the delayed ticks, with their times
   clock, such as FAT. Replacing the file is always safe.
 - A terminal or serial port has to be in raw mode to receive a table unchanged.
 - A socket on standard input isn't read.
+- The program may read any file, so that `pack` can look up the file behind `/dev/stdin` and list the
+  folder of `--out`, but it may change only `--out` and its drafts.
 
 ## Drafts
 
