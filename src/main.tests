@@ -37,6 +37,34 @@ test "pack writes the table" with scenarios {
   })
 }
 
+test "a list may have a byte order mark, blank lines, indents and leading zeros" with scenarios {
+  with_tool(() => {
+    write_file("show.txt", "\u{feff} 5000\r\n\r\n\t5000 # with it\r\n14999\r\n2555000\n05095000")
+    expect run_command("pack show.txt --rate 100 --out show.cue") == CommandResult {}
+    expect run_command("unpack show.cue") == CommandResult {
+      stdout: """
+        # 5 cues at 100 Hz
+        # tick\tmicroseconds
+        1\t10000
+        1\t10000
+        1\t10000
+        256\t2560000
+        510\t5100000
+
+        """,
+    }
+  })
+}
+
+test "a CR that ends a comment is a mistake, and the old table is kept" with scenarios {
+  with_tool(() => {
+    write_file("mac.txt", "0\n# act one\r1504000\r")
+    expect run_command("pack mac.txt --rate 100 --out old.cue")
+      == refusal("line 2: lines have to end with LF or CR LF, and not with CR alone")
+    expect read_file("old.cue") == "old"
+  })
+}
+
 test "a mistake is reported with its line, and the old table is kept" with scenarios {
   with_tool(() => {
     write_file("bad.txt", "# Act 1\n20\n\n10\n")
@@ -88,7 +116,8 @@ test "unpack lists a table that has no cues" with scenarios {
 
 test "pack won't overwrite its cue list" with scenarios {
   with_tool(() => {
-    expect run_command("pack show.txt -r 100 -o ./show.txt").exit_code == 2
+    result = run_command("pack show.txt -r 100 -o ./show.txt")
+    expect result.exit_code == 2 and result.stdout == "" and result.stderr.contains("overwrite")
     expect read_file("show.txt") == show
   })
 }
@@ -164,6 +193,28 @@ test "a video table is listed in either style of timecode" with scenarios {
       "17982\t599999400\t00:09:59:12",
       "107892\t3599996400\t00:59:56:12",
     ])
+  })
+}
+
+test "a fraction that reduces to a video rate has its timecodes" with scenarios {
+  with_tool(() => {
+    write_file("show.txt", "60043317\n60060000\n599999400\n")
+    expect run_command("pack show.txt --rate 120000/2002 --out show.cue") == CommandResult {}
+    expect run_command("unpack show.cue --timecode drop") == timecode_listing("60000/1001", [
+      "3599\t60043317\t00:00:59;59",
+      "3600\t60060000\t00:01:00;04",
+      "35964\t599999400\t00:10:00;00",
+    ])
+  })
+}
+
+test "a version 1 table is listed in timecode too, with its warning" with scenarios {
+  with_tool(() => {
+    write_file("old.cue", concat(["CUE", [1, 25, 1, 65]]))
+    expect run_command("unpack old.cue --timecode non-drop") == CommandResult {
+      stdout: "# 1 cue at 25 Hz\n# tick\tmicroseconds\ttimecode\n65\t2600000\t00:00:02:15\n",
+      stderr: warning,
+    }
   })
 }
 
