@@ -6,7 +6,6 @@ import server/scenarios {
   read_file_bytes, run_command, start_command, write_file,
 }
 
-import crc
 import file_details
 import file_trees
 import io
@@ -68,10 +67,8 @@ test "a CR that ends a comment is a mistake, and the old table is kept" with sce
 test "a mistake is reported with its line, and the old table is kept" with scenarios {
   with_tool(() => {
     write_file("bad.txt", "# Act 1\n20\n\n10\n")
-    expect run_command("pack bad.txt -r 100 -o old.cue") == CommandResult {
-      exit_code: 1,
-      stderr: "cuepack: line 4: this cue starts before the one above it\n",
-    }
+    expect run_command("pack bad.txt -r 100 -o old.cue")
+      == refusal("line 4: this cue starts before the one above it")
 
     expect read_file("old.cue") == "old"
   })
@@ -268,9 +265,8 @@ test "a delay of whole ticks changes only the first delta" with scenarios {
   with_tool(() => {
     expect run_command("pack show.txt --rate 100 --out show.cue --delay 2000000")
       == CommandResult {}
-    var table = concat(["CUE", [2, 100, 3, 0xc8, 0x96, 0xff, 0xee, 0x05]])
-    table.put_le32(crc.crc32(0, table))
-    expect read_file_bytes("show.cue") == table
+    expect read_file_bytes("show.cue")
+      == packed.with_crc(['C', 'U', 'E', 2, 100, 3, 0xc8, 0x96, 0xff, 0xee, 0x05])
     expect run_command("unpack show.cue") == CommandResult {
       stdout: "# 3 cues at 100 Hz\n# tick\tmicroseconds\n200\t2000000\n350\t3500000\n1100\t11000000\n",
     }
@@ -347,15 +343,11 @@ test "unpack prints each tick and its time" with scenarios {
 test "unpack prints no cues from a damaged table" with scenarios {
   with_tool(() => {
     write_file("short.cue", version_1_show[..8])
-    expect run_command("unpack short.cue") == CommandResult {
-      exit_code: 1,
-      stderr: "cuepack: the header's count of cues is 3, but the table has 2\n",
-    }
+    expect run_command("unpack short.cue")
+      == refusal("the header's count of cues is 3, but the table has 2")
 
-    expect run_command("unpack show.txt") == CommandResult {
-      exit_code: 1,
-      stderr: "cuepack: this isn't a packed cue table of version 1, 2 or 3\n",
-    }
+    expect run_command("unpack show.txt")
+      == refusal("this isn't a packed cue table of version 1, 2 or 3")
   })
 }
 
@@ -400,9 +392,7 @@ const warning =
   "cuepack: warning: this version 1 table has no checksum, so damage may go unnoticed\n"
 
 fn plain_unpack(bytes: [u8], style: Style? = none) -> CommandResult {
-  unpacked = packed.unpack(bytes) catch damage {
-    return CommandResult { exit_code: 1, stderr: "cuepack: {damage}\n" }
-  }
+  unpacked = packed.unpack(bytes) catch damage { return refusal("{damage}") }
 
   timecode = if style is some(asked) {
     some(Timecode.of(asked, unpacked.rate) else return unsuited(asked, "{unpacked.rate}"))
@@ -431,7 +421,7 @@ test "unpack agrees with the plain version, on whole and damaged tables" (count:
 
   // Damage that comes before the checksum is worked out has to be found by the other rules.
   is_checksum_right = Sim.below(3) > 0
-  if version > 1 and not is_checksum_right { bytes.put_le32(crc.crc32(0, bytes)) }
+  if version > 1 and not is_checksum_right { bytes = packed.with_crc(bytes) }
   at = Sim.below(bytes.size)
   match Sim.below(6) {
     0 => bytes.truncate(at)
@@ -441,7 +431,7 @@ test "unpack agrees with the plain version, on whole and damaged tables" (count:
     else => {}
   }
 
-  if version > 1 and is_checksum_right { bytes.put_le32(crc.crc32(0, bytes)) }
+  if version > 1 and is_checksum_right { bytes = packed.with_crc(bytes) }
   with_sizes(any_sizes(), () => {
     write_file("show.cue", bytes)
     expect run_command("unpack show.cue") == plain_unpack(bytes)
@@ -484,9 +474,8 @@ test "a version 2 table is listed only if its checksum is right" with scenarios 
 test "a version 3 header is read with each number as wide as it can be" with scenarios {
   with_short_and_long_tables(() => {
     padding = concat([List.filled(8, u8(0x80)), [0]])
-    var bytes = concat(["CUE", [3, 0x80 + 25], padding, [0x81], padding, [0x82], padding, [5]])
-    bytes.put_le32(crc.crc32(0, bytes))
-    expect unpack_bytes(bytes)
+    bytes = concat(["CUE", [3, 0x80 + 25], padding, [0x81], padding, [0x82], padding, [5]])
+    expect unpack_bytes(packed.with_crc(bytes))
       == CommandResult { stdout: "# 1 cue at 25/2 Hz\n# tick\tmicroseconds\n5\t400000\n" }
   })
 }
@@ -761,10 +750,8 @@ test "a long list's mistake is reported, and nothing written, whatever the outpu
   with_tiny_sections(() => {
     write_file("show.txt", "{show}\n10\n")
     output = each("old.cue", "no/such.cue", "/dev/stdout")
-    expect run_command("pack show.txt -r 100 -o {output}") == CommandResult {
-      exit_code: 1,
-      stderr: "cuepack: line 5: this cue starts before the one above it\n",
-    }
+    expect run_command("pack show.txt -r 100 -o {output}")
+      == refusal("line 5: this cue starts before the one above it")
 
     expect read_file("old.cue") == "old"
   })
@@ -772,6 +759,21 @@ test "a long list's mistake is reported, and nothing written, whatever the outpu
 
 // Lines of one width, so that a mix of two lists would pass for a list.
 fn list_of(times: [Micros]) -> Text { times.map(time => "{time}\n").join("") }
+
+// Runs the command, and makes the change just before one of its file operations. The test is
+// repeated for each of them. Also returns the change's result, or none if the command ended first.
+fn run_with_change<T>(
+  command: Str,
+  operation_limit: Int,
+  change: concurrent fn() -> T,
+) -> (CommandResult, T?) {
+  operation = each(1..=operation_limit)
+  _ = tasks.sleep(1s)  // So the change gives its file a later modification time.
+  (result, changed) =
+    sim.pause_at_file_operation(operation, 1m, () => run_command(command), _ => change())
+  if operation == operation_limit { expect changed is none }  // So no operation was left out.
+  (result, changed)
+}
 
 test "a list that changes while it's packed is never packed as a mix of old and new"
     with scenarios {
@@ -783,19 +785,14 @@ test "a list that changes while it's packed is never packed as a mix of old and 
     else => before.map(time => time / 2 + 500_000)  // a mix would seem to have a mistake
   }
 
-  (section_size, operation) = (each(16, 1000), each(1..=60))
-  with_sizes(Sizes { list_section: section_size }, () => {
+  with_sizes(Sizes { list_section: each(16, 1000) }, () => {
     write_file("show.txt", list_of(before))
     write_file("show.cue", "old")
-    _ = tasks.sleep(1s)
-    (result, change) = sim.pause_at_file_operation(
-      operation,
-      1m,
-      () => run_command("pack show.txt -r 100 -o show.cue"),
-      _ => write_file("show.txt", list_of(after)),
+    (result, change) = run_with_change(
+      "pack show.txt -r 100 -o show.cue",
+      60,
+      () => write_file("show.txt", list_of(after)),
     )
-
-    if operation == 60 { expect change is none }  // So no operation was left out.
     table = read_file_bytes("show.cue")
     if result == CommandResult {} {
       expect table == packed.pack(before, Rate.whole(100))
@@ -828,7 +825,6 @@ test "whenever an export begins, and by whatever name it's read, half of it is n
     with scenarios {
   before: List<Micros> = List.filled_by(4, i => 1_000_000 + 100_000 * i)
   (name, section_size) = (each("show.txt", "link", "far/link", "hard"), each(16, 1000))
-  operation = each(1..=60)
   with_sizes(Sizes { list_section: section_size }, () => main_host().run_function(() => {
     write_file("show.txt", list_of(before))
     write_file("show.cue", "old")
@@ -836,17 +832,13 @@ test "whenever an export begins, and by whatever name it's read, half of it is n
     file_details.make_symlink("show.txt", "link")
     file_details.make_symlink("../link", "far/link")
     file_details.make_hard_link("show.txt", "hard")
-    _ = tasks.sleep(1s)
 
     // The export's file stays open until the test ends.
-    (result, export) = sim.pause_at_file_operation(
-      operation,
-      1m,
-      () => run_command("pack {name} -r 100 -o show.cue"),
-      _ => main_host().run_function(() => begin_export("1050000\n1150000\n")),
+    (result, export) = run_with_change(
+      "pack {name} -r 100 -o show.cue",
+      60,
+      () => main_host().run_function(() => begin_export("1050000\n1150000\n")),
     )
-
-    if operation == 60 { expect export is none }  // So no operation was left out.
     if result == CommandResult {} {
       expect read_file_bytes("show.cue") == packed.pack(before, Rate.whole(100))
     } else {
@@ -878,7 +870,7 @@ test "a byte order mark is skipped at the start of a list, and nowhere else" wit
 
     write_file("show.txt", concat([mark, "5000\n", mark, "6000\n"]))
     expect run_command("pack show.txt -r 1000 -o show.cue")
-      == CommandResult { exit_code: 1, stderr: "cuepack: line 2: {Mistake.not_a_time.message}\n" }
+      == refusal("line 2: {Mistake.not_a_time.message}")
   })
 }
 
@@ -886,18 +878,9 @@ test "a table that's rewritten while it's printed gives only the start of one li
     with scenarios {
   before = packed.pack(List.filled_by(16, i => 100_000 * i), Rate.whole(100))
   after = packed.pack(List.filled_by(each(8, 16, 24), i => 200_000 * i), Rate.whole(100))
-  operation = each(1..=70)
   with_sizes(Sizes { held_table: 0, table_piece: 8, listing_block: 32 }, () => {
     write_file("show.cue", before)
-    _ = tasks.sleep(1s)
-    (result, change) = sim.pause_at_file_operation(
-      operation,
-      1m,
-      () => run_command("unpack show.cue"),
-      _ => write_file("show.cue", after),
-    )
-
-    if operation == 70 { expect change is none }  // So no operation was left out.
+    (result, change) = run_with_change("unpack show.cue", 70, () => write_file("show.cue", after))
     if result.exit_code == 0 {
       expect result == plain_unpack(before) or result == plain_unpack(after)
     } else {
@@ -913,18 +896,9 @@ test "a short table that's rewritten while it's read is printed as the old one o
   before = packed.pack(List.filled_by(16, i => 100_000 * i), Rate.whole(100))
   after =
     packed.pack(List.filled_by(each(8, 16, 24), i => 200_000 * i), Rate.whole(each(100, 10_000)))
-  operation = each(1..=12)
   with_tool(() => {
     write_file("show.cue", before)
-    _ = tasks.sleep(1s)
-    (result, change) = sim.pause_at_file_operation(
-      operation,
-      1m,
-      () => run_command("unpack show.cue"),
-      _ => write_file("show.cue", after),
-    )
-
-    if operation == 12 { expect change is none }  // So no operation was left out.
+    (result, change) = run_with_change("unpack show.cue", 12, () => write_file("show.cue", after))
     expect result == plain_unpack(before) or result == plain_unpack(after)
   })
 }

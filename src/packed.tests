@@ -1,3 +1,5 @@
+pub fn with_crc(bytes: [u8]) -> List<u8> { concat([bytes, crc.crc32(0, bytes).le_bytes()]) }
+
 test "the format, worked by hand" {
   expect pack([], Rate.whole(100)) == ['C', 'U', 'E', 2, 100, 0, 0x18, 0x4b, 0x22, 0x66]
   expect pack([0, 1_500, 301_600], Rate.whole(1000))
@@ -69,8 +71,6 @@ test "a failure says what's wrong" {
   expect unpack(['C', 'U', 'E', 1, 25, 2, 9]) fails :wrong_count(2, 1)
   expect unpack(['C', 'U', 'E', 1, 25, 1, 9, 9]) fails :wrong_count(1, 2)
 }
-
-fn with_crc(bytes: [u8]) -> List<u8> { concat([bytes, crc.crc32(0, bytes).le_bytes()]) }
 
 test "a checksum that's missing or wrong is damage" {
   expect unpack(['C', 'U', 'E', 2, 100, 0, 0x18, 0x4b, 0x22, 0x66]).ticks == []

@@ -1,4 +1,3 @@
-import crc
 import sim
 import ./packed
 import ./rates { Rate, WholeRate }
@@ -16,9 +15,7 @@ fn pack_in_sections(lines: [Text], rate: Rate) -> List<u8> {
     body.extend(section.deltas)
   }
 
-  var table = packed.header_bytes(rate, progress.count) + body
-  table.put_le32(crc.crc32(0, table))
-  table
+  packed.with_crc(packed.header_bytes(rate, progress.count) + body)
 }
 
 fn pack_plainly(lines: [Text], rate: Rate) -> List<u8> {
