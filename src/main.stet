@@ -49,7 +49,7 @@ BenchOptions is cli.Cli { long_gaps as "--long-gaps PERCENT" }
 type PieceSize = Size where it > 0
 
 // How many bytes are handled at a time. These change no answer, and the tests make them tiny.
-data Sizes {
+pub data Sizes {
   list_section: PieceSize = 1 << 22,   // what one core packs
   held_table: Size = 1 << 20,          // a table up to this size is read just once
   table_piece: PieceSize = 1 << 17,    // what one core checks

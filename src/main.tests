@@ -1,21 +1,15 @@
 // These tests run the real main on a simulated machine.
 import sim
-import tasks
-import server/scenarios {
-  CommandResult, HostProcess, check_all_or_nothing, check_concurrent, main_host, read_file,
-  read_file_bytes, run_command, start_command, write_file,
-}
+import server/scenarios { CommandResult, read_file, read_file_bytes, run_command, write_file }
 
-import file_details
-import file_trees
 import io
 import ./cue_list { CueList, Mistake }
 import ./deltas
 import ./ticks { micros_at }
 
-const show = "# Act 1\r\n0\r\n1504000  # house to half\r\n9000000"
+pub const show = "# Act 1\r\n0\r\n1504000  # house to half\r\n9000000"
 
-const packed_show: [u8; 15] = [
+pub const packed_show: [u8; 15] = [
   'C', 'U', 'E', 2, 100, 3, 0, 150, 255, 0xee, 0x05, 0x1b, 0x78, 0x79, 0xc2,
 ]
 
@@ -25,7 +19,7 @@ const version_3_show: [u8; 17] = [
 
 const version_1_show: [u8; 11] = ['C', 'U', 'E', 1, 100, 3, 0, 150, 255, 0xee, 0x05]
 
-fn with_tool(scene: fn()) {
+pub fn with_tool(scene: fn()) {
   scenarios.run(main, autostart: false, files: [("show.txt", show), ("old.cue", "old")], scene)
 }
 
@@ -327,10 +321,6 @@ test "a delay that's negative, too large or not whole exits with 2" with scenari
   })
 }
 
-test "whatever fails, the output is the old table or the new one" with scenarios {
-  with_tool(() => check_all_or_nothing("pack show.txt -r 100 -o old.cue"))
-}
-
 test "unpack prints each tick and its time" with scenarios {
   with_tool(() => {
     write_file("show.cue", packed_show)
@@ -351,18 +341,8 @@ test "unpack prints no cues from a damaged table" with scenarios {
   })
 }
 
-test "a table that's being replaced is read whole, as the old one or the new" with scenarios {
-  with_tool(() => {
-    write_file("show.cue", packed_show)
-    check_concurrent(
-      "pack show.txt -r 25 -o show.cue",
-      each("unpack show.cue", "pack show.txt -r 30 -o show.cue"),
-    )
-  })
-}
-
-// The tests below use tiny pieces, so that a short file takes the paths that a long one does.
-fn with_sizes(sizes: Sizes, scene: fn()) {
+// With tiny sizes, a short file takes the paths that a long one does.
+pub fn with_sizes(sizes: Sizes, scene: fn()) {
   scenarios.run(() => main_with(sizes), autostart: false, scene)
 }
 
@@ -391,7 +371,7 @@ fn any_times(count: Size) -> List<Micros> {
 const warning =
   "cuepack: warning: this version 1 table has no checksum, so damage may go unnoticed\n"
 
-fn plain_unpack(bytes: [u8], style: Style? = none) -> CommandResult {
+pub fn plain_unpack(bytes: [u8], style: Style? = none) -> CommandResult {
   unpacked = packed.unpack(bytes) catch damage { return refusal("{damage}") }
 
   timecode = if style is some(asked) {
@@ -509,14 +489,6 @@ test "no cue is printed from a table with a flipped bit, a cut or an added byte"
       expect result.exit_code == 1 and result.stdout == ""
       if at >= header_size { expect result.stderr.contains("checksum") }
     }
-  })
-}
-
-test "a long table that's being replaced is read as the old one or the new" with scenarios {
-  with_sizes(Sizes { held_table: 0, table_piece: 3, listing_block: 32 }, () => {
-    write_file("show.txt", show)
-    write_file("show.cue", packed_show)
-    check_concurrent("pack show.txt -r 25 -o show.cue", "unpack show.cue")
   })
 }
 
@@ -644,92 +616,11 @@ test "a delay hides no mistake, and is added once if a list opens with comments"
     == outcome_of(() => plain_pack(rate, delay) catch _ { 2 }, text, options)
 }
 
-fn with_tiny_sections(scene: fn()) {
+pub fn with_tiny_sections(scene: fn()) {
   with_sizes(Sizes { list_section: 8 }, () => {
     write_file("show.txt", show)
     write_file("old.cue", "old")
     scene()
-  })
-}
-
-test "whatever fails while a long list is packed, the output is old or new" with scenarios {
-  with_tiny_sections(() => check_all_or_nothing("pack show.txt -r 100 -o old.cue"))
-}
-
-test "two runs that pack long lists to one file leave one whole table" with scenarios {
-  with_tiny_sections(() => {
-    check_concurrent("pack show.txt -r 25 -o old.cue", "pack show.txt -r 30 -o old.cue")
-  })
-}
-
-fn drafts_in(folder: Path) -> List<Text> {
-  names = main_host().run_function(() => io.list_names(folder) catch e { panic("{e}") })
-  names.filter(name => file_trees.is_unfinished(name))
-}
-
-// Starts a pack, and stops it once it has a draft that it hadn't before. Returns that draft's name.
-fn start_drafting(output: Str, folder: Path) -> (HostProcess, Text) {
-  before = drafts_in(folder)
-  process = start_command("pack show.txt -r 100 -o {output}")
-  while process.exit_code() is none {
-    if drafts_in(folder).first_where(name => not before.has(name)) is some(draft) {
-      process.signal(:stop)
-      return (process, draft)
-    }
-
-    _ = tasks.sleep(100us)
-  }
-
-  panic("it made no draft")
-}
-
-fn kill_all(processes: [HostProcess]) {
-  for process in processes {
-    process.signal(:kill)
-    expect process.wait_for_exit(1s) is not none
-  }
-}
-
-test "the next pack removes the drafts of two that were interrupted together" with scenarios {
-  with_tiny_sections(() => {
-    kill_all(List.filled_by(2, _ => start_drafting("old.cue", ".").0))
-    expect drafts_in(".").size == 2
-    expect run_command("pack show.txt -r 100 -o old.cue") == CommandResult {}
-    expect drafts_in(".") == []
-  })
-}
-
-test "a pack removes every abandoned draft of its table, and nothing else" (count: u8)
-    with scenarios {
-  name = sim.one_of(["a.cue", ".A", "\u{c9}".repeat(125), "a".repeat(250)])
-  with_sizes(Sizes { list_section: sim.one_of([8, 1000]) }, () => {
-    write_file("show.txt", show)
-    write_file("out/.{name.first_bytes(9)}.notes", "mine")
-    main_host().run_function(
-      () => file_details.make_symlink_below(io.Folder.open_to_edit("."), "link", "out/{name}")
-    )
-    own = ["out/{name}", "link"]
-    others: List<Text> = ["out/a.cue.old", "out/a", "out/A.cue"]
-
-    var running = List<HostProcess>(), interrupted = List<HostProcess>(), kept = List<Text>()
-    for _ in 0..count % 6 {
-      output = if Sim.below(3) > 0 { sim.one_of(own) } else { sim.one_of(others) }
-      (process, draft) = start_drafting(output, "out")
-      is_running = Sim.below(3) == 0
-      if is_running { running.push(process) } else { interrupted.push(process) }
-      if is_running or others.has(output) { kept.push(draft) }
-    }
-
-    kill_all(interrupted)
-    expect run_command("pack show.txt -r 100 -o {sim.one_of(own)}") == CommandResult {}
-    expect drafts_in("out") == kept.sorted()
-    expect read_file("out/.{name.first_bytes(9)}.notes") == "mine"
-    for process in running {
-      process.signal(:cont)
-      expect process.wait_for_exit(1m) == 0
-    }
-
-    expect read_file_bytes("out/{name}") == packed_show
   })
 }
 
@@ -758,108 +649,7 @@ test "a long list's mistake is reported, and nothing written, whatever the outpu
 }
 
 // Lines of one width, so that a mix of two lists would pass for a list.
-fn list_of(times: [Micros]) -> Text { times.map(time => "{time}\n").join("") }
-
-// Runs the command, and makes the change just before one of its file operations. The test is
-// repeated for each of them. Also returns the change's result, or none if the command ended first.
-fn run_with_change<T>(
-  command: Str,
-  operation_limit: Int,
-  change: concurrent fn() -> T,
-) -> (CommandResult, T?) {
-  operation = each(1..=operation_limit)
-  _ = tasks.sleep(1s)  // So the change gives its file a later modification time.
-  (result, changed) =
-    sim.pause_at_file_operation(operation, 1m, () => run_command(command), _ => change())
-  if operation == operation_limit { expect changed is none }  // So no operation was left out.
-  (result, changed)
-}
-
-test "a list that changes while it's packed is never packed as a mix of old and new"
-    with scenarios {
-  before: List<Micros> = List.filled_by(16, i => 1_000_000 + 100_000 * i)
-  after: List<Micros> = match each(0..4) {
-    0 => before[..2].list()                         // it shrinks
-    1 => before + [9_000_000]                       // it grows
-    2 => before.map(time => time + 50_000)          // it's rewritten, and a mix would be in order
-    else => before.map(time => time / 2 + 500_000)  // a mix would seem to have a mistake
-  }
-
-  with_sizes(Sizes { list_section: each(16, 1000) }, () => {
-    write_file("show.txt", list_of(before))
-    write_file("show.cue", "old")
-    (result, change) = run_with_change(
-      "pack show.txt -r 100 -o show.cue",
-      60,
-      () => write_file("show.txt", list_of(after)),
-    )
-    table = read_file_bytes("show.cue")
-    if result == CommandResult {} {
-      expect table == packed.pack(before, Rate.whole(100))
-        or table == packed.pack(after, Rate.whole(100))
-    } else {
-      stderr = "cuepack: \"show.txt\": it has changed since it was read\n"
-      expect result == CommandResult { exit_code: 2, stderr }
-      expect change is not none and table == "old".bytes
-    }
-  })
-}
-
-test "a list whose export has paused is refused, and the old table is kept" with scenarios {
-  with_tool(() => {
-    main_host().run_function(() => {
-      export = io.open_to_write("export.txt")
-      export.add("0\n1504000\n")
-      result = run_command("pack export.txt -r 100 -o old.cue")
-      expect result.exit_code == 2 and result.stderr.contains("open for writing")
-      expect read_file("old.cue") == "old"
-      export.add("9000000\n")
-    })
-
-    expect run_command("pack export.txt -r 100 -o old.cue") == CommandResult {}
-    expect read_file_bytes("old.cue") == packed_show
-  })
-}
-
-test "whenever an export begins, and by whatever name it's read, half of it is never packed"
-    with scenarios {
-  before: List<Micros> = List.filled_by(4, i => 1_000_000 + 100_000 * i)
-  (name, section_size) = (each("show.txt", "link", "far/link", "hard"), each(16, 1000))
-  with_sizes(Sizes { list_section: section_size }, () => main_host().run_function(() => {
-    write_file("show.txt", list_of(before))
-    write_file("show.cue", "old")
-    io.make_folders("far")
-    file_details.make_symlink("show.txt", "link")
-    file_details.make_symlink("../link", "far/link")
-    file_details.make_hard_link("show.txt", "hard")
-
-    // The export's file stays open until the test ends.
-    (result, export) = run_with_change(
-      "pack {name} -r 100 -o show.cue",
-      60,
-      () => main_host().run_function(() => begin_export("1050000\n1150000\n")),
-    )
-    if result == CommandResult {} {
-      expect read_file_bytes("show.cue") == packed.pack(before, Rate.whole(100))
-    } else {
-      expect result.exit_code == 2 and export is not none and read_file("show.cue") == "old"
-      expect result.stderr.contains("open for writing") or result.stderr.contains("has changed")
-    }
-  }))
-}
-
-fn begin_export(text: Str) -> io.File {
-  file = io.open_to_write("show.txt") catch e { panic("{e}") }
-  file.write_at(0, text) catch e { panic("{e}") }
-  file
-}
-
-test "a list that's replaced while it's packed is read as the old one or the new" with scenarios {
-  with_tiny_sections(() => {
-    write_file("other.txt", "5\n")
-    check_concurrent("pack show.txt -r 100 -o old.cue", "pack other.txt -r 100 -o show.txt")
-  })
-}
+pub fn list_of(times: [Micros]) -> Text { times.map(time => "{time}\n").join("") }
 
 test "a byte order mark is skipped at the start of a list, and nowhere else" with scenarios {
   with_sizes(Sizes { list_section: each(1, 2, 3, 4, 8, 1000) }, () => {
@@ -871,34 +661,5 @@ test "a byte order mark is skipped at the start of a list, and nowhere else" wit
     write_file("show.txt", concat([mark, "5000\n", mark, "6000\n"]))
     expect run_command("pack show.txt -r 1000 -o show.cue")
       == refusal("line 2: {Mistake.not_a_time.message}")
-  })
-}
-
-test "a table that's rewritten while it's printed gives only the start of one listing"
-    with scenarios {
-  before = packed.pack(List.filled_by(16, i => 100_000 * i), Rate.whole(100))
-  after = packed.pack(List.filled_by(each(8, 16, 24), i => 200_000 * i), Rate.whole(100))
-  with_sizes(Sizes { held_table: 0, table_piece: 8, listing_block: 32 }, () => {
-    write_file("show.cue", before)
-    (result, change) = run_with_change("unpack show.cue", 70, () => write_file("show.cue", after))
-    if result.exit_code == 0 {
-      expect result == plain_unpack(before) or result == plain_unpack(after)
-    } else {
-      expect result.exit_code == 2 and change is not none
-      expect result.stderr == "cuepack: \"show.cue\": it has changed since it was read\n"
-      expect plain_unpack(before).stdout.starts_with(result.stdout)
-    }
-  })
-}
-
-test "a short table that's rewritten while it's read is printed as the old one or the new"
-    with scenarios {
-  before = packed.pack(List.filled_by(16, i => 100_000 * i), Rate.whole(100))
-  after =
-    packed.pack(List.filled_by(each(8, 16, 24), i => 200_000 * i), Rate.whole(each(100, 10_000)))
-  with_tool(() => {
-    write_file("show.cue", before)
-    (result, change) = run_with_change("unpack show.cue", 12, () => write_file("show.cue", after))
-    expect result == plain_unpack(before) or result == plain_unpack(after)
   })
 }
