@@ -34,6 +34,7 @@ fn run_with_change<T>(
 
 test "a list that changes while it's packed is never packed as a mix of old and new"
     with scenarios {
+  // The lines have one width, so that a mix of two lists would pass for a list.
   before: List<Micros> = List.filled_by(16, i => 1_000_000 + 100_000 * i)
   after: List<Micros> = match each(0..4) {
     0 => before[..2].list()                         // it shrinks
