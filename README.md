@@ -230,9 +230,9 @@ The proofs leave out these things.
   that you give are the ones that are used. It's also only tested that a file which can't be read or
   written gives exit code 2, and never 0, and that nothing gives 2 without a real reason.
 - **The last step of writing.** The proofs follow the bytes to the few lines that hand them to the
-  system: `save_parts` and `save_with_guess` in packing.stet, `Draft` in output.stet, and `Printer`
-  in listing.stet. That the file or standard output then has those bytes and no others is only
-  tested.
+  system: `write_table` in after_packing.stet, `write_draft` in while_packing.stet, `Draft` in
+  output.stet, and `Printer` in listing.stet. That the file or standard output then has those bytes
+  and no others is only tested.
 - **That a good long list is accepted.** A list from a pipe, or in a file of up to 4 MiB, is proved
   to be refused for a mistake, for its delay or for having no cues only when there's cause. For a
   longer file, that's only tested.
