@@ -4,21 +4,19 @@ must not panic
 import crc
 import io
 import ./cue_list
-import ./list_file { cues_in, cut_at, has_no_cues, is_section }
+import ./list_file { cues_in, cut_at, is_section }
 import ./long_list { LongList }
 import ./output { Held }
 import ./packed
 import ./rates { Rate }
-import ./section { BadLine, NoCues, Progress, Section, TooLate }
-import ./ticks { is_any_too_late }
+import ./refusal { Refusal }
+import ./section { Progress, Section }
 
 // Saves a list that was read as one section.
 pub fn save_section(output: Path, section: Section) {
   claim every contents: List<u8> {
-    if is_section(section, contents, 0, Size.largest()) {
-      (not (fails BadLine) or cues_in(contents).mistake is not none)
-        and (not (fails TooLate) or is_any_too_late(cues_in(contents).times, section.timing))
-        and (not (fails NoCues) or has_no_cues(contents))
+    if fails Refusal(refusal) and is_section(section, contents, 0, Size.largest()) {
+      refusal.has_cause(cues_in(contents), section.timing)
     }
   } by {
     rest = contents[cut_at(contents, 0) + section.text.size..]
@@ -27,7 +25,8 @@ pub fn save_section(output: Path, section: Section) {
 
   var progress = Progress.new(section.timing)
   first_delta = progress.join(section)
-  save_deltas(output, section.timing.rate, progress.final_count(), first_delta, section.deltas)
+  progress.refuse_if_no_cues()
+  save_deltas(output, section.timing.rate, progress.count, first_delta, section.deltas)
 }
 
 pub fn save_long_list(output: Path, list: LongList) {

@@ -45,11 +45,6 @@ pub spec fn cues_in(contents: [u8]) -> cue_list.Reading {
   cue_list.reading(contents[if contents.starts_with([0xef, 0xbb, 0xbf]) { 3 } else { 0 }..], 0)
 }
 
-// Whether the list has only blank lines and comments.
-pub spec fn has_no_cues(contents: [u8]) -> Bool {
-  cues_in(contents).mistake is none and cues_in(contents).times.size == 0
-}
-
 // Whether the section has the lines that start in start..end, or else stopped after a mistake.
 pub spec fn is_section(section: Section, contents: [u8], start: Int, end: Int) -> Bool {
   from = cut_at(contents, start)
@@ -104,7 +99,7 @@ pub fn ListFile.only_section(self, timing: Timing) -> Section {
 }
 
 // Packs the lines that start in start..end.
-pub fn ListFile.section(self, timing: Timing, start: Size, end: Int) -> Section {
+pub fn ListFile.section(self, timing: Timing, start: Size, end: Int) -> Section fails io.Error {
   require start < end, start <= @size
   claim never uses files except [files.read]
   claim if succeeds { result.timing == timing }

@@ -4,9 +4,10 @@ must not panic
 import cores
 import ./cue_list
 import ./deltas
-import ./list_file { ListFile, cues_in, cut_at, has_no_cues, is_section }
+import ./list_file { ListFile, cues_in, cut_at, is_section }
 import ./output { Output }
-import ./section { BadLine, NoCues, Progress, Section, TooLate }
+import ./refusal { Refusal }
+import ./section { Progress, Section }
 import ./ticks { Timing, is_any_too_late, ticks_at }
 
 // A list that has more than one section.
@@ -32,12 +33,16 @@ pub fn LongList.pack<T: Output + Owned>(self, take out: T) -> (Size, T) {
     }
   }
 
+  // Joiner.add has the claims on the refusals that come sooner.
   claim every contents: List<u8> {
-    if fails NoCues and @file.holds(contents) { has_no_cues(contents) }
+    if fails Refusal(refusal) and LongList.join_sections returned _ and @file.holds(contents) {
+      refusal.has_cause(cues_in(contents), @timing)
+    }
   }
 
   Joiner { progress, out: filled, .. } = take @join_sections(out)
-  (progress.final_count(), filled)
+  progress.refuse_if_no_cues()
+  (progress.count, filled)
 }
 
 // The claims have the form of the fold's invariants, which can't be written in it. A proof knows
@@ -83,6 +88,7 @@ spec fn has_joined(progress: Progress, contents: [u8], count: Int, size: Int) ->
 
 fn Joiner.add<T: Output>(edit self, section: Section, size: ProofOnly<Size>) {
   spec count = old @sections.count
+  claim never fails Refusal.no_cues
   claim if succeeds {
     @sections.count == count + 1 and @progress.timing == old @progress.timing
   }
@@ -98,8 +104,7 @@ fn Joiner.add<T: Output>(edit self, section: Section, size: ProofOnly<Size>) {
         and section.timing == old @progress.timing
         and is_section(section, contents, count * size, (count + 1) * size) {
       (not succeeds or has_joined(@progress, contents, count + 1, size))
-        and (not (fails BadLine) or cues_in(contents).mistake is not none)
-        and (not (fails TooLate) or is_any_too_late(cues_in(contents).times, old @progress.timing))
+        and if fails Refusal(refusal) { refusal.has_cause(cues_in(contents), section.timing) }
     }
   } by {
     next_section_follows(old @progress, section, contents, count, size)

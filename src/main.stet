@@ -12,7 +12,7 @@ import ./listing
 import ./packed
 import ./packing
 import ./rates { Rate }
-import ./section { BadLine, NoCues, TooLate }
+import ./refusal { Refusal }
 import ./table_file { TableFile, file_holds }
 import ./ticks { Micros, Timing }
 import ./timecodes { Style, Timecode }
@@ -68,11 +68,7 @@ fn pack(input: Path, timing: Timing, output: Path, sizes: Sizes) -> u8 {
   }
 
   claim if succeeds and result == 0 { packing.pack returned _ }
-  claim if succeeds and result == 1 {
-    packing.pack failed BadLine(_)
-      or packing.pack failed TooLate(_)
-      or packing.pack failed NoCues(_)
-  }
+  claim if succeeds and result == 1 { packing.pack failed Refusal(_) }
 
   if io.is_same_file(input, output) {
     return cli.report(cli.invalid("cuepack", "--out would overwrite the cue list"))
@@ -82,9 +78,7 @@ fn pack(input: Path, timing: Timing, output: Path, sizes: Sizes) -> u8 {
   drafts.remove_abandoned(output)
   packing.pack(input, timing, output, sizes.list_section) catch e {
     return match e {
-      BadLine(bad) => io.report(1, "cuepack: line {bad.number}: {bad.mistake.message}")
-      TooLate(_) => io.report(1, "cuepack: the delay makes a cue due after 2^63 - 1 microseconds")
-      NoCues(_) => io.report(1, "cuepack: the list has no cues")
+      Refusal(refusal) => io.report(1, "cuepack: {refusal}")
       BeingWritten(_) => io.report(2, "cuepack: a program still has the cue list open for writing")
       io.Error(error) => fail error
     }

@@ -4,10 +4,10 @@ must not panic
 import io
 import ./after_packing
 import ./end_to_end { is_table_for }
-import ./list_file { ListFile, cues_in, has_no_cues }
+import ./list_file { ListFile, cues_in }
 import ./long_list { LongList }
-import ./section { BadLine, NoCues, TooLate }
-import ./ticks { Timing, is_any_too_late }
+import ./refusal { Refusal }
+import ./ticks { Timing }
 import ./while_packing
 
 pub fn pack(input: Path, timing: Timing, output: Path, section_size: Size) {
@@ -28,23 +28,12 @@ pub fn pack(input: Path, timing: Timing, output: Path, section_size: Size) {
     }
   }
 
-  // A list that's read as one section is only refused for a mistake that it has, for a cue that
-  // really is too late, or if it really has no cues.
+  // A list that's read as one section is only refused for a fault that it has.
   claim every contents: List<u8> {
-    if fails BadLine and LongList.pack never called and io.holds(input.display(), contents) {
-      cues_in(contents).mistake is not none
-    }
-  }
-
-  claim every contents: List<u8> {
-    if fails TooLate and LongList.pack never called and io.holds(input.display(), contents) {
-      is_any_too_late(cues_in(contents).times, timing)
-    }
-  }
-
-  claim every contents: List<u8> {
-    if fails NoCues and LongList.pack never called and io.holds(input.display(), contents) {
-      has_no_cues(contents)
+    if fails Refusal(refusal)
+        and LongList.pack never called
+        and io.holds(input.display(), contents) {
+      refusal.has_cause(cues_in(contents), timing)
     }
   }
 

@@ -5,18 +5,10 @@ must not panic
 import ./bulk
 import ./cue_list { CueList, Mistake, is_whole_lines, reading }
 import ./deltas
+import ./refusal { Refusal }
 import ./ticks {
   Micros, Timing, due_tick, fast_nearest_ticks, is_any_too_late, nearest_tick, ticks_at,
 }
-
-// Lines are numbered from 1.
-pub data BadLine { number: Size, mistake: Mistake }
-
-// The delay would make a cue due after 2^63 - 1 microseconds.
-pub data TooLate {}
-
-// An export that failed at once leaves such a list, so it's never taken for a show.
-pub data NoCues {}
 
 data FirstCue { line: Size, time: Micros }
 
@@ -145,7 +137,7 @@ pub type Progress {
 pub fn Progress.new(timing: Timing) -> Progress { Progress { timing } }
 
 // Moves past the next section, and returns the delta that goes before its others.
-pub fn Progress.join(edit self, section: Section) -> List<u8> fails BadLine | TooLate {
+pub fn Progress.join(edit self, section: Section) -> List<u8> fails Refusal {
   spec text = old @text + section.text
   spec is_seamless = old @is_seamless
     and section.timing == old @timing
@@ -158,11 +150,12 @@ pub fn Progress.join(edit self, section: Section) -> List<u8> fails BadLine | To
   }
 
   // No right list is refused.
-  claim if fails BadLine and is_seamless and text.size < Size.largest() {
+  claim never fails :no_cues
+  claim if fails :bad_line(_, _) and is_seamless and text.size < Size.largest() {
     reading(text, 0).mistake is not none
   }
 
-  claim if fails TooLate and is_seamless { is_any_too_late(reading(text, 0).times, old @timing) }
+  claim if fails :too_late and is_seamless { is_any_too_late(reading(text, 0).times, old @timing) }
 
   proof if is_seamless {
     cue_list.readings_join(@text, section.text, 0)
@@ -172,17 +165,15 @@ pub fn Progress.join(edit self, section: Section) -> List<u8> fails BadLine | To
 
   proof cue_list.last_cue_is_latest(section.text, 0)
   lines = @lines + section.cues.lines
-  if lines >= Size.largest() {
-    fail BadLine { number: Size.largest(), mistake: :too_many_lines }
-  }
+  if lines >= Size.largest() { fail :bad_line(Size.largest(), :too_many_lines) }
 
   if section.first is some(first) and first.time < @last_time {
-    fail BadLine { number: @lines + first.line, mistake: :out_of_order }
+    fail :bad_line(@lines + first.line, :out_of_order)
   }
 
-  if section.mistake is some(mistake) { fail BadLine { number: lines + 1, mistake } }
+  if section.mistake is some(mistake) { fail :bad_line(lines + 1, mistake) }
   last_time = section.cues.times.last() else @last_time
-  if @timing.is_too_late(last_time) { fail TooLate {} }
+  if @timing.is_too_late(last_time) { fail :too_late }
 
   var bytes = List<u8>()
   if section.first is some(first) {
@@ -205,10 +196,9 @@ pub fn Progress.join(edit self, section: Section) -> List<u8> fails BadLine | To
   bytes
 }
 
-// The number of cues, once every section has been joined.
-pub fn Progress.final_count(self) -> Size fails NoCues {
-  if @count == 0 { fail NoCues {} }
-  @count
+// Only for after the last section, since any before it may have just comments.
+pub fn Progress.refuse_if_no_cues(self) fails Refusal {
+  if @count == 0 { fail :no_cues }
 }
 
 // Where two sections meet, the delta is from the last cue of one to the first of the next.

@@ -21,7 +21,7 @@ fn pack_in_sections(lines: [Text], rate: Rate) -> List<u8> {
 fn pack_plainly(lines: [Text], rate: Rate) -> List<u8> {
   var cues = CueList.new()
   for i, line in lines {
-    cues.add_line(line.trim_suffix("\n")) catch mistake { fail BadLine { number: i + 1, mistake } }
+    cues.add_line(line.trim_suffix("\n")) catch mistake { fail Refusal.bad_line(i + 1, mistake) }
   }
 
   packed.pack(cues.times, rate)
@@ -43,9 +43,9 @@ test "sections give the plain version's table, or its first mistake" (
     lines.insert(Sim.below(lines.size + 1), sim.one_of(["7\n", "go\n"]))
   }
 
-  bytes = pack_plainly(lines, rate) catch bad_line {
-    _ = pack_in_sections(lines, rate) catch BadLine(found) {
-      expect found == bad_line
+  bytes = pack_plainly(lines, rate) catch expected {
+    _ = pack_in_sections(lines, rate) catch Refusal(found) {
+      expect found == expected
       return
     }
 
@@ -61,5 +61,5 @@ test "a list of 2^56 lines is refused, and doesn't crash" {
   section.add("# the last night\n5\n")
   var progress = Progress { timing, lines: Size.largest() - 2, is_seamless: proof_only(false) }
 
-  expect progress.join(section) fails BadLine { mistake: :too_many_lines, .. }
+  expect progress.join(section) fails :bad_line(_, :too_many_lines)
 }

@@ -7,7 +7,6 @@ import ./end_to_end { is_table_for }
 import ./long_list { LongList }
 import ./output { Draft, Dropped }
 import ./packed
-import ./section { BadLine, NoCues, TooLate }
 
 // A plain file is saved by way of a draft, which is dropped if there's a mistake. A pipe can't be,
 // and a link may lead to one, so their table is held until it's whole.
@@ -16,26 +15,23 @@ pub fn can_save(output: Path) -> Bool {
   if stat is some(found) { found.kind is :file } else { true }
 }
 
+pub fn save(output: Path, list: LongList) {
+  guess = list.estimate_count()
+  write_until_header_fits(output, list, guess) catch io.Error(error) {
+    // A fault in the list is reported ahead of any trouble with the output.
+    _ = list.pack(Dropped {})
+    fail error
+  }
+}
+
 // The header comes first, but its size depends on the number of cues. So that's guessed, and the
 // list is packed again if the guess leaves the wrong amount of room.
-pub fn save(output: Path, list: LongList) {
-  var guess = list.estimate_count()
+fn write_until_header_fits(output: Path, list: LongList, first_guess: Size) {
+  var guess = first_guess
   loop {
-    return write_draft(output, list, guess) catch e {
-      match e {
-        WrongGuess(wrong) => {
-          guess = wrong.count
-          continue
-        }
-        BadLine(bad_line) => fail bad_line
-        TooLate(too_late) => fail too_late
-        NoCues(no_cues) => fail no_cues
-        io.Error(error) => {
-          // A mistake in the list is reported ahead of any trouble with the output.
-          _ = list.pack(Dropped {})
-          fail error
-        }
-      }
+    return write_draft(output, list, guess) catch WrongGuess(wrong) {
+      guess = wrong.count
+      continue
     }
   }
 }
