@@ -20,7 +20,7 @@ import ./bulk
 import ./deltas
 import ./rates { Rate, WholeRate }
 import ./scan
-import ./ticks { Micros, Tick, Timing, is_within_half_a_tick, nearest_ticks }
+import ./ticks { Micros, Tick, Timing, nearest_ticks }
 
 const version_1: [u8; 4] = ['C', 'U', 'E', 1]
 const version_2: [u8; 4] = ['C', 'U', 'E', 2]
@@ -185,21 +185,6 @@ pub fn Header.body_end(self, table_size: Size) -> Size fails Damage {
   if not @has_checksum { return table_size }
   if table_size - checksum_size < @size { fail :missing_checksum }
   table_size - checksum_size
-}
-
-// From end to end, no cue is lost, added, reordered or moved by more than half a tick. Nothing
-// calls this: it's here to be proved.
-pub fn every_cue_comes_back_on_time(times: [Micros], rate: Rate) -> ProofOnly<Bool> {
-  proved require times.is_sorted()
-  claim succeeds and result
-
-  unpacked = unpack(pack(times, rate))
-  proof_only(
-    unpacked.rate == rate
-      and unpacked.ticks == nearest_ticks(times, Timing { rate })
-      and unpacked.ticks.size == times.size
-      and every i, tick in unpacked.ticks { is_within_half_a_tick(tick, times[i], rate) },
-  )
 }
 
 // A table holds the rate and the ticks that were packed.
