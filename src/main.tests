@@ -1,6 +1,7 @@
 // What the tests in commands/ share. They run the real main on a simulated machine.
 import sim
 import server/scenarios { CommandResult, write_file }
+import ./plain_table
 import ./ticks { micros_at }
 
 pub const show = "# Act 1\r\n0\r\n1504000  # house to half\r\n9000000"
@@ -77,7 +78,7 @@ pub fn timecode_listing(rate: Str, lines: [Text]) -> CommandResult {
 }
 
 pub fn plain_unpack(bytes: [u8], style: Style? = none) -> CommandResult {
-  unpacked = packed.unpack(bytes) catch damage { return refusal("{damage}") }
+  unpacked = plain_table.read(bytes) catch damage { return refusal("{damage}") }
 
   timecode = if style is some(asked) {
     some(Timecode.of(asked, unpacked.rate) else return unsuited(asked, "{unpacked.rate}"))

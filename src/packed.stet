@@ -9,18 +9,16 @@
 //
 // Version 1, which has no checksum, is still read. The denominator comes after the count so that a
 // version 3 table can't pass for version 1: the count stays, and there are too many deltas for it.
-//
-// `pack` and `unpack` here are the plain versions, which hold a whole table. The commands work in
-// pieces. Both are proved to follow `encoding` and `ticks_of`, and the tests compare the two.
 must not panic
+
+part proofs/packed
 
 import crc
 import leb128
-import ./bulk
 import ./deltas
 import ./rates { Rate, WholeRate }
 import ./scan
-import ./ticks { Micros, Tick, Timing, nearest_ticks }
+import ./ticks { Tick }
 
 const version_1: [u8; 4] = ['C', 'U', 'E', 1]
 const version_2: [u8; 4] = ['C', 'U', 'E', 2]
@@ -30,8 +28,6 @@ pub const max_header_size = version_3.size + 3 * leb128.max_size
 pub const checksum_size = 4
 
 pub data Header { rate: Rate, count: u64, size: Size, has_checksum: Bool }
-
-pub data Table { rate: Rate, ticks: List<Tick>, has_checksum: Bool }
 
 pub type Damage =
   | not_a_table
@@ -113,16 +109,6 @@ pub spec fn ticks_of(bytes: [u8]) -> List<Tick>? {
   if ticks.size == header.count { ticks } else { none }
 }
 
-pub fn pack(times: [Micros], rate: Rate) -> List<u8> {
-  proved require times.is_sorted()
-  claim result == encoding(rate, nearest_ticks(times, Timing { rate }))
-
-  var out = header_bytes(rate, times.size)
-  out.append(bulk.encode(nearest_ticks(times, Timing { rate })))
-  out.put_le32(crc.crc32(0, out))
-  out
-}
-
 pub fn header_bytes(rate: Rate, count: Size) -> List<u8> {
   claim result == header_encoding(rate, count)
 
@@ -132,29 +118,6 @@ pub fn header_bytes(rate: Rate, count: Size) -> List<u8> {
   leb128.put(edit out, u64(count))
   if not rate.is_whole() { leb128.put(edit out, u64(rate.denominator)) }
   out
-}
-
-pub fn unpack(bytes: [u8]) -> Table fails Damage {
-  claim succeeds == (ticks_of(bytes) is not none)
-  claim if succeeds {
-    ticks_of(bytes) == some(result.ticks) and header_of(bytes)?.rate == some(result.rate)
-  }
-
-  claim every rate: Rate, ticks: List<Tick> {
-    if ticks.is_sorted() and bytes == encoding(rate, ticks) {
-      succeeds and result.rate == rate and result.ticks == ticks
-    }
-  }
-
-  header = read_header(bytes)
-  end = header.body_end(bytes.size)
-  if header.has_checksum and bytes.le32(end) != some(crc.crc32(0, bytes[..end])) {
-    fail :wrong_checksum
-  }
-
-  ticks = deltas.decode(bytes[header.size..end]) catch e { fail :bad_delta(e.cue) }
-  if ticks.size != header.count { fail :wrong_count(header.count, ticks.size) }
-  Table { rate: header.rate, ticks, has_checksum: header.has_checksum }
 }
 
 pub fn read_header(bytes: [u8]) -> Header fails Damage {
@@ -185,93 +148,4 @@ pub fn Header.body_end(self, table_size: Size) -> Size fails Damage {
   if not @has_checksum { return table_size }
   if table_size - checksum_size < @size { fail :missing_checksum }
   table_size - checksum_size
-}
-
-// A table holds the rate and the ticks that were packed.
-pub proof fn table_reads_back(rate: Rate, ticks: [Tick]) {
-  require ticks.size <= Size.largest(), every i in 1..ticks.size { ticks[i - 1] <= ticks[i] }
-  claim ticks_of(encoding(rate, ticks)) == some(ticks)
-  claim header_of(encoding(rate, ticks))?.rate == some(rate)
-
-  deltas.decoding_undoes_encoding(ticks, 0)
-}
-
-// So does one that was packed before there was a checksum.
-pub proof fn version_1_table_reads_back(rate: WholeRate, ticks: [Tick]) {
-  require ticks.size <= Size.largest(), every i in 1..ticks.size { ticks[i - 1] <= ticks[i] }
-  claim ticks_of(version_1_encoding(rate, ticks)) == some(ticks)
-  claim header_of(version_1_encoding(rate, ticks))?.rate == some(Rate.whole(rate))
-
-  deltas.decoding_undoes_encoding(ticks, 0)
-}
-
-// A version 2 or 3 table with any one byte changed is refused, whoever wrote it.
-pub proof fn changed_table_is_refused(table: [u8], at: Int, byte: u8) {
-  require table.starts_with("CUE" + [2]) or table.starts_with("CUE" + [3])
-  require ticks_of(table) is not none
-  require 0 <= at < table.size, byte != table[at]
-  claim ticks_of(table.with_item_at(at, byte)) is none
-
-  changed = table.with_item_at(at, byte)
-  end = table.size - 4
-  if at == 3 and byte == 1 {
-    // It now passes for version 1, but the checksum is read as more deltas than the count allows.
-    if header_of(table) is some(header) {
-      prove changed[4..] == table[4..]
-      if table[3] == 2 {
-        prove changed[header.size..] == table[header.size..end] + table[end..]
-        deltas.decodings_join(table[header.size..end], table[end..], 0)
-      } else if header_of(changed) is some(short) {
-        // So is the denominator, even if one of its bytes is the escape.
-        (denominator, body) = (table[short.size..header.size], table[header.size..end])
-        prove changed[short.size..] == denominator + (body + table[end..])
-        prove changed[short.size..] == table[short.size..]
-        scan.varint_adds_deltas(denominator, body, table[end..])
-      }
-    }
-  } else if at < end {
-    // The stored checksum stays, and the one that's worked out changes. Past `end`, it's the
-    // reverse.
-    crc.crc32_shows_change(0, table[..end], at, byte)
-  }
-}
-
-// A table that's cut short never passes for a shorter show, whoever wrote it. Read the other way,
-// this says that a table with anything added to it is refused too.
-pub proof fn cut_table_is_refused(kept: [u8], lost: [u8]) {
-  require ticks_of(kept + lost) is not none, lost.size > 0
-  claim ticks_of(kept) is none
-
-  if header_of(kept) is some(header) {
-    header_stays(kept, lost)
-    if body_of(kept, header) is some(body) and body_of(kept + lost, header) is some(whole) {
-      deltas.decodings_join(body, whole[body.size..], 0)
-    }
-  }
-}
-
-// The header can be read from the table's first bytes alone.
-pub proof fn header_is_at_start(bytes: [u8]) {
-  spec start = bytes[..min(max_header_size, bytes.size)]
-  claim header_of(start) == header_of(bytes)
-
-  if header_of(start) is not none { header_stays(start, bytes[start.size..]) }
-  if header_of(bytes) is not none {
-    at = 4 + leb128.end(bytes[4..], 0)
-    deltas.varint_survives(bytes[4..], start.size - 4)
-    deltas.varint_survives(bytes[at..], start.size - at)
-    next = at + leb128.end(bytes[at..], 0)
-    if bytes[3] == 3 { deltas.varint_survives(bytes[next..], start.size - next) }
-  }
-}
-
-// What follows a whole header makes no difference to it.
-pub proof fn header_stays(a: [u8], b: [u8]) {
-  require header_of(a) is not none
-  claim header_of(a + b) == header_of(a)
-
-  at = 4 + leb128.end(a[4..], 0)
-  deltas.varint_stays(a[4..], b)
-  deltas.varint_stays(a[at..], b)
-  if a[3] == 3 { deltas.varint_stays(a[at + leb128.end(a[at..], 0)..], b) }
 }

@@ -1,5 +1,6 @@
 import sim
 import ./packed
+import ./plain_table
 import ./rates { Rate, WholeRate }
 
 // Packs the lines in sections, and adds them to each in pieces, all of random sizes.
@@ -24,7 +25,7 @@ fn pack_plainly(lines: [Text], rate: Rate) -> List<u8> {
     cues.add_line(line.trim_suffix("\n")) catch mistake { fail Refusal.bad_line(i + 1, mistake) }
   }
 
-  packed.pack(cues.times, rate)
+  plain_table.write(cues.times, rate)
 }
 
 test "sections give the plain version's table, or its first mistake" (

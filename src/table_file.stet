@@ -79,7 +79,7 @@ pub spec fn Layout.is_of(self, bytes: [u8]) -> Bool {
     and packed.body_of(bytes, @header) == some(@body(bytes))
 }
 
-// Fails as packed.unpack would.
+// Fails as plain_table.read would.
 pub fn TableFile.check(self, piece_size: Size) -> Layout fails Damage | io.Error {
   require piece_size > 0
   claim if succeeds {

@@ -1,11 +1,12 @@
 import system { FakeDisk }
 import tasks
+import ./plain_table
 import ./rates { Rate }
 
 with Fs, Disk, FileInfo, FileControl = FakeDisk.new()
 
 test "nothing is read from a table once it has been written to" {
-  io.save("show.cue", packed.pack([0, 1000, 2000], Rate.whole(1000)))
+  io.save("show.cue", plain_table.write([0, 1000, 2000], Rate.whole(1000)))
   table = TableFile.open("show.cue", 0)
   Layout { header, end } = table.check(2)
   expect table.read(header.size, end) == [0, 1, 1]

@@ -11,7 +11,7 @@ import ../main {
   Sizes, list_of, packed_show, plain_unpack, show, with_sizes, with_tiny_sections, with_tool,
 }
 
-import ../packed
+import ../plain_table
 import ../rates { Rate }
 import ../ticks { Micros }
 
@@ -53,8 +53,8 @@ test "a list that changes while it's packed is never packed as a mix of old and 
     )
     table = read_file_bytes("show.cue")
     if result == CommandResult {} {
-      expect table == packed.pack(before, Rate.whole(100))
-        or table == packed.pack(after, Rate.whole(100))
+      expect table == plain_table.write(before, Rate.whole(100))
+        or table == plain_table.write(after, Rate.whole(100))
     } else {
       stderr = "cuepack: \"show.txt\": it has changed since it was read\n"
       expect result == CommandResult { exit_code: 2, stderr }
@@ -104,7 +104,7 @@ test "whenever an export begins, and by whatever name it's read, half of it is n
       () => main_host().run_function(() => begin_export("1050000\n1150000\n")),
     )
     if result == CommandResult {} {
-      expect read_file_bytes("show.cue") == packed.pack(before, Rate.whole(100))
+      expect read_file_bytes("show.cue") == plain_table.write(before, Rate.whole(100))
     } else {
       expect result.exit_code == 2 and export is not none and read_file("show.cue") == "old"
       expect result.stderr.contains("open for writing") or result.stderr.contains("has changed")
@@ -147,8 +147,8 @@ test "two runs that pack long lists to one file leave one whole table" with scen
 
 test "a table that's rewritten while it's printed gives only the start of one listing"
     with scenarios {
-  before = packed.pack(List.filled_by(16, i => 100_000 * i), Rate.whole(100))
-  after = packed.pack(List.filled_by(each(8, 16, 24), i => 200_000 * i), Rate.whole(100))
+  before = plain_table.write(List.filled_by(16, i => 100_000 * i), Rate.whole(100))
+  after = plain_table.write(List.filled_by(each(8, 16, 24), i => 200_000 * i), Rate.whole(100))
   with_sizes(Sizes { held_table: 0, table_piece: 8, listing_block: 32 }, () => {
     write_file("show.cue", before)
     (result, change) = run_with_change("unpack show.cue", 70, () => write_file("show.cue", after))
@@ -164,9 +164,11 @@ test "a table that's rewritten while it's printed gives only the start of one li
 
 test "a short table that's rewritten while it's read is printed as the old one or the new"
     with scenarios {
-  before = packed.pack(List.filled_by(16, i => 100_000 * i), Rate.whole(100))
-  after =
-    packed.pack(List.filled_by(each(8, 16, 24), i => 200_000 * i), Rate.whole(each(100, 10_000)))
+  before = plain_table.write(List.filled_by(16, i => 100_000 * i), Rate.whole(100))
+  after = plain_table.write(
+    List.filled_by(each(8, 16, 24), i => 200_000 * i),
+    Rate.whole(each(100, 10_000)),
+  )
   with_tool(() => {
     write_file("show.cue", before)
     (result, change) = run_with_change("unpack show.cue", 12, () => write_file("show.cue", after))

@@ -9,6 +9,7 @@ import ../main {
 }
 
 import ../packed
+import ../plain_table
 import ../rates { Rate }
 import ../ticks { Micros }
 
@@ -58,7 +59,7 @@ test "a byte order mark is skipped at the start of a list, and nowhere else" wit
     mark: List<u8> = [0xef, 0xbb, 0xbf]
     write_file("show.txt", mark + "5000\n".bytes)
     expect run_command("pack show.txt -r 1000 -o show.cue") == CommandResult {}
-    expect read_file_bytes("show.cue") == packed.pack([5000], Rate.whole(1000))
+    expect read_file_bytes("show.cue") == plain_table.write([5000], Rate.whole(1000))
 
     write_file("show.txt", concat([mark, "5000\n", mark, "6000\n"]))
     expect run_command("pack show.txt -r 1000 -o show.cue")
@@ -75,7 +76,7 @@ test "the header has the right size, however bad the guess at the count" with sc
     rate = each(Rate.whole(100), rates.video_30)
     write_file("show.txt", text)
     expect run_command("pack show.txt -r {rate} -o show.cue") == CommandResult {}
-    expect read_file_bytes("show.cue") == packed.pack(List<Micros>.filled(count, 5), rate)
+    expect read_file_bytes("show.cue") == plain_table.write(List<Micros>.filled(count, 5), rate)
   })
 }
 
@@ -275,7 +276,7 @@ fn plain_pack(rate: Rate, delay: Micros) -> u8 {
     due_times.push(time.checked_add(delay) else return io.report(1, "cuepack: {too_late}"))
   }
 
-  io.save("show.cue", packed.pack(due_times, rate))
+  io.save("show.cue", plain_table.write(due_times, rate))
   0
 }
 

@@ -8,6 +8,7 @@ import ../main {
 }
 
 import ../packed
+import ../plain_table
 import ../rates { Rate }
 import ../timecodes { Style }
 
@@ -154,7 +155,7 @@ test "a whole rate is listed in non-drop timecode, and not in drop" with scenari
 
 test "a style is refused even if there are no cues, but damage comes first" with scenarios {
   with_tool(() => {
-    table = packed.pack([], Rate.reduced(25, 2))
+    table = plain_table.write([], Rate.reduced(25, 2))
     write_file("show.cue", table)
     expect run_command("unpack show.cue --timecode non-drop") == unsuited(:non_drop, "25/2")
     write_file("show.cue", table + [0])
@@ -226,7 +227,7 @@ test "no cue is printed from a table with a flipped bit, a cut or an added byte"
 test "unpack agrees with the plain version, on whole and damaged tables" (count: u8)
     with scenarios {
   rate = any_rate()
-  var bytes = packed.pack(any_times(count % 64), rate)
+  var bytes = plain_table.write(any_times(count % 64), rate)
   version = if rate.is_whole() { sim.one_of<u8>([1, 2]) } else { 3 }
   bytes.truncate(bytes.size - packed.checksum_size)
   bytes[3] = version
