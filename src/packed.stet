@@ -20,11 +20,13 @@ import ./rates { Rate, WholeRate }
 import ./scan
 import ./ticks { Tick }
 
-const version_1: [u8; 4] = ['C', 'U', 'E', 1]
-const version_2: [u8; 4] = ['C', 'U', 'E', 2]
-const version_3: [u8; 4] = ['C', 'U', 'E', 3]
+// A table starts with one of these.
+const signature_size = 4
+const version_1: [u8; signature_size] = ['C', 'U', 'E', 1]
+const version_2: [u8; signature_size] = ['C', 'U', 'E', 2]
+const version_3: [u8; signature_size] = ['C', 'U', 'E', 3]
 
-pub const max_header_size = version_3.size + 3 * leb128.max_size
+pub const max_header_size = signature_size + 3 * leb128.max_size
 pub const checksum_size = 4
 
 pub data Header { rate: Rate, count: u64, size: Size, has_checksum: Bool }
@@ -129,7 +131,7 @@ pub fn read_header(bytes: [u8]) -> Header fails Damage {
   has_denominator = bytes.starts_with(version_3)
   has_checksum = has_denominator or bytes.starts_with(version_2)
   if not has_checksum and not bytes.starts_with(version_1) { fail :not_a_table }
-  var at = version_2.size
+  var at = signature_size
   stated_numerator = leb128.read(bytes, edit at) else fail :bad_header
   numerator = WholeRate.of(stated_numerator) else fail :bad_header
   count = leb128.read(bytes, edit at) else fail :bad_header
