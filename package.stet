@@ -5,4 +5,4 @@ limits src/main.stet
   // Besides its arguments, pack looks up the file behind /dev/stdin, and lists the folder of --out.
   may read anything
   may edit $--out
-  only src/list_file may use system.any_path
+  only src/writers may use system.any_path

@@ -2,10 +2,10 @@
 must not panic
 
 import io
-import system
 import ./cue_list
 import ./section { Section }
 import ./ticks { Timing }
+import ./writers { has_writer }
 
 const byte_order_mark: [u8; 3] = [0xef, 0xbb, 0xbf]
 
@@ -67,24 +67,6 @@ pub fn ListFile.open(path: Path) -> ListFile {
   // This has to come after `stat`, which only shows the writes that begin later than it.
   if has_writer(path) { fail BeingWritten {} }
   ListFile { size: file.size(), file, stat }
-}
-
-// False if the system can't tell.
-fn has_writer(path: Path) -> Bool {
-  claim never uses files except [io.is_open_for_writing, io.real_path, io.stat_no_follow]
-
-  answer = io.is_open_for_writing(own_name(path)) catch error {
-    // A file that can be read may have no name left, or none that this user can ask about.
-    if error.reason is :missing | :not_folder | :denied | :invalid { none } else { fail error }
-  }
-
-  answer == some(true)
-}
-
-// The system can't be asked about a file by way of a link, such as /dev/stdin.
-fn own_name(path: Path) -> Path {
-  if io.stat_no_follow(path)?.kind == some(:file) { return path }
-  system.any_path(io.real_path(path))
 }
 
 // This doesn't go by the file's size, which is 0 for some that the system makes as they're read.
