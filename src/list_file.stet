@@ -5,19 +5,21 @@ import io
 import ./cue_list
 import ./section { Section }
 import ./ticks { Timing }
+import ./watched_file { WatchedFile }
 import ./writers { has_writer }
 
 const byte_order_mark: [u8; 3] = [0xef, 0xbb, 0xbf]
 
-// A cue list in a regular file, with its `stat` from before any of it was read.
-pub type ListFile { file: io.File, stat: io.Stat, pub readonly size: Size }
+// A cue list in a regular file. It's watched, so that a change isn't reported as a mistake, and all
+// the sections come from one list.
+pub type ListFile { watched: WatchedFile, pub readonly size: Size }
 
 // A program has the list open for writing, so it may not be finished.
 pub data BeingWritten {}
 
 // Whether every read of the file so far has agreed with these contents.
 pub spec fn ListFile.holds(self, contents: [u8]) -> Bool {
-  contents.size == @size and io.holds(@file.name, contents)
+  contents.size == @size and io.holds(@watched.file.name, contents)
 }
 
 // Where the first line that starts at `at` or later does, or the file's end if there's none.
@@ -56,17 +58,16 @@ pub spec fn is_section(section: Section, contents: [u8], start: Int, end: Int) -
 }
 
 pub fn ListFile.open(path: Path) -> ListFile {
-  claim if succeeds { result.file.name == path.display() }
+  claim if succeeds { result.watched.file.name == path.display() }
   claim every contents: List<u8> {
     if succeeds and io.holds(path.display(), contents) { result.holds(contents) }
   }
 
-  file = io.open(path)
-  stat = file.stat()
+  watched = WatchedFile.open(path)
 
-  // This has to come after `stat`, which only shows the writes that begin later than it.
+  // This has to come second, since watching only shows the writes that begin later.
   if has_writer(path) { fail BeingWritten {} }
-  ListFile { size: file.size(), file, stat }
+  ListFile { size: watched.file.size(), watched }
 }
 
 // This doesn't go by the file's size, which is 0 for some that the system makes as they're read.
@@ -77,7 +78,7 @@ pub fn ListFile.only_section(self, timing: Timing) -> Section {
     if succeeds and @holds(contents) { is_section(result, contents, 0, Size.largest()) }
   }
 
-  @unless_changed(() => read_section(@file.reader(), timing, 0, Size.largest()))
+  @watched.unless_changed(() => read_section(@watched.file.reader(), timing, 0, Size.largest()))
 }
 
 // Packs the lines that start in start..end.
@@ -90,23 +91,9 @@ pub fn ListFile.section(self, timing: Timing, start: Size, end: Int) -> Section 
   }
 
   from = max(start - 1, 0)
-  @unless_changed(() => read_section(@file.reader(from, @size - from), timing, start, end))
-}
-
-// Fails if the file has been written to by the time it's read. So all the sections come from one
-// list, and a change isn't reported as a mistake or as some other trouble.
-inline fn ListFile.unless_changed(self, read: fn() -> Section fails io.Error) -> Section {
-  section = read() catch error {
-    @check_unchanged()
-    fail error
-  }
-
-  @check_unchanged()
-  section
-}
-
-fn ListFile.check_unchanged(self) {
-  if @file.stat() != @stat { fail @file.error(:changed) }
+  @watched.unless_changed(
+    () => read_section(@watched.file.reader(from, @size - from), timing, start, end)
+  )
 }
 
 // Packs all of a pipe or a device.

@@ -9,17 +9,18 @@ import ./deltas
 import ./packed { Damage, Header }
 import ./scan { Tally }
 import ./ticks { Tick }
+import ./watched_file { WatchedFile }
 
 pub type TableFile { path: Path, pub readonly size: Size, contents: Contents }
   claim if @contents is :held(bytes) { bytes.size == @size }
 
-type Contents = held(List<u8>) | on_disk(io.File, io.Stat)
+type Contents = held(List<u8>) | on_disk(WatchedFile)
 
 // Whether the table is these bytes, and every read of it so far has agreed with them.
 pub spec fn TableFile.holds(self, bytes: [u8]) -> Bool {
   bytes.size == @size and match @contents {
     :held(held) => held == bytes
-    :on_disk(file, _) => io.holds(file.name, bytes)
+    :on_disk(watched) => io.holds(watched.file.name, bytes)
   }
 }
 
@@ -36,9 +37,8 @@ pub fn TableFile.open(path: Path, max_held_bytes: Size) -> TableFile {
   }
 
   if io.stat(path) is some(found) and found.kind is :file and found.size > max_held_bytes {
-    file = io.open(path)
-    stat = file.stat()
-    return TableFile { path, size: file.size(), contents: :on_disk(file, stat) }
+    watched = WatchedFile.open(path)
+    return TableFile { path, size: watched.file.size(), contents: :on_disk(watched) }
   }
 
   bytes = io.read(path)
@@ -58,11 +58,7 @@ pub fn TableFile.read(self, from: Size, to: Int) -> List<u8> {
   end = min(to, @size)
   match @contents {
     :held(bytes) => bytes[from..end].list()
-    :on_disk(file, stat) => {
-      bytes = file.read_exact(from, end - from) else fail @changed()
-      if file.stat() != stat { fail @changed() }
-      bytes
-    }
+    :on_disk(watched) => watched.read_exact(from, end - from)
   }
 }
 
