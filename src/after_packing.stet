@@ -3,8 +3,8 @@ must not panic
 
 import crc
 import io
-import ./cue_list
-import ./list_file { cues_in, cut_at, is_section }
+import ./cue_list { cues_in }
+import ./list_file { is_section, section_start }
 import ./long_list { LongList }
 import ./output { Held }
 import ./packed
@@ -19,7 +19,7 @@ pub fn save_section(output: Path, section: Section) {
       refusal.has_cause(cues_in(contents), section.timing)
     }
   } by {
-    rest = contents[cut_at(contents, 0) + section.text.size..]
+    rest = contents[section_start(contents, 0) + section.text.size..]
     cue_list.readings_join(section.text, rest, 0)
   }
 

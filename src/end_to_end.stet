@@ -1,8 +1,7 @@
 // What it means for a table to be right for a cue list, and what follows from that for a show.
 must not panic
 
-import ./cue_list
-import ./list_file { cues_in, cut_at }
+import ./cue_list { cues_in }
 import ./packed
 import ./ticks { Timing, is_any_too_late, is_within_half_a_tick, ticks_at }
 
@@ -50,5 +49,5 @@ pub proof fn zeros_never_pass_for_a_show(contents: List<u8>, timing: Timing, tab
   require contents.has(0)
   claim not is_table_for(table, contents, timing)
 
-  cue_list.nul_is_never_skipped(contents[cut_at(contents, 0)..], 0)
+  cue_list.nul_is_never_skipped(contents[cue_list.text_start(contents)..], 0)
 }

@@ -36,25 +36,20 @@ spec fn line_start(contents: [u8], at: Int) -> Int {
 }
 
 // Where one section ends and the next begins. The first begins after any byte order mark.
-pub spec fn cut_at(contents: [u8], at: Int) -> Int {
+pub spec fn section_start(contents: [u8], at: Int) -> Int {
   claim 0 <= result <= contents.size
 
-  max(line_start(contents, at), if contents.starts_with([0xef, 0xbb, 0xbf]) { 3 } else { 0 })
-}
-
-// What a file's list holds.
-pub spec fn cues_in(contents: [u8]) -> cue_list.Reading {
-  cue_list.reading(contents[if contents.starts_with([0xef, 0xbb, 0xbf]) { 3 } else { 0 }..], 0)
+  max(line_start(contents, at), cue_list.text_start(contents))
 }
 
 // Whether the section has the lines that start in start..end, or else stopped after a mistake.
 pub spec fn is_section(section: Section, contents: [u8], start: Int, end: Int) -> Bool {
-  from = cut_at(contents, start)
+  from = section_start(contents, start)
   to = from + section.text.size
   to <= contents.size
     and section.text == contents[from..to]
     and (to == contents.size or section.text.size == 0 or contents[to - 1] == '\n')
-    and (section.mistake is not none or to == cut_at(contents, end))
+    and (section.mistake is not none or to == section_start(contents, end))
 }
 
 pub fn ListFile.open(path: Path) -> ListFile {
@@ -172,8 +167,8 @@ spec fn reads(reader: io.Reader, contents: [u8]) -> Bool {
 spec fn has_lines_before(text: [u8], contents: [u8], start: Int, end: Int, at: Int) -> Bool {
   line_start(contents, start) <= at <= line_start(contents, end)
     and line_start(contents, at) == at
-    and cut_at(contents, start) <= cut_at(contents, at)
-    and text == contents[cut_at(contents, start)..cut_at(contents, at)]
+    and section_start(contents, start) <= section_start(contents, at)
+    and text == contents[section_start(contents, start)..section_start(contents, at)]
 }
 
 proof fn more_lines(

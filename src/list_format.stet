@@ -1,8 +1,16 @@
-// What a cue list's text means. The readers are proved to follow this, and none of it is compiled.
+// What a cue list's file means. The readers are proved to follow this, and none of it is compiled.
 part of cue_list
 
 // The times and the number of lines up to the first mistake, and that mistake.
 pub spec data Reading { times: List<Micros> = [], lines: Int = 0, mistake: Mistake? = none }
+
+// What a file's list holds.
+pub spec fn cues_in(contents: [u8]) -> Reading { reading(contents[text_start(contents)..], 0) }
+
+// A file's text starts after any byte order mark.
+pub spec fn text_start(contents: [u8]) -> Int {
+  if contents.starts_with([0xef, 0xbb, 0xbf]) { 3 } else { 0 }
+}
 
 // What the text holds, if the cue above it starts at `previous`.
 pub spec fn reading(text: [u8], previous: Int) -> Reading {

@@ -2,9 +2,9 @@
 must not panic
 
 import cores
-import ./cue_list
+import ./cue_list { cues_in }
 import ./deltas
-import ./list_file { ListFile, cues_in, cut_at, is_section }
+import ./list_file { ListFile, is_section, section_start }
 import ./output { Output }
 import ./refusal { Refusal }
 import ./section { Progress, Section }
@@ -82,7 +82,7 @@ spec data Counter { count: Int }
 
 // Whether the progress covers just the first `count` sections of these contents.
 spec fn has_joined(progress: Progress, contents: [u8], count: Int, size: Int) -> Bool {
-  (from, to) = (cut_at(contents, 0), cut_at(contents, count * size))
+  (from, to) = (section_start(contents, 0), section_start(contents, count * size))
   progress.is_seamless and from <= to and progress.text == contents[from..to]
 }
 
@@ -126,9 +126,9 @@ proof fn next_section_follows(
     is_section(section, contents, count * size, (count + 1) * size)
 
   spec text = progress.text + section.text
-  spec to = cut_at(contents, count * size) + section.text.size
+  spec to = section_start(contents, count * size) + section.text.size
   claim cue_list.is_whole_lines(progress.text) or section.text.size == 0
-  claim text == contents[cut_at(contents, 0)..to]
+  claim text == contents[section_start(contents, 0)..to]
   claim if cue_list.reading(text, 0).mistake is not none { cues_in(contents).mistake is not none }
   claim cue_list.reading(text, 0).times.is_prefix_of(cues_in(contents).times)
 

@@ -3,8 +3,9 @@ must not panic
 
 import io
 import ./after_packing
+import ./cue_list { cues_in }
 import ./end_to_end { is_table_for }
-import ./list_file { ListFile, cues_in }
+import ./list_file { ListFile }
 import ./long_list { LongList }
 import ./refusal { Refusal }
 import ./ticks { Timing }

@@ -207,18 +207,18 @@ fn TableFile.piece(self, layout: Layout, start: Size, size: Size) -> List<u8> {
   bytes
 }
 
-// Where the deltas are cut, for a piece that would end at `end`.
-spec fn cut_at(body: [u8], end: Int) -> Int {
+// Where one piece of the deltas ends and the next begins, if they're cut at about `at`.
+spec fn piece_start(body: [u8], at: Int) -> Int {
   claim 0 <= result <= body.size
 
-  if end >= body.size { body.size } else { scan.cut_before(body, max(end, 0)) }
+  if at >= body.size { body.size } else { scan.cut_before(body, max(at, 0)) }
 }
 
 spec fn piece_of(body: [u8], start: Int, size: Int) -> [u8] {
-  body[cut_at(body, start)..max(cut_at(body, start), cut_at(body, start + size))]
+  body[piece_start(body, start)..max(piece_start(body, start), piece_start(body, start + size))]
 }
 
-spec fn before_piece(body: [u8], start: Int) -> [u8] { body[..cut_at(body, start)] }
+spec fn before_piece(body: [u8], start: Int) -> [u8] { body[..piece_start(body, start)] }
 
 proof fn one_more_piece(body: [u8], start: Int, size: Int, total: Tally, tally: Tally?) {
   require start >= 0, size > 0, body.size <= Size.max_items()
@@ -236,6 +236,6 @@ proof fn damage_is_no_accident(body: [u8], start: Int) {
   }
 
   if deltas.decoding(body, 0) is not none and start < body.size {
-    scan.cut_splits_no_delta(body, max(start, 0), cut_at(body, start), 0)
+    scan.cut_splits_no_delta(body, max(start, 0), piece_start(body, start), 0)
   }
 }
