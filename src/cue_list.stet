@@ -2,7 +2,7 @@
 // and a # starts a comment.
 must not panic
 
-part fast_lines, list_format, proofs/digits, proofs/gathering
+part fast_list_reader, list_format, proofs/digits, proofs/gathering
 
 import masks
 import ./ticks { Micros }

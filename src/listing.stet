@@ -7,7 +7,7 @@ import cores
 import io
 import leb128
 import ./deltas
-import ./lines { Format, text_of, text_of_all }
+import ./listing_lines { Format, text_of, text_of_all }
 import ./packed { Header }
 import ./scan
 import ./table_file { Layout, TableFile }
@@ -33,7 +33,7 @@ fn Printer.print(edit self, text: [u8]) {
 }
 
 pub spec fn listing_of(ticks: [Tick], format: Format) -> [u8] {
-  lines.heading_text(ticks.size, format) + text_of_all(ticks, format)
+  listing_lines.heading_text(ticks.size, format) + text_of_all(ticks, format)
 }
 
 // The table has to have passed its check, which gives the layout.
@@ -99,9 +99,9 @@ fn Block.text(self, format: Format, block_size: Size) -> List<u8> {
   claim result == @own_text(format, block_size)
 
   var text = List<u8>()
-  text.reserve(block_size + lines.max_excess)
+  text.reserve(block_size + listing_lines.max_excess)
   text.extend(@lead)
-  lines.put_lines(edit text, @ticks, format)
+  listing_lines.put_lines(edit text, @ticks, format)
   text.truncate(block_size)
   text
 }
@@ -170,7 +170,7 @@ fn Cutter.new(header: Header, timecode: Timecode?, block_size: Size) -> Cutter {
   require block_size > 0, header.count <= Size.largest()
 
   format = Format { rate: header.rate, timecode }
-  heading = lines.heading(Size(header.count), format)
+  heading = listing_lines.heading(Size(header.count), format)
   next = Block { lead: heading.into_bytes() }
   Cutter { format, block_size, next, decoder: Decoder { at: header.size } }
 }
@@ -202,8 +202,8 @@ fn Cutter.next_block(edit self, table: TableFile, end: Size) -> Block? {
   @next.ticks = block.ticks.split_off(count)
   if room < 0 {
     cut = if block.ticks.last() is some(tick) {
-      proof lines.texts_join(block.ticks, count - 1, 1, @format)
-      lines.line(tick, @format).into_bytes()
+      proof listing_lines.texts_join(block.ticks, count - 1, 1, @format)
+      listing_lines.line(tick, @format).into_bytes()
     } else {
       block.lead
     }
@@ -261,8 +261,8 @@ fn fill(
     wanted = room.ceil_div(size)
     if count < ticks.size {
       alike = count_lines_of_size(ticks[count..].first_items(wanted), format, size)
-      proof lines.run_has_one_size(ticks[count..][..alike], format)
-      proof lines.texts_join(ticks, count, alike, format)
+      proof listing_lines.run_has_one_size(ticks[count..][..alike], format)
+      proof listing_lines.texts_join(ticks, count, alike, format)
       count += alike
       room -= alike * size
     } else if decoder.at < end {
@@ -278,7 +278,7 @@ fn fill(
 fn line_size(tick: Tick, format: Format) -> Size {
   claim result == text_of(tick, format).size and result > 0
 
-  lines.line(tick, format).size
+  listing_lines.line(tick, format).size
 }
 
 // Lines only get longer, and seldom do.

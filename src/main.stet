@@ -6,7 +6,7 @@ import cli
 import io
 import ./bench
 import ./drafts
-import ./lines { Format }
+import ./listing_lines { Format }
 import ./list_file { BeingWritten }
 import ./listing
 import ./packed

@@ -1,5 +1,5 @@
 // Why the fast writer of lines is right.
-part of lines
+part of listing_lines
 
 // The last `count` digits of a number, with any leading zeros.
 spec fn digits(n: Int, count: Int) -> [u8] {

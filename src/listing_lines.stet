@@ -6,7 +6,7 @@
 // That's only done at a whole rate, with no timecode.
 must not panic
 
-part proofs/lines
+part proofs/listing_lines
 
 import ./rates { Rate, WholeRate }
 import ./ticks { Tick, micros_at, micros_per_second, time_of }
