@@ -2,6 +2,11 @@
 //
 // A save only clears the first of a table's drafts, and file_changes.remove_temps would also try
 // other files' drafts, which the limits deny.
+//
+// So `in_use_byte` and `is_draft_of` copy how Stet's library locks and names a draft, which it
+// doesn't promise to keep. If either changes, "a pack removes every abandoned draft of its table,
+// and nothing else" in commands/drafts.tests fails. test/drafts.py tries both on the real system,
+// though not with a name that has capitals.
 must not panic
 
 import file_details
@@ -11,7 +16,8 @@ import io
 import system { Disk }
 import unix { FileControl, FileInfo }
 
-// A save locks this byte of its draft until that has the table's name.
+// The library's save locks this byte of its draft until that has the table's name. If it locked
+// another, a running pack's draft would look abandoned.
 const in_use_byte = 1 << 62
 
 // What can't be removed is left, since it's no reason not to pack.
@@ -35,6 +41,8 @@ fn remove_beside(table: Path) {
 }
 
 // A draft is called .TABLE.HASH.saving~ or .TABLE.HASH-N.saving~, with a long TABLE cut short.
+// The library makes HASH from the table's whole name in lowercase. If it made it another way, no
+// draft would be found.
 fn is_draft_of(name: [u8], table: [u8]) -> Bool {
   rest = name.strip_prefix(".")?.strip_suffix(".saving~") else return false
   (start, some(mark)) = rest.cut_last('.') else return false

@@ -78,6 +78,8 @@ type Joiner<T> {
   sections: ProofOnly<Counter> = proof_only(Counter { count: 0 }),
 }
 
+// Only proofs count the sections, to say which one comes next. A ProofOnly<Int> has 64 bits, so
+// they'd have to show that adding one can't overflow, but an Int in spec data has no limit.
 spec data Counter { count: Int }
 
 // Whether the progress covers just the first `count` sections of these contents.

@@ -73,7 +73,9 @@ pub fn Section.add(edit self, text: [u8]) {
     @deltas.extend(bytes[deltas.encode([ticks[0]]).size..])
   }
 
-  @count = max(@count, 1) + @cues.times.size - 1
+  // If there were cues before this text, the list kept the last of them, which is already counted.
+  already_counted = min(@count, 1)
+  @count += @cues.times.size - already_counted
   @cues.keep_only_last()
   prove @cues.times == (before + added)[before.size + added.size - 1..]
 }
