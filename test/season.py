@@ -1,15 +1,23 @@
 #!/usr/bin/env python3
-"""Packs and unpacks a season of a million cues, and compares both with a model of the format."""
+"""Packs and unpacks a season of a million cues, and compares both with a model of the format.
+
+Each check runs in a folder of its own that has only season.txt, so none relies on another.
+"""
 import os
 import random
 import signal
 import subprocess
+import tempfile
 import zlib
 from fractions import Fraction
 from itertools import accumulate
+from pathlib import Path
 from subprocess import PIPE
+from typing import NamedTuple
 
 PROGRAM = os.environ["PROGRAM"]
+LATEST_TIME = 2**63 - 1
+VIDEO_RATE = Fraction(60_000, 1001)
 
 
 def varint(number):
@@ -29,8 +37,16 @@ def model_table(ticks, rate):
     return with_checksum(b"CUE\x03" + numbers + varint(rate.denominator) + body)
 
 
+def as_version_1(table):
+    return b"CUE\x01" + table[4:-4]
+
+
 def nearest(numerator, denominator):
     return (2 * numerator + denominator) // (2 * denominator)
+
+
+def model_ticks(times, rate, delay=0):
+    return [nearest((time + delay) * rate.numerator, 1_000_000 * rate.denominator) for time in times]
 
 
 def model_listing(ticks, rate, label=None):
@@ -52,6 +68,25 @@ def model_labels(frames, skipped):
     return lambda tick: f"{tick // len(hour):02}:{hour[tick % len(hour)]}"
 
 
+class Season(NamedTuple):
+    times: list
+    text: bytes
+
+
+def make_season():
+    """Each of the 250 nights has 4,000 cues: mostly chases, with a pause now and then."""
+    random.seed(1)
+    times = []
+    for night in range(250):
+        gaps = (random.randrange(30_000_000 if random.random() < 0.05 else 250_000) for _ in range(4000))
+        times += [night * 86_400_000_000 + time for time in accumulate(gaps)]
+
+    headings = (f"# Night {i // 4000 + 1}\n" if i % 4000 == 0 else "" for i in range(len(times)))
+    endings = random.choices(["\n", "\r\n", "  # hold\n"], [90, 5, 5], k=len(times))
+    text = "".join(f"{heading}{time}{end}" for heading, time, end in zip(headings, times, endings))
+    return Season(times, text.encode())
+
+
 def run(*args, **options):
     result = subprocess.run([PROGRAM, *args], **{"stdout": PIPE, "stderr": PIPE, **options})
     return result.returncode, result.stdout, result.stderr
@@ -59,107 +94,148 @@ def run(*args, **options):
 
 def unpack(table, *options):
     """Unpacks the table from a file, a link and a pipe, which have to agree."""
-    with open("copy.cue", "wb") as file:
-        file.write(table)
+    Path("copy.cue").write_bytes(table)
+    if not os.path.islink("link.cue"):
+        os.symlink("copy.cue", "link.cue")
     result = run("unpack", "copy.cue", *options)
     assert result == run("unpack", "link.cue", *options)
     assert result == run("unpack", "/dev/stdin", *options, input=table)
     return result
 
 
-os.symlink("copy.cue", "link.cue")
+def pack_to_file(output, *options):
+    """Packs season.txt, which has to succeed, and returns the table."""
+    assert run("pack", "season.txt", *options, "-o", output) == (0, b"", b"")
+    return Path(output).read_bytes()
 
-# Each of the 250 nights has 4,000 cues: mostly chases, with a pause now and then.
-random.seed(1)
-times = []
-for night in range(250):
-    gaps = (random.randrange(30_000_000 if random.random() < 0.05 else 250_000) for _ in range(4000))
-    times += [night * 86_400_000_000 + time for time in accumulate(gaps)]
 
-headings = (f"# Night {i // 4000 + 1}\n" if i % 4000 == 0 else "" for i in range(len(times)))
-endings = random.choices(["\n", "\r\n", "  # hold\n"], [90, 5, 5], k=len(times))
-text = "".join(f"{heading}{time}{end}" for heading, time, end in zip(headings, times, endings)).encode()
-with open("season.txt", "wb") as file:
-    file.write(text)
+def pack_to_pipe(season, *options):
+    """Packs the season from its file and from a pipe, which have to agree."""
+    result = run("pack", "season.txt", *options, "-o", "/dev/stdout")
+    assert result == run("pack", "/dev/stdin", *options, "-o", "/dev/stdout", input=season.text)
+    return result
 
-for rate in [Fraction(1_000_000, 999_999), 30, 1000, 999_999]:
-    subprocess.run([PROGRAM, "pack", "season.txt", "-r", str(rate), "-o", "season.cue"], check=True)
-    listing = subprocess.check_output([PROGRAM, "unpack", "season.cue"], text=True)
-    ticks = [int(line.split()[0]) for line in listing.splitlines() if not line.startswith("#")]
 
-    assert len(ticks) == len(times), f"{len(ticks)} cues came back at {rate} Hz"
-    period = 1_000_000 * rate.denominator
-    worst = max(abs(tick * period - time * rate.numerator) for tick, time in zip(ticks, times))
-    assert Fraction(worst, period) <= Fraction(1, 2), f"a cue is over half a tick out at {rate} Hz"
-    with open("season.cue", "rb") as file:
-        table = file.read()
-    assert table == model_table(ticks, rate), f"the bytes differ at {rate} Hz"
-    assert listing == model_listing(ticks, rate), f"the listing differs at {rate} Hz"
+def check_each_cue_is_on_time(season):
+    for rate in [Fraction(1_000_000, 999_999), 30, 1000, 999_999]:
+        table = pack_to_file("season.cue", "-r", str(rate))
+        listing = subprocess.check_output([PROGRAM, "unpack", "season.cue"], text=True)
+        ticks = [int(line.split()[0]) for line in listing.splitlines() if not line.startswith("#")]
 
-# A pipe can't be read twice or rewritten, so each takes another path.
-options = ["-r", str(rate), "-o", "/dev/stdout"]
-assert run("pack", "season.txt", *options) == (0, table, b"")
-assert run("pack", "/dev/stdin", *options, input=text) == (0, table, b"")
-assert unpack(table) == (0, listing.encode(), b"")
+        assert len(ticks) == len(season.times), f"{len(ticks)} cues came back at {rate} Hz"
+        period = 1_000_000 * rate.denominator
+        worst = max(abs(tick * period - time * rate.numerator) for tick, time in zip(ticks, season.times))
+        assert Fraction(worst, period) <= Fraction(1, 2), f"a cue is over half a tick out at {rate} Hz"
+        assert table == model_table(ticks, rate), f"the bytes differ at {rate} Hz"
+        assert listing == model_listing(ticks, rate), f"the listing differs at {rate} Hz"
 
-version_1 = b"CUE\x01" + table[4:-4]
-warning = b"cuepack: warning: this version 1 table has no checksum, so damage may go unnoticed\n"
-assert unpack(version_1) == (0, listing.encode(), warning)
 
-# A video rate takes the same paths, and its timecodes run to thousands of hours.
-video = Fraction(60_000, 1001)
-video_ticks = [nearest(time * 60_000, 1001 * 1_000_000) for time in times]
-video_table = model_table(video_ticks, video)
-options = ["-r", "59.94", "-o", "/dev/stdout"]
-assert run("pack", "season.txt", *options) == (0, video_table, b"")
-assert run("pack", "/dev/stdin", *options, input=text) == (0, video_table, b"")
-for style, skipped in [("non-drop", 0), ("drop", 4)]:
-    expected = model_listing(video_ticks, video, model_labels(60, skipped))
-    assert unpack(video_table, "--timecode", style) == (0, expected.encode(), b"")
-for version in [b"\x01", b"\x02"]:
-    assert unpack(b"CUE" + version + video_table[4:])[:2] == (1, b"")
+def check_pipes(season):
+    """A pipe can't be read twice or rewritten, so each takes another path."""
+    rate = 999_999
+    ticks = model_ticks(season.times, rate)
+    table = model_table(ticks, rate)
+    assert pack_to_file("season.cue", "-r", str(rate)) == table
+    assert pack_to_pipe(season, "-r", str(rate)) == (0, table, b"")
+    assert unpack(table) == (0, model_listing(ticks, rate).encode(), b"")
 
-# A delay that isn't a whole number of ticks, at each kind of rate and by each path.
-os.symlink("delayed.cue", "delayed_link.cue")
-latest = 2**63 - 1 - times[-1]
-for rate, delay in [(1000, 3_600_000_499), (video, 3_600_000_000), (1_000_000, latest)]:
-    period = 1_000_000 * rate.denominator
-    delayed = model_table([nearest((time + delay) * rate.numerator, period) for time in times], rate)
-    options = ["-r", str(rate), "--delay", str(delay), "-o"]
-    assert run("pack", "season.txt", *options, "/dev/stdout") == (0, delayed, b"")
-    assert run("pack", "/dev/stdin", *options, "/dev/stdout", input=text) == (0, delayed, b"")
-    for output in ["delayed.cue", "delayed_link.cue"]:
-        open("delayed.cue", "wb").close()
-        assert run("pack", "season.txt", *options, output) == (0, b"", b"")
-        with open("delayed.cue", "rb") as file:
-            assert file.read() == delayed, f"the delayed bytes differ at {rate} Hz"
 
-# One more microsecond makes just the last cue too late.
-too_late = b"cuepack: the delay makes a cue due after 2^63 - 1 microseconds\n"
-for output in ["delayed.cue", "delayed_link.cue", "/dev/stdout"]:
-    options = ["-r", "30", "--delay", str(latest + 1), "-o", output]
-    assert run("pack", "season.txt", *options) == (1, b"", too_late)
-    assert run("pack", "/dev/stdin", *options, input=text) == (1, b"", too_late)
-with open("delayed.cue", "rb") as file:
-    assert file.read() == delayed
+def check_version_1(season):
+    rate = 999_999
+    ticks = model_ticks(season.times, rate)
+    table = as_version_1(model_table(ticks, rate))
+    warning = b"cuepack: warning: this version 1 table has no checksum, so damage may go unnoticed\n"
+    assert unpack(table) == (0, model_listing(ticks, rate).encode(), warning)
 
-# Trouble at the very end still leaves the old table, and prints no cues.
-with open("season.txt", "ab") as file:
-    file.write(b"5\n")
-mistake = b"cuepack: line 1000251: this cue starts before the one above it\n"
-assert run("pack", "season.txt", "-r", "30", "-o", "season.cue") == (1, b"", mistake)
-with open("season.cue", "rb") as file:
-    assert file.read() == table
-bad_delta = b"cuepack: the delta of cue 1000001 is cut short or too large\n"
-assert unpack(version_1 + b"\xff") == (1, b"", bad_delta)
-assert unpack(with_checksum(table[:-4] + b"\xff")) == (1, b"", bad_delta)
-wrong_checksum = b"cuepack: the checksum doesn't match, so the table is damaged or cut short\n"
-for at in [4, len(table) // 2, len(table) - 5, len(table) - 1]:
-    assert unpack(table[:at] + bytes([table[at] ^ 1]) + table[at + 1:]) == (1, b"", wrong_checksum)
-assert unpack(table[:-1]) == unpack(table + b"\xff") == (1, b"", wrong_checksum)
 
-# All the cores stop once the listing's reader has gone.
-with subprocess.Popen([PROGRAM, "unpack", "season.cue"], stdout=PIPE, stderr=PIPE) as child:
-    child.stdout.readline()
-    child.stdout.close()
-    assert child.wait(timeout=60) == -signal.SIGPIPE and child.stderr.read() == b""
+def check_video_rate(season):
+    """A video rate takes the same paths, and its timecodes run to thousands of hours."""
+    ticks = model_ticks(season.times, VIDEO_RATE)
+    table = model_table(ticks, VIDEO_RATE)
+    assert pack_to_pipe(season, "-r", "59.94") == (0, table, b"")
+    for style, skipped in [("non-drop", 0), ("drop", 4)]:
+        listing = model_listing(ticks, VIDEO_RATE, model_labels(60, skipped))
+        assert unpack(table, "--timecode", style) == (0, listing.encode(), b"")
+    for version in [b"\x01", b"\x02"]:
+        assert unpack(b"CUE" + version + table[4:])[:2] == (1, b"")
+
+
+def check_delays(season):
+    """A delay that isn't a whole number of ticks, at each kind of rate and by each path."""
+    os.symlink("season.cue", "link.cue")
+    longest = LATEST_TIME - season.times[-1]
+    for rate, delay in [(1000, 3_600_000_499), (VIDEO_RATE, 3_600_000_000), (1_000_000, longest)]:
+        table = model_table(model_ticks(season.times, rate, delay), rate)
+        options = ["-r", str(rate), "--delay", str(delay)]
+        assert pack_to_pipe(season, *options) == (0, table, b"")
+        for output in ["season.cue", "link.cue"]:
+            Path("season.cue").write_bytes(b"")
+            pack_to_file(output, *options)
+            assert Path("season.cue").read_bytes() == table, f"the delayed bytes differ at {rate} Hz"
+
+
+def check_last_cue_too_late(season):
+    """One microsecond more than the longest delay makes just the last cue too late."""
+    old_table = pack_to_file("season.cue", "-r", "1000")
+    os.symlink("season.cue", "link.cue")
+    options = ["-r", "30", "--delay", str(LATEST_TIME - season.times[-1] + 1)]
+    refusal = (1, b"", b"cuepack: the delay makes a cue due after 2^63 - 1 microseconds\n")
+    for output in ["season.cue", "link.cue", "/dev/stdout"]:
+        assert run("pack", "season.txt", *options, "-o", output) == refusal
+        assert run("pack", "/dev/stdin", *options, "-o", output, input=season.text) == refusal
+    assert Path("season.cue").read_bytes() == old_table
+
+
+def check_mistake_in_last_line(season):
+    old_table = pack_to_file("season.cue", "-r", "999999")
+    Path("season.txt").write_bytes(season.text + b"5\n")
+    mistake = b"cuepack: line 1000251: this cue starts before the one above it\n"
+    assert run("pack", "season.txt", "-r", "30", "-o", "season.cue") == (1, b"", mistake)
+    assert Path("season.cue").read_bytes() == old_table
+
+
+def check_damaged_tables(season):
+    """No cues are printed, even if the damage is at the very end."""
+    rate = 999_999
+    table = model_table(model_ticks(season.times, rate), rate)
+    bad_delta = b"cuepack: the delta of cue 1000001 is cut short or too large\n"
+    assert unpack(as_version_1(table) + b"\xff") == (1, b"", bad_delta)
+    assert unpack(with_checksum(table[:-4] + b"\xff")) == (1, b"", bad_delta)
+
+    wrong_checksum = b"cuepack: the checksum doesn't match, so the table is damaged or cut short\n"
+    for at in [4, len(table) // 2, len(table) - 5, len(table) - 1]:
+        assert unpack(table[:at] + bytes([table[at] ^ 1]) + table[at + 1:]) == (1, b"", wrong_checksum)
+    assert unpack(table[:-1]) == unpack(table + b"\xff") == (1, b"", wrong_checksum)
+
+
+def check_reader_leaving(_season):
+    """All the cores stop once the listing's reader has gone."""
+    pack_to_file("season.cue", "-r", "999999")
+    with subprocess.Popen([PROGRAM, "unpack", "season.cue"], stdout=PIPE, stderr=PIPE) as child:
+        child.stdout.readline()
+        child.stdout.close()
+        assert child.wait(timeout=60) == -signal.SIGPIPE and child.stderr.read() == b""
+
+
+def main():
+    season, top = make_season(), os.getcwd()
+    for check in [
+        check_each_cue_is_on_time,
+        check_pipes,
+        check_version_1,
+        check_video_rate,
+        check_delays,
+        check_last_cue_too_late,
+        check_mistake_in_last_line,
+        check_damaged_tables,
+        check_reader_leaving,
+    ]:
+        with tempfile.TemporaryDirectory(dir=top) as folder:
+            os.chdir(folder)
+            Path("season.txt").write_bytes(season.text)
+            check(season)
+            os.chdir(top)
+
+
+if __name__ == "__main__":
+    main()
