@@ -42,7 +42,6 @@
 - If the disk fails just after the new table takes its name, `pack` keeps it but exits with 2.
 
 ### Unpacking
-- `unpack` accepts a number that's written wider than it needs to be, though `pack` never writes one.
 - A version 2 or 3 table with a whole header, a possible rate and a wrong checksum is refused for its
   checksum, whatever else is wrong with it.
 - A version 1 table that's refused, for damage or for a timecode that doesn't suit it, gets only the
